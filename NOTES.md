@@ -1,0 +1,15 @@
+# Notes
+
+## Open questions
+- **Are shapes real or complex?** The spec speaks of movements that can be flipped, so they're real. A solver that models gyroscopic effects or damping gives complex ones, which the caller has to make real first.
+- **What are the weights?** One for each entry of a shape, such as its mass or inertia, and the same at every speed. A full mass matrix isn't accepted.
+- **How good is good enough?** A similarity of 0.8, unless the caller gives another.
+- **Should modes that share a frequency be followed as a group?** A planetary stage has such pairs, and a solver may mix their shapes differently at each speed. Each shape is followed by itself, so their tracks may break.
+
+## Rules that must always hold
+1. Each mode that I supply is in exactly one track.
+2. Flipping or rescaling a shape never changes which track it's in.
+3. A track never goes on through a poor match, and never ends while a good enough match is free.
+4. Every similarity is within 1e-10 of what the plain formula gives.
+5. No crossing along a track is missed, counted twice or made up.
+6. Bad data is refused with a reason, and leaves my tracks as they were.
