@@ -5,6 +5,11 @@ import parallel
 import ./panels { Panel, Row, lanes }
 import ./problem { Problem }
 
+// A similarity multiplies two squared lengths. Between these limits, that can't overflow or lose
+// digits to underflow. A shape outside them is rescaled.
+const min_safe_square = 1e-100
+const max_safe_square = 1e100
+
 // One natural way of vibrating, at one speed. The shape has the movement at each point, in any
 // scale and with either sign.
 pub data Mode { hertz: F64, shape: List<F64> }
@@ -62,19 +67,36 @@ pub fn Shapes.similarities(self, next: Shapes) -> List<List<F64>> {
 
 // Returns the panel of up to eight modes, whose numbers start at `first`, and its squared lengths.
 fn pack(modes: [Mode], first: Size, roots: [F64]) -> (Panel, Row) fails Problem {
-  panel = interleave(modes, roots)
-  squares = panels.squared_lengths(panel)
+  var panel = interleave(modes, roots)
+  var squares = panels.squared_lengths(panel)
   for lane, mode in modes {
-    // A bad shape shows in its length, so a good one needs no second look.
-    if squares[lane].is_finite() and squares[lane] > 0.0 { continue }
+    // A bad or extreme shape shows in its length, so an ordinary one needs no second look.
+    if min_safe_square <= squares[lane] <= max_safe_square { continue }
     if mode.shape.find_where(movement => not movement.is_finite()) is some(point) {
       fail :bad_movement(first + lane, point)
     }
 
-    fail :no_movement(first + lane)
+    weighted = weighted_near_one(mode.shape, roots) else fail :no_movement(first + lane)
+    for point, value in weighted { panel[point][lane] = value }
+    squares = panels.squared_lengths(panel)
   }
 
   (panel, squares)
+}
+
+// Weights a shape, and scales it by a power of two so that its largest value is near 1. Exponents
+// are added apart from the fractions, since the products themselves may not fit in a float.
+// Returns none if every product is zero.
+fn weighted_near_one(shape: [F64], roots: [F64]) -> List<F64>? {
+  products = List.filled_by(roots.size, point => {
+    (movement, movement_exponent) = shape[point].frexp()
+    (root, root_exponent) = roots[point].frexp()
+    (movement * root, movement_exponent + root_exponent)
+  })
+
+  nonzero = products.filter(((fraction, _)) => fraction != 0.0)
+  largest = try nonzero.map(((_, exponent)) => exponent).max()
+  products.map(((fraction, exponent)) => fraction.ldexp(exponent - largest))
 }
 
 // Weights the shapes and puts them side by side. Spare lanes repeat the last shape.

@@ -41,6 +41,31 @@ test "rounding never takes a similarity over 1" (seed: u64) {
   for i, row in found { expect 1.0 - tolerance <= row[i] <= 1.0 }
 }
 
+test "the scale of the shapes and of the weights doesn't matter, however extreme" {
+  var rng = random.new(3)
+  weights = random_weights(edit rng, 12)
+  before = random_modes(edit rng, 3, weights.size)
+  after = before.map(original => disturbed(edit rng, original, 0.5))
+
+  factor = each(-1.0, 1e-300, -1e-160, 1e-80, 1e-50, 1e48, -1e80, 1e160, F64.max_value())
+  weight_factor = each(1.0, 1e-300, 1e300)
+  found = similarities(
+    [before[0], scaled(before[1], factor), before[2]],
+    after.map(original => scaled(original, factor)),
+    weights.map(weight => weight * weight_factor),
+  )
+
+  for i, a in before {
+    for j, b in after {
+      expect found[i][j].is_near(plain.similarity(a.shape, b.shape, weights), tolerance)
+    }
+  }
+}
+
+test "a huge movement at a point with no weight doesn't drown the tiny ones that count" {
+  expect similarity([1e308, 5e-324, 5e-324], [0.0, 1.0, 0.0], [0.0, 1.0, 1.0]) == 0.5
+}
+
 test "bad weights are refused" {
   bad = each(-1.0, F64.nan(), F64.infinity())
   expect similarities([], [], [1.0, bad]) fails :bad_weight(1)
