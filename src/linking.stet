@@ -1,0 +1,88 @@
+// Decides which mode at one speed becomes which mode at the next.
+
+// A similarity in whole millionths. Rescaling a shape moves its similarities by a few roundings,
+// which mustn't break a tie or tip a match under the threshold, so links are decided on scores.
+pub type Score = Int where 0 <= it <= 1_000_000
+
+// Scores have to step somewhere. Plain rounding would step exactly at similarities that symmetric
+// models give, such as 121/128. The golden section is far from every simple fraction.
+const step_offset = 0.381966011250105
+
+pub fn score(similarity: F64) -> Score {
+  require 0.0 <= similarity <= 1.0
+
+  (similarity * 1e6 + step_offset).floor().to_int() else panic("a similarity is finite")
+}
+
+// A mode at one speed, a mode at the next, and how alike they are.
+pub data Pair { from: Size, to: Size, score: Score, hertz_apart: F64 }
+
+// Lists every pair. Item [i][j] of `similarities` is for hertz_before[i] and hertz_after[j].
+pub fn all_pairs(similarities: [List<F64>], hertz_before: [F64], hertz_after: [F64]) -> List<Pair> {
+  var pairs = List<Pair>()
+  for from, row in similarities {
+    for to, similarity in row {
+      hertz_apart = (hertz_after[to] - hertz_before[from]).abs()
+      pairs.push(Pair { from, to, score: score(similarity), hertz_apart })
+    }
+  }
+
+  pairs
+}
+
+// Chooses the pairs to link: the most alike first, and then the most alike of those whose modes
+// are both still free. A tie goes to the pair that's nearer in frequency, and then to the earlier.
+pub fn choose(pairs: [Pair], min_score: Score) -> List<Pair> {
+  // Every link is good enough, and no mode has two.
+  claim every link in result {
+    pairs.any(pair => identical(pair, link)) and link.score >= min_score
+  }
+
+  claim are_disjoint(result)
+
+  // A good enough pair is only passed over if one of its modes has a link that's at least as good.
+  claim every pair in pairs {
+    if pair.score >= min_score { is_settled(pair, result) }
+  }
+
+  // Sorts are stable, so the first one settles the second one's ties.
+  var ranked = pairs.filter(pair => pair.score >= min_score)
+  ranked.sort_by(pair => pair.hertz_apart)
+  ranked.sort_by(pair => -pair.score)
+
+  var links = List<Pair>(), linked_from = Set<Size>(), linked_to = Set<Size>()
+  for at, pair in ranked {
+    invariant are_disjoint(links)
+    invariant every link in links {
+      any i in 0..at { identical(ranked[i], link) }
+    }
+
+    invariant every i in 0..at { is_settled(ranked[i], links) }
+    invariant every mode: Size {
+      linked_from.has(mode) == any link in links { link.from == mode }
+    }
+
+    invariant every mode: Size {
+      linked_to.has(mode) == any link in links { link.to == mode }
+    }
+
+    if linked_from.has(pair.from) or linked_to.has(pair.to) { continue }
+    links.push(pair)
+    linked_from.add(pair.from)
+    linked_to.add(pair.to)
+  }
+
+  links
+}
+
+spec fn share_a_mode(a: Pair, b: Pair) -> Bool { a.from == b.from or a.to == b.to }
+
+pub spec fn are_disjoint(links: [Pair]) -> Bool {
+  every i in 0..links.size {
+    every j in 0..i { not share_a_mode(links[i], links[j]) }
+  }
+}
+
+spec fn is_settled(pair: Pair, links: [Pair]) -> Bool {
+  any link in links { share_a_mode(link, pair) and link.score >= pair.score }
+}
