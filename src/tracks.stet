@@ -1,0 +1,109 @@
+// Keeps the tracks, and the rule that each mode is in exactly one of them.
+
+// One mode at one speed. `step` is the speed's place in the sweep, and `mode` is the mode's place
+// in that speed's list, both from 0. `similarity` is to the track's previous point, if it has one.
+pub data Point { step: Size, mode: Size, rpm: F64, hertz: F64, similarity: F64? }
+
+// One way of vibrating, followed through consecutive speeds.
+pub data Track { points: List<Point> }
+
+// The mode at the previous speed that a mode carries on from.
+pub data Origin { mode: Size, similarity: F64 }
+
+// owners[step][mode] is the number of that mode's track.
+pub type Tracks { pub readonly all: List<Track> = [], pub readonly owners: List<List<Size>> = [] }
+  // No track is empty, skips a speed or visits one twice.
+  claim every track in @all { is_unbroken(track) }
+
+  // Each mode is in its owner's track.
+  claim every step, row in @owners {
+    every mode, owner in row { owner < @all.size and holds(@all[owner], step, mode) }
+  }
+
+  // A track has no modes but its own.
+  claim every number, track in @all {
+    every point in track.points { is_owned_by(point, number, @owners) }
+  }
+
+// Adds a speed's modes. Each joins its origin's track, or starts a new one if it has no origin.
+pub fn Tracks.add_step(edit self, rpm: F64, frequencies: [F64], origins: [Origin?]) {
+  proved require origins.size == frequencies.size
+  proved require are_distinct_modes(origins, @last_mode_count())
+
+  // The step has all of its modes, and no earlier mode changes track.
+  claim @owners.size == old @owners.size + 1 and @last_mode_count() == frequencies.size
+  claim @owners[..@owners.size - 1] == old @owners
+
+  step = @owners.size
+  var row = List<Size>()
+  for mode, hertz in frequencies {
+    invariant row.size == mode
+    invariant every track in @all { is_unbroken(track) }
+    invariant every s, earlier in @owners {
+      every m, owner in earlier { owner < @all.size and holds(@all[owner], s, m) }
+    }
+
+    invariant every m, owner in row { owner < @all.size and holds(@all[owner], step, m) }
+    invariant every number, track in @all {
+      every point in track.points {
+        is_owned_by(point, number, @owners)
+          or (point.step == step and point.mode < mode and row[point.mode] == number)
+      }
+    }
+
+    // A track that's still to be continued hasn't been yet.
+    invariant every m in mode..origins.size {
+      if origins[m] is some(origin) { end_step(@all[@owners[step - 1][origin.mode]]) == step }
+    }
+
+    point = Point { step, mode, rpm, hertz, similarity: origins[mode]?.similarity }
+    if origins[mode] is some(origin) {
+      owner = @owners[step - 1][origin.mode]
+      @all[owner].points.push(point)
+      row.push(owner)
+    } else {
+      row.push(@all.size)
+      @all.push(Track { points: [point] })
+    }
+  }
+
+  @owners.push(row)
+}
+
+pub spec fn Tracks.last_mode_count(self) -> Int {
+  if @owners.size == 0 { 0 } else { @owners[@owners.size - 1].size }
+}
+
+// Whether every origin is one of the previous speed's modes, and no two are the same one.
+pub spec fn are_distinct_modes(origins: [Origin?], mode_count: Int) -> Bool {
+  every i in 0..origins.size {
+    if origins[i] is some(a) {
+      a.mode < mode_count and every j in 0..i {
+        if origins[j] is some(b) { a.mode != b.mode }
+      }
+    }
+  }
+}
+
+spec fn is_unbroken(track: Track) -> Bool {
+  track.points.size > 0
+    and every i, point in track.points { point.step == track.points[0].step + i }
+}
+
+// The step after an unbroken track's last.
+spec fn end_step(track: Track) -> Int {
+  if track.points.size == 0 { 0 } else { track.points[0].step + track.points.size }
+}
+
+// Whether an unbroken track has this mode at this step.
+spec fn holds(track: Track, step: Int, mode: Int) -> Bool {
+  track.points.size > 0
+    and track.points[0].step <= step < end_step(track)
+    and track.points[step - track.points[0].step].mode == mode
+}
+
+spec fn is_owned_by(point: Point, track: Int, owners: [List<Size>]) -> Bool {
+  point.step < owners.size
+    and point.mode < owners[point.step].size
+    and owners[point.step][point.mode] == track
+}
