@@ -2,14 +2,81 @@
 
 pub module
 
+import ./src/linking { Score }
 import ./src/problem
 import ./src/shapes { Shapes, Weights }
+import ./src/tracks { Origin, Tracks }
 
 pub type Mode = shapes.Mode
 pub type Problem = problem.Problem
+pub type Track = tracks.Track
+pub type TrackPoint = tracks.Point
 
 // The most that a similarity differs from what its formula gives.
 pub const tolerance = 1e-10
+
+// Builds tracks from one speed at a time. It keeps only the latest speed's shapes, so a sweep
+// doesn't have to fit in memory.
+pub type Tracker { weights: Weights, min_score: Score, latest: Step?, history: Tracks }
+  claim @history.last_mode_count() == if @latest is some(step) { step.frequencies.size } else { 0 }
+
+type Step { rpm: F64, frequencies: List<F64>, shapes: Shapes }
+
+// Takes a weight for each point, as `similarities` does. A track ends where its best free match is
+// less similar than `min_similarity`.
+pub fn Tracker.new(weights: [F64], min_similarity: F64 = 0.8) -> Tracker fails Problem {
+  claim if succeeds { result.track_numbers().is_empty() }
+
+  if not (0.0 <= min_similarity <= 1.0) { fail :bad_threshold }
+  Tracker {
+    weights: Weights.new(weights),
+    min_score: linking.score(min_similarity),
+    latest: none,
+    history: Tracks.new(),
+  }
+}
+
+// Adds the modes at a speed, which has to be higher than the last. They may come in any order, and
+// there may be more or fewer than before.
+pub fn Tracker.add(edit self, rpm: F64, modes: [Mode]) fails Problem {
+  claim if fails { identical(self, old self) }
+
+  // Every new mode gets a track, and the earlier ones keep theirs.
+  spec earlier = (old self).track_numbers()
+  claim if succeeds {
+    @track_numbers().size == earlier.size + 1
+      and @track_numbers()[earlier.size].size == modes.size
+      and @track_numbers()[..earlier.size] == earlier
+  }
+
+  if not rpm.is_finite() or rpm < 0.0 { fail :bad_speed }
+  if @latest is some(previous) and rpm <= previous.rpm { fail :speed_not_rising(rpm, previous.rpm) }
+  if modes.find_where(mode => not mode.hertz.is_finite() or mode.hertz < 0.0) is some(index) {
+    fail :bad_frequency(index)
+  }
+
+  step = Step {
+    rpm,
+    frequencies: modes.map(mode => mode.hertz),
+    shapes: Shapes.new(modes, @weights),
+  }
+
+  origins = if @latest is some(previous) {
+    find_origins(previous, step, @min_score)
+  } else {
+    List<Origin?>.filled(modes.size, none)
+  }
+
+  @history.add_step(rpm, step.frequencies, origins)
+  @latest = step
+}
+
+// The tracks so far, in order of the speed and then the mode that each began with.
+pub fn Tracker.tracks(self) -> [Track] { @history.all }
+
+// Item [step][mode] is the place in `tracks` of that mode's track. Steps count the speeds that
+// were added, from 0.
+pub fn Tracker.track_numbers(self) -> [List<Size>] { @history.owners }
 
 // Compares every shape with every shape. Item [i][j] is the weighted modal assurance criterion of
 // before[i] and after[j], which is 1 for the same pattern and 0 for unrelated ones:
@@ -21,4 +88,28 @@ pub fn similarities(before: [Mode], after: [Mode], weights: [F64]) -> List<List<
     fails Problem {
   checked = Weights.new(weights)
   Shapes.new(before, checked).similarities(Shapes.new(after, checked))
+}
+
+// Says which of the previous step's modes, if any, each of the next step's carries on from.
+fn find_origins(previous: Step, next: Step, min_score: Score) -> List<Origin?> {
+  claim result.size == next.frequencies.size
+  claim tracks.are_distinct_modes(result, previous.frequencies.size)
+
+  matrix = previous.shapes.similarities(next.shapes)
+  pairs = linking.all_pairs(matrix, previous.frequencies, next.frequencies)
+  links = linking.choose(pairs, min_score)
+
+  var origins = List<Origin?>.filled(next.frequencies.size, none)
+  for link in links {
+    invariant origins.size == next.frequencies.size
+    invariant every to, found in origins {
+      if found is some(origin) {
+        any each in links { each.from == origin.mode and each.to == to }
+      }
+    }
+
+    origins[link.to] = Origin { mode: link.from, similarity: matrix[link.from][link.to] }
+  }
+
+  origins
 }

@@ -19,6 +19,8 @@ pub data Pair { from: Size, to: Size, score: Score, hertz_apart: F64 }
 
 // Lists every pair. Item [i][j] of `similarities` is for hertz_before[i] and hertz_after[j].
 pub fn all_pairs(similarities: [List<F64>], hertz_before: [F64], hertz_after: [F64]) -> List<Pair> {
+  claim every pair in result { pair.from < hertz_before.size }
+
   var pairs = List<Pair>()
   for from, row in similarities {
     for to, similarity in row {

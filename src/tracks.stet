@@ -11,7 +11,7 @@ pub data Track { points: List<Point> }
 pub data Origin { mode: Size, similarity: F64 }
 
 // owners[step][mode] is the number of that mode's track.
-pub type Tracks { pub readonly all: List<Track> = [], pub readonly owners: List<List<Size>> = [] }
+pub type Tracks { pub readonly all: List<Track>, pub readonly owners: List<List<Size>> }
   // No track is empty, skips a speed or visits one twice.
   claim every track in @all { is_unbroken(track) }
 
@@ -24,6 +24,8 @@ pub type Tracks { pub readonly all: List<Track> = [], pub readonly owners: List<
   claim every number, track in @all {
     every point in track.points { is_owned_by(point, number, @owners) }
   }
+
+pub fn Tracks.new() -> Tracks { Tracks { all: [], owners: [] } }
 
 // Adds a speed's modes. Each joins its origin's track, or starts a new one if it has no origin.
 pub fn Tracks.add_step(edit self, rpm: F64, frequencies: [F64], origins: [Origin?]) {

@@ -1,7 +1,7 @@
 fn from(mode: Size) -> Origin? { Origin { mode, similarity: 0.9 } }
 
 test "tracks carry on, end and begin" {
-  var tracks = Tracks {}
+  var tracks = Tracks.new()
   tracks.add_step(10.0, [1.0, 2.0], [none, none])
   tracks.add_step(20.0, [3.0, 4.0], [from(1), none])
   tracks.add_step(30.0, [5.0, 6.0], [from(1), from(0)])
