@@ -1,12 +1,16 @@
-// Follows a drivetrain's vibration modes across running speeds by comparing their shapes.
+// Follows a drivetrain's vibration modes across running speeds by comparing their shapes, and finds
+// the speeds at which rotation or gear meshing could excite them.
 
 pub module
 
+import ./src/crossings
 import ./src/linking { Score }
 import ./src/problem
 import ./src/shapes { Shapes, Weights }
 import ./src/tracks { Origin, Tracks }
 
+pub type Crossing = crossings.Crossing
+pub type Excitation = crossings.Excitation
 pub type Mode = shapes.Mode
 pub type Problem = problem.Problem
 pub type Track = tracks.Track
@@ -77,6 +81,12 @@ pub fn Tracker.tracks(self) -> [Track] { @history.all }
 // Item [step][mode] is the place in `tracks` of that mode's track. Steps count the speeds that
 // were added, from 0.
 pub fn Tracker.track_numbers(self) -> [List<Size>] { @history.owners }
+
+// Finds where the tracks so far meet the excitations, slowest first. A track's frequency is taken
+// to change in a straight line from one speed to the next, and isn't extended past its ends.
+pub fn Tracker.crossings(self, excitations: [Excitation]) -> List<Crossing> fails Problem {
+  crossings.find(@tracks(), excitations, top_rpm: @latest?.rpm else 0.0)
+}
 
 // Compares every shape with every shape. Item [i][j] is the weighted modal assurance criterion of
 // before[i] and after[j], which is 1 for the same pattern and 0 for unrelated ones:

@@ -1,4 +1,4 @@
-// Why input was refused. Modes and points are numbered from 0, by their places in the input.
+// Why input was refused. Modes, points and excitations are numbered by their places, from 0.
 pub type Problem =
   | bad_weight(point: Size)
   | no_weight
@@ -9,6 +9,7 @@ pub type Problem =
   | wrong_size(mode: Size, found: Size, expected: Size)
   | bad_movement(mode: Size, point: Size)
   | no_movement(mode: Size)
+  | bad_excitation(excitation: Size)
 
 pub Problem is Shown {
   fn text(self) -> Text {
@@ -22,6 +23,7 @@ pub Problem is Shown {
       :wrong_size(mode, found, expected) => "mode {mode} has {found} points, and not {expected}"
       :bad_movement(mode, point) => "the movement of mode {mode} at point {point} isn't finite"
       :no_movement(mode) => "mode {mode} doesn't move at any point that has weight"
+      :bad_excitation(excitation) => "excitation {excitation} has no positive, finite frequency"
     }
   }
 }

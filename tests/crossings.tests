@@ -1,0 +1,100 @@
+import campbell { Crossing, Excitation, Tracker }
+import ./samples { mode }
+
+// One track, at 0, 60, 120 rpm and so on. At step n, the reference shaft turns n times a second.
+fn one_track(frequencies: [F64]) -> Tracker {
+  var tracker = Tracker.new([1.0])
+  for step, hertz in frequencies { tracker.add(60.0 * F64(step), [mode(hertz, [1.0])]) }
+  tracker
+}
+
+fn speeds(frequencies: [F64]) -> List<F64> {
+  one_track(frequencies).crossings([Excitation.rotation("rotor")]).map(crossing => crossing.rpm)
+}
+
+test "a track may cross in either direction, and more than once" {
+  expect speeds([0.25, 0.25]) == [15.0]
+  expect speeds([0.5, 0.5, 2.5]) == [30.0, 90.0]
+}
+
+test "a meeting right at one of the speeds is reported once" {
+  expect speeds([1.0, 1.0, 1.0]) == [60.0]
+  expect speeds([1.0, 1.0, 3.0]) == [60.0]
+  expect speeds([1.0, 1.0]) == [60.0]
+  expect speeds([0.0]) == [0.0]
+  expect speeds([5.0, 1.0, 2.0]) == [60.0, 120.0]
+}
+
+test "a track that stays clear has no crossings" {
+  expect speeds([9.0, 9.0]) == []
+  expect speeds([]) == []
+}
+
+test "modes that trade places are crossed where they really are" {
+  var tracker = Tracker.new([1.0, 1.0])
+  tracker.add(6.0, [mode(15.0, [1.0, 0.0]), mode(25.0, [0.0, 1.0])])
+  tracker.add(18.0, [mode(15.0, [0.0, 1.0]), mode(15.0, [1.0, 0.0])])
+  expect tracker.crossings([Excitation.rotation("rotor"), Excitation.gear_mesh("ring", 100)]) == [
+    Crossing { track: 0, excitation: 1, rpm: 9.0, hertz: 15.0 },
+    Crossing { track: 1, excitation: 1, rpm: 12.0, hertz: 20.0 },
+  ]
+}
+
+test "no crossing is made up between the end of one track and the start of another" {
+  var tracker = Tracker.new([1.0, 1.0])
+  tracker.add(60.0, [mode(1.5, [1.0, 0.0])])
+  tracker.add(120.0, [mode(1.5, [0.0, 1.0])])
+  expect tracker.crossings([Excitation.rotation("rotor")]) == []
+}
+
+test "excitations follow their shafts and teeth" {
+  expect Excitation.rotation("generator", -100.0).hertz_at(15.0) == 25.0
+  expect Excitation.gear_mesh("pinion", 20, each(100.0, -100.0)).hertz_at(15.0) == 500.0
+  expect Excitation.rotation("rotor").harmonic(3) == Excitation { name: "rotor x3", order: 3.0 }
+}
+
+test "an excitation with no usable frequency is refused" {
+  bad = Excitation { name: "bad", order: each(0.0, -1.0, F64.nan(), F64.infinity(), 1e308) }
+  expect one_track([1.0, 1.0]).crossings([Excitation.rotation("rotor"), bad]) fails :bad_excitation(
+    1
+  )
+}
+
+test "extreme frequencies still cross between their speeds" {
+  expect speeds([F64.max_value(), 0.0]) == [60.0]
+  expect speeds([5e-324, 0.0]) == [0.0]
+}
+
+type Hertz = Int where 0 <= it <= 12
+type Frequencies = List<Hertz> where 2 <= it.size <= 8
+
+// The frequency of one_track's track at any speed in its range.
+fn hertz_along(frequencies: [F64], rpm: F64) -> F64 {
+  step = (rpm / 60.0).floor().to_int_clamped(0, frequencies.size - 2)
+  frequencies[step] + (rpm / 60.0 - F64(step)) * (frequencies[step + 1] - frequencies[step])
+}
+
+test "each crossing is on both lines, and a scan of the speeds finds no other" (
+  drawn: Frequencies,
+) {
+  frequencies = drawn.map(hertz => F64(hertz))
+  found =
+    one_track(frequencies).crossings([1, 2, 3].map(teeth => Excitation.gear_mesh("gear", teeth)))
+  for at, crossing in found {
+    expect crossing.hertz.is_near(hertz_along(frequencies, crossing.rpm), 1e-9)
+    expect crossing.hertz.is_near(F64(crossing.excitation + 1) * crossing.rpm / 60.0, 1e-9)
+    expect found[..at].all(earlier => earlier.rpm <= crossing.rpm and earlier != crossing)
+  }
+
+  for teeth in 1..=3 {
+    for rpm in 0..60 * (frequencies.size - 1) {
+      gaps =
+        [F64(rpm), F64(rpm + 1)].map(at => hertz_along(frequencies, at) - F64(teeth) * at / 60.0)
+      if gaps[0] * gaps[1] <= 0.0 and not gaps[0].is_near(gaps[1], 1e-9) {
+        expect found.any(
+          each => each.excitation == teeth - 1 and each.rpm.is_near(F64(rpm) + 0.5, 0.501)
+        )
+      }
+    }
+  }
+}
