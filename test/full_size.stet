@@ -1,0 +1,49 @@
+// Runs the package at real sizes, as a built program that has all the cores.
+
+import campbell { Mode, Tracker, similarities, tolerance }
+import random { Rng }
+import ../tests/plain
+import ../tests/samples { disturbed, random_modes, random_weights, scaled }
+
+fn main() {
+  var rng = random.new(1)
+  check_similarities(edit rng, mode_count: 50, point_count: 10_001)
+  check_similarities(edit rng, mode_count: 3, point_count: 1_000_000)
+  check_shuffled_sweep(edit rng, speed_count: 20, mode_count: 100, point_count: 10_000)
+}
+
+fn check_similarities(edit rng: Rng, mode_count: Size, point_count: Size) {
+  weights = random_weights(edit rng, point_count)
+  before = random_modes(edit rng, mode_count, point_count)
+  after = before.map(mode => disturbed(edit rng, mode, rng.float()))
+  found = similarities(before, after, weights)
+
+  var worst = 0.0
+  for i, a in before {
+    for j, b in after {
+      error = (found[i][j] - plain.similarity(a.shape, b.shape, weights)).abs()
+      if not (error <= tolerance) { panic("a similarity is outside the tolerance") }
+      worst = max(worst, error)
+    }
+  }
+
+  Console.print("{point_count} points: the largest difference is {worst}")
+}
+
+// Each mode keeps its frequency, which says which one it is, however it's shuffled and scaled.
+fn check_shuffled_sweep(edit rng: Rng, speed_count: Size, mode_count: Size, point_count: Size) {
+  var tracker = Tracker.new(random_weights(edit rng, point_count))
+  var modes = random_modes(edit rng, mode_count, point_count)
+  for step in 0..speed_count {
+    modes = modes.map(mode => disturbed(edit rng, mode, 0.2))
+    rng.shuffle(edit modes)
+    tracker.add(F64(step), modes.map(mode => scaled(mode, 1e6 * rng.normal())))
+  }
+
+  if tracker.tracks().size != mode_count { panic("a track was broken") }
+  for track in tracker.tracks() {
+    if track.points.any(point => point.hertz != track.points[0].hertz) {
+      panic("a track changed modes")
+    }
+  }
+}
