@@ -54,6 +54,7 @@ pub fn Shapes.new(modes: [Mode], weights: Weights) -> Shapes fails Problem {
 
 // Item [i][j] is the similarity of shape i here to shape j of `next`, from 0 to 1.
 pub fn Shapes.similarities(self, next: Shapes) -> List<List<F64>> {
+  // allow(slow-guard): It reads each panel's size, and none of its rows.
   tiles = panels.dot_products(@panels, next.panels, @point_count)
   List.filled_by(@squared_lengths.size, i => {
     List.filled_by(next.squared_lengths.size, j => {
