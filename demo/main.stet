@@ -1,0 +1,60 @@
+// Follows a made-up drivetrain from 6 to 16 rpm of its rotor. To use your own, replace `solve`.
+
+import campbell { Excitation, Mode, Track, TrackPoint, Tracker }
+import math { pi }
+
+const point_count = 3000
+
+fn main() {
+  // Each point's inertia. The rotor's end is the heavier.
+  inertias = List.filled_by(point_count, point => 2.0 - position(point))
+
+  var tracker = Tracker.new(inertias)
+  for rpm in 6..=16 { tracker.add(F64(rpm), solve(F64(rpm))) }
+  for number, track in tracker.tracks() { Console.print("track {number}: {describe(track)}") }
+
+  excitations = [
+    Excitation.rotation("rotor").harmonic(3),
+    Excitation.rotation("generator", shaft_ratio: 97.0),
+    Excitation.gear_mesh("ring gear", teeth: 99),
+    Excitation.gear_mesh("fast pinion", teeth: 22, shaft_ratio: 97.0),
+  ]
+
+  for crossing in tracker.crossings(excitations) {
+    name = excitations[crossing.excitation].name
+    place = "{crossing.rpm.to_fixed(2)} rpm, {crossing.hertz.to_fixed(1)} Hz"
+    Console.print("{name} crosses track {crossing.track} at {place}")
+  }
+}
+
+// Stands in for a finite-element solver. Like one, it lists modes by frequency, and gives their
+// shapes an arbitrary scale and sign.
+fn solve(rpm: F64) -> List<Mode> {
+  scale = (5.0 * rpm).cos()
+  modes = [
+    wave(1, 14.0 + 0.1 * rpm, scale),
+    wave(2, 240.0 + 6.0 * rpm, scale),
+    wave(3, 335.0 - 3.0 * rpm, scale),
+
+    // Only four modes are kept, and at 13 rpm another takes the fourth place.
+    if rpm < 13.0 { wave(4, 550.0 + 4.0 * rpm, scale) } else { wave(5, 600.0, scale) },
+  ]
+
+  modes.sorted_by(mode => mode.hertz)
+}
+
+// A shaft's twist that passes through zero at this many nodes.
+fn wave(nodes: Int, hertz: F64, scale: F64) -> Mode {
+  shape = List.filled_by(point_count, point => scale * (F64(nodes) * pi * position(point)).cos())
+  Mode { hertz, shape }
+}
+
+fn position(point: Int) -> F64 { F64(point) / F64(point_count - 1) }
+
+fn describe(track: Track) -> Text {
+  "{describe_point(track.points[0])} to {describe_point(track.points[track.points.size - 1])}"
+}
+
+fn describe_point(point: TrackPoint) -> Text {
+  "{point.hertz.to_fixed(1)} Hz (mode {point.mode} at {point.rpm} rpm)"
+}
