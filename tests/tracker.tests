@@ -1,4 +1,4 @@
-import campbell { Mode, Tracker }
+import campbell { Tracker }
 import ./samples { mode }
 
 fn frequencies(tracker: Tracker) -> List<List<F64>> {
