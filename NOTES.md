@@ -13,3 +13,11 @@
 4. Every similarity is within 1e-10 of what the plain formula gives.
 5. No crossing along a track is missed, counted twice or made up.
 6. Bad data is refused with a reason, and leaves my tracks as they were.
+
+## Other rules
+- Between equally similar pairs, the nearer in frequency is linked, and then the one whose modes come first in their lists.
+- A match that's exactly on the threshold is good enough. A threshold of 0 links every mode that it can.
+- A track that has ended never resumes, so a mode that's missing at one speed comes back as a new track.
+- A track that meets an excitation exactly at a supplied speed has one crossing there, even if it only touches. One that runs along the line has a crossing at each of those speeds.
+- Speeds and frequencies may be 0, so a 0 Hz mode at a standstill crosses every excitation there.
+- A shape is refused if it doesn't move at any point that has weight, or if any of its movements isn't finite, even at a point with no weight.
