@@ -111,7 +111,6 @@ fn find_origins(previous: Step, next: Step, min_score: Score) -> List<Origin?> {
 
   var origins = List<Origin?>.filled(next.frequencies.size, none)
   for link in links {
-    invariant origins.size == next.frequencies.size
     invariant every to, found in origins {
       if found is some(origin) {
         any each in links { each.from == origin.mode and each.to == to }

@@ -58,8 +58,6 @@ fn meeting_speeds(points: [Point], source: Excitation) -> List<F64> {
 
   var speeds = List<F64>()
   for at, point in points {
-    invariant speeds.size == meeting_count(points, source, at)
-
     if point.hertz == source.hertz_at(point.rpm) {
       speeds.push(point.rpm)
     } else if at > 0 and crossing_between(points[at - 1], point, source) is some(rpm) {

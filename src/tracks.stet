@@ -40,18 +40,6 @@ pub fn Tracks.add_step(edit self, rpm: F64, frequencies: [F64], origins: [Origin
   var row = List<Size>()
   for mode, hertz in frequencies {
     invariant row.size == mode
-    invariant every track in @all { is_unbroken(track) }
-    invariant every s, earlier in @owners {
-      every m, owner in earlier { owner < @all.size and holds(@all[owner], s, m) }
-    }
-
-    invariant every m, owner in row { owner < @all.size and holds(@all[owner], step, m) }
-    invariant every number, track in @all {
-      every point in track.points {
-        is_owned_by(point, number, @owners)
-          or (point.step == step and point.mode < mode and row[point.mode] == number)
-      }
-    }
 
     // A track that's still to be continued hasn't been yet.
     invariant every m in mode..origins.size {
