@@ -1,9 +1,13 @@
-import arrays
 import random
 
 // Small whole numbers add up exactly in any order, so these tests need no tolerance.
 fn whole_panel(edit rng: random.Rng, point_count: Size) -> Panel {
-  List.filled_by(point_count, _ => arrays.map([0; lanes], _ => F64(rng.between(-9, 9))))
+  var panel = List.filled(point_count, [0.0; lanes])
+  for edit row in panel {
+    for edit value in row { value = F64(rng.between(-9, 9)) }
+  }
+
+  panel
 }
 
 fn plain_dot(a: Panel, i: Size, b: Panel, j: Size) -> F64 {

@@ -1,6 +1,5 @@
 // Checks shapes and weights, and measures how alike two shapes are.
 
-import arrays
 import parallel
 import ./panels { Panel, Row, lanes }
 import ./problem { Problem }
@@ -100,10 +99,11 @@ fn weighted_near_one(shape: [F64], roots: [F64]) -> List<F64>? {
   products.map(((fraction, exponent)) => fraction.ldexp(exponent - largest))
 }
 
-// Weights the shapes and puts them side by side. Spare lanes repeat the last shape.
+// Weights the shapes and puts them side by side. Spare lanes repeat the first shape.
 simd fn interleave(modes: [Mode], roots: [F64]) -> Panel {
-  shapes: [[F64]; lanes] =
-    arrays.filled_by(lane => modes[min(lane, modes.size - 1)].shape[..roots.size])
+  var shapes = [modes[0].shape[..roots.size]; lanes]
+  for lane, mode in modes { shapes[lane] = mode.shape[..roots.size] }
+
   var panel = Panel()
   panel.reserve(roots.size)
   for point, root in roots {
