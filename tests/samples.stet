@@ -10,9 +10,13 @@ pub fn random_weights(edit rng: Rng, point_count: Size) -> List<F64> {
   List.filled_by(point_count, _ => F64(10).pow(6.0 * rng.float() - 3.0))
 }
 
+pub fn random_shape(edit rng: Rng, point_count: Size) -> List<F64> {
+  List.filled_by(point_count, _ => rng.float() - 0.5)
+}
+
 pub fn random_modes(edit rng: Rng, count: Size, point_count: Size) -> List<Mode> {
   List.filled_by(count, _ => {
-    Mode { hertz: 500.0 * rng.float(), shape: List.filled_by(point_count, _ => rng.float() - 0.5) }
+    Mode { hertz: 500.0 * rng.float(), shape: random_shape(edit rng, point_count) }
   })
 }
 
