@@ -6,7 +6,7 @@ pub module
 import ./src/crossings
 import ./src/linking { Score }
 import ./src/problem
-import ./src/shapes { Shapes, Weights }
+import ./src/shapes { Shape, Weights }
 import ./src/tracks { Origin, Tracks }
 
 pub type Crossing = crossings.Crossing
@@ -19,12 +19,18 @@ pub type TrackPoint = tracks.Point
 // The most that a similarity differs from what its formula gives.
 pub const tolerance = 1e-10
 
-// Builds tracks from one speed at a time. It keeps only the latest speed's shapes, so a sweep
-// doesn't have to fit in memory.
-pub type Tracker { weights: Weights, min_score: Score, latest: Step?, history: Tracks }
+// Builds tracks from one speed at a time. It keeps only the latest speed's shapes, and `spare`
+// room for the next one's, so a sweep doesn't have to fit in memory.
+pub type Tracker {
+  weights: Weights,
+  min_score: Score,
+  latest: Step?,
+  history: Tracks,
+  spare: List<Shape> = [],
+}
   claim @history.last_mode_count() == if @latest is some(step) { step.frequencies.size } else { 0 }
 
-type Step { rpm: F64, frequencies: List<F64>, shapes: Shapes }
+type Step { rpm: F64, frequencies: List<F64>, shapes: List<Shape> }
 
 // Takes a weight for each point, as `similarities` does. A track ends where its best free match is
 // less similar than `min_similarity`.
@@ -43,7 +49,7 @@ pub fn Tracker.new(weights: [F64], min_similarity: F64 = 0.8) -> Tracker fails P
 // Adds the modes at a speed, which has to be higher than the last. They may come in any order, and
 // there may be more or fewer than before.
 pub fn Tracker.add(edit self, rpm: F64, modes: [Mode]) fails Problem {
-  claim if fails { identical(self, old self) }
+  claim if fails { identical(self, Tracker { ..old self, spare: @spare }) }
 
   // Every new mode gets a track, and the earlier ones keep theirs.
   spec earlier = (old self).track_numbers()
@@ -62,7 +68,7 @@ pub fn Tracker.add(edit self, rpm: F64, modes: [Mode]) fails Problem {
   step = Step {
     rpm,
     frequencies: modes.map(mode => mode.hertz),
-    shapes: Shapes.new(modes, @weights),
+    shapes: shapes.prepare(modes, @weights, @spare.take()),
   }
 
   origins = if @latest is some(previous) {
@@ -72,7 +78,7 @@ pub fn Tracker.add(edit self, rpm: F64, modes: [Mode]) fails Problem {
   }
 
   @history.add_step(rpm, step.frequencies, origins)
-  @latest = step
+  if replace(edit @latest, step) is some(previous) { @spare = previous.shapes }
 }
 
 // The tracks so far, in order of the speed and then the mode that each began with.
@@ -97,7 +103,7 @@ pub fn Tracker.crossings(self, excitations: [Excitation]) -> List<Crossing> fail
 pub fn similarities(before: [Mode], after: [Mode], weights: [F64]) -> List<List<F64>>
     fails Problem {
   checked = Weights.new(weights)
-  Shapes.new(before, checked).similarities(Shapes.new(after, checked))
+  shapes.similarities(shapes.prepare(before, checked), shapes.prepare(after, checked))
 }
 
 // Says which of the previous step's modes, if any, each of the next step's carries on from.
@@ -105,7 +111,7 @@ fn find_origins(previous: Step, next: Step, min_score: Score) -> List<Origin?> {
   claim result.size == next.frequencies.size
   claim tracks.are_distinct_modes(result, previous.frequencies.size)
 
-  matrix = previous.shapes.similarities(next.shapes)
+  matrix = shapes.similarities(previous.shapes, next.shapes)
   pairs = linking.all_pairs(matrix, previous.frequencies, next.frequencies)
   links = linking.choose(pairs, min_score)
 

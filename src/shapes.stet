@@ -1,13 +1,15 @@
 // Checks shapes and weights, and measures how alike two shapes are.
 
-import parallel
-import ./panels { Panel, Row, lanes }
 import ./problem { Problem }
+import ./vectors { Vector, lanes }
 
 // A similarity multiplies two squared lengths. Between these limits, that can't overflow or lose
 // digits to underflow. A shape outside them is rescaled.
 const min_safe_square = 1e-100
 const max_safe_square = 1e100
+
+// The fewest movements that are worth handing to another core.
+const min_job_size = 8192
 
 // One natural way of vibrating, at one speed. The shape has the movement at each point, in any
 // scale and with either sign.
@@ -26,62 +28,56 @@ pub fn Weights.new(weights: [F64]) -> Weights fails Problem {
   Weights { roots: weights.map(weight => weight.sqrt()) }
 }
 
-// The shapes at one speed, checked and weighted. Mode m is in lane m % 8 of panel m / 8, and the
-// last panel's spare lanes are ignored.
-pub type Shapes { point_count: Size, panels: List<Panel>, squared_lengths: List<F64> }
+// A shape that has been checked and weighted.
+pub type Shape { vector: Vector = [], squared_length: F64 = 0.0 }
 
-pub fn Shapes.new(modes: [Mode], weights: Weights) -> Shapes fails Problem {
+// Checks and weights the modes' shapes. The result is written over `spare`, since allocating its
+// memory afresh takes as long as filling it.
+pub fn prepare(modes: [Mode], weights: Weights, take spare: List<Shape> = []) -> List<Shape>
+    fails Problem {
   point_count = weights.roots.size
   if modes.find_where(mode => mode.shape.size != point_count) is some(index) {
     fail :wrong_size(index, modes[index].shape.size, point_count)
   }
 
-  packed = parallel.filled_by(modes.size.ceil_div(lanes), number => {
-    first = number * lanes
-    pack(modes[first..].first_items(lanes), first, weights.roots)
+  spare.truncate(modes.size)
+  spare.grow_to(modes.size, Shape {})
+  spare.parallel_chunks(min_job_size.ceil_div(point_count), (first, edit job) => {
+    for at, edit shape in job { shape.load(modes[first + at].shape, first + at, weights) }
   })
 
-  var shapes = Shapes { point_count, panels: [], squared_lengths: [] }
-  for (panel, squares) in take packed {
-    shapes.panels.push(panel)
-    shapes.squared_lengths.extend(squares)
-  }
-
-  shapes.squared_lengths.truncate(modes.size)
-  shapes
+  spare
 }
 
-// Item [i][j] is the similarity of shape i here to shape j of `next`, from 0 to 1.
-pub fn Shapes.similarities(self, next: Shapes) -> List<List<F64>> {
-  // allow(slow-guard): It reads each panel's size, and none of its rows.
-  tiles = panels.dot_products(@panels, next.panels, @point_count)
-  List.filled_by(@squared_lengths.size, i => {
-    List.filled_by(next.squared_lengths.size, j => {
-      dot = tiles[i / lanes * next.panels.size + j / lanes][i % lanes][j % lanes]
-
-      // Rounding can take parallel shapes just over 1.
-      min(dot * dot / (@squared_lengths[i] * next.squared_lengths[j]), 1.0)
-    })
-  })
-}
-
-// Returns the panel of up to eight modes, whose numbers start at `first`, and its squared lengths.
-fn pack(modes: [Mode], first: Size, roots: [F64]) -> (Panel, Row) fails Problem {
-  var panel = interleave(modes, roots)
-  var squares = panels.squared_lengths(panel)
-  for lane, mode in modes {
-    // A bad or extreme shape shows in its length, so an ordinary one needs no second look.
-    if min_safe_square <= squares[lane] <= max_safe_square { continue }
-    if mode.shape.find_where(movement => not movement.is_finite()) is some(point) {
-      fail :bad_movement(first + lane, point)
-    }
-
-    weighted = weighted_near_one(mode.shape, roots) else fail :no_movement(first + lane)
-    for point, value in weighted { panel[point][lane] = value }
-    squares = panels.squared_lengths(panel)
+// Item [i][j] is the similarity of before[i] to after[j], from 0 to 1.
+pub fn similarities(before: [Shape], after: [Shape]) -> List<List<F64>> {
+  row_count = before.first()?.vector.size else 0
+  var matrix =
+    vectors.dot_products(before.map(a => a.vector[..]), after.map(b => b.vector[..]), row_count)
+  for i, edit row in matrix {
+    for j, edit value in row { value = similarity(before[i], after[j], dot: value) }
   }
 
-  (panel, squares)
+  matrix
+}
+
+fn similarity(a: Shape, b: Shape, dot: F64) -> F64 {
+  // Rounding can take parallel shapes just over 1.
+  min(dot * dot / (a.squared_length * b.squared_length), 1.0)
+}
+
+fn Shape.load(edit self, movements: [F64], mode: Size, weights: Weights) fails Problem {
+  @vector.grow_to(movements.size.ceil_div(lanes), [0.0; lanes])
+  @squared_length = vectors.weigh(movements, weights.roots, edit @vector)
+
+  // A bad or extreme shape shows in its length, so an ordinary one needs no second look.
+  if min_safe_square <= @squared_length <= max_safe_square { return }
+  if movements.find_where(movement => not movement.is_finite()) is some(point) {
+    fail :bad_movement(mode, point)
+  }
+
+  weighted = weighted_near_one(movements, weights.roots) else fail :no_movement(mode)
+  @squared_length = vectors.weigh(weighted, List.filled(weighted.size, 1.0), edit @vector)
 }
 
 // Weights a shape, and scales it by a power of two so that its largest value is near 1. Exponents
@@ -97,20 +93,4 @@ fn weighted_near_one(shape: [F64], roots: [F64]) -> List<F64>? {
   nonzero = products.filter(((fraction, _)) => fraction != 0.0)
   largest = try nonzero.map(((_, exponent)) => exponent).max()
   products.map(((fraction, exponent)) => fraction.ldexp(exponent - largest))
-}
-
-// Weights the shapes and puts them side by side. Spare lanes repeat the first shape.
-simd fn interleave(modes: [Mode], roots: [F64]) -> Panel {
-  var shapes = [modes[0].shape[..roots.size]; lanes]
-  for lane, mode in modes { shapes[lane] = mode.shape[..roots.size] }
-
-  var panel = Panel()
-  panel.reserve(roots.size)
-  for point, root in roots {
-    var row = [0.0; lanes]
-    for lane in 0..lanes { row[lane] = shapes[lane][point] * root }
-    panel.push(row)
-  }
-
-  panel
 }
