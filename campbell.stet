@@ -5,8 +5,9 @@ pub module
 
 import ./src/crossings
 import ./src/linking { Score }
+import ./src/matching { Profile }
 import ./src/problem
-import ./src/shapes { Shape, Weights }
+import ./src/shapes { Weights }
 import ./src/tracks { Origin, Tracks }
 
 pub type Crossing = crossings.Crossing
@@ -23,14 +24,15 @@ pub const tolerance = 1e-10
 // room for the next one's, so a sweep doesn't have to fit in memory.
 pub type Tracker {
   weights: Weights,
+  sketch_points: List<Size>,
   min_score: Score,
   latest: Step?,
   history: Tracks,
-  spare: List<Shape> = [],
+  spare: List<Profile> = [],
 }
   claim @history.last_mode_count() == if @latest is some(step) { step.frequencies.size } else { 0 }
 
-type Step { rpm: F64, frequencies: List<F64>, shapes: List<Shape> }
+type Step { rpm: F64, frequencies: List<F64>, profiles: List<Profile> }
 
 // Takes a weight for each point, as `similarities` does. A track ends where its best free match is
 // less similar than `min_similarity`.
@@ -38,8 +40,10 @@ pub fn Tracker.new(weights: [F64], min_similarity: F64 = 0.8) -> Tracker fails P
   claim if succeeds { result.track_numbers().is_empty() }
 
   if not (0.0 <= min_similarity <= 1.0) { fail :bad_threshold }
+  checked = Weights.new(weights)
   Tracker {
-    weights: Weights.new(weights),
+    sketch_points: matching.sketch_points(checked),
+    weights: checked,
     min_score: linking.score(min_similarity),
     latest: none,
     history: Tracks.new(),
@@ -65,10 +69,11 @@ pub fn Tracker.add(edit self, rpm: F64, modes: [Mode]) fails Problem {
     fail :bad_frequency(index)
   }
 
+  before: [Profile] = if @latest is some(previous) { previous.profiles[..] } else { [] }
   step = Step {
     rpm,
     frequencies: modes.map(mode => mode.hertz),
-    shapes: shapes.prepare(modes, @weights, @spare.take()),
+    profiles: matching.profiles(modes, @weights, @sketch_points, before, @spare.take()),
   }
 
   origins = if @latest is some(previous) {
@@ -78,7 +83,7 @@ pub fn Tracker.add(edit self, rpm: F64, modes: [Mode]) fails Problem {
   }
 
   @history.add_step(rpm, step.frequencies, origins)
-  if replace(edit @latest, step) is some(previous) { @spare = previous.shapes }
+  if replace(edit @latest, step) is some(previous) { @spare = previous.profiles }
 }
 
 // The tracks so far, in order of the speed and then the mode that each began with.
@@ -103,7 +108,8 @@ pub fn Tracker.crossings(self, excitations: [Excitation]) -> List<Crossing> fail
 pub fn similarities(before: [Mode], after: [Mode], weights: [F64]) -> List<List<F64>>
     fails Problem {
   checked = Weights.new(weights)
-  shapes.similarities(shapes.prepare(before, checked), shapes.prepare(after, checked))
+  (left, right) = (shapes.prepare(before, checked), shapes.prepare(after, checked))
+  shapes.similarities(left.map(shape => shape.view()), right.map(shape => shape.view()))
 }
 
 // Says which of the previous step's modes, if any, each of the next step's carries on from.
@@ -111,8 +117,12 @@ fn find_origins(previous: Step, next: Step, min_score: Score) -> List<Origin?> {
   claim result.size == next.frequencies.size
   claim tracks.are_distinct_modes(result, previous.frequencies.size)
 
-  matrix = shapes.similarities(previous.shapes, next.shapes)
-  pairs = linking.all_pairs(matrix, previous.frequencies, next.frequencies)
+  matches = matching.contenders(
+    previous.profiles,
+    next.profiles,
+    similarity => linking.score(similarity) >= min_score,
+  )
+  pairs = linking.scored_pairs(matches, previous.frequencies, next.frequencies)
   links = linking.choose(pairs, min_score)
 
   var origins = List<Origin?>.filled(next.frequencies.size, none)
@@ -123,7 +133,7 @@ fn find_origins(previous: Step, next: Step, min_score: Score) -> List<Origin?> {
       }
     }
 
-    origins[link.to] = Origin { mode: link.from, similarity: matrix[link.from][link.to] }
+    origins[link.to] = Origin { mode: link.from, similarity: link.similarity }
   }
 
   origins

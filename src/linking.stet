@@ -1,5 +1,7 @@
 // Decides which mode at one speed becomes which mode at the next.
 
+import ./matching { Match }
+
 // A similarity in whole millionths. Rescaling a shape moves its similarities by a few roundings,
 // which mustn't break a tie or tip a match under the threshold, so links are decided on scores.
 pub type Score = Int where 0 <= it <= 1_000_000
@@ -15,18 +17,16 @@ pub fn score(similarity: F64) -> Score {
 }
 
 // A mode at one speed, a mode at the next, and how alike they are.
-pub data Pair { from: Size, to: Size, score: Score, hertz_apart: F64 }
+pub data Pair { from: Size, to: Size, similarity: F64, score: Score, hertz_apart: F64 }
 
-// Lists every pair. Item [i][j] of `similarities` is for hertz_before[i] and hertz_after[j].
-pub fn all_pairs(similarities: [List<F64>], hertz_before: [F64], hertz_after: [F64]) -> List<Pair> {
+// Adds what links are decided on to each match, given the frequencies at the two speeds.
+pub fn scored_pairs(matches: [Match], hertz_before: [F64], hertz_after: [F64]) -> List<Pair> {
   claim every pair in result { pair.from < hertz_before.size }
 
   var pairs = List<Pair>()
-  for from, row in similarities {
-    for to, similarity in row {
-      hertz_apart = (hertz_after[to] - hertz_before[from]).abs()
-      pairs.push(Pair { from, to, score: score(similarity), hertz_apart })
-    }
+  for Match { from, to, similarity } in matches {
+    hertz_apart = (hertz_after[to] - hertz_before[from]).abs()
+    pairs.push(Pair { from, to, similarity, score: score(similarity), hertz_apart })
   }
 
   pairs

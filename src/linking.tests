@@ -1,5 +1,10 @@
 fn linked(similarities: [List<F64>], before: [F64], after: [F64]) -> List<(Int, Int)> {
-  choose(all_pairs(similarities, before, after), score(0.8))
+  var matches = List<Match>()
+  for from, row in similarities {
+    for to, similarity in row { matches.push(Match { from, to, similarity }) }
+  }
+
+  choose(scored_pairs(matches, before, after), score(0.8))
     .map(link => (Int(link.from), Int(link.to)))
 }
 

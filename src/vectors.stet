@@ -23,39 +23,52 @@ const max_parts = 16
 // The fewest products of rows that are worth handing to another core.
 const min_part_work = 16_384
 
+// How far ahead to ask for rows that have to come from memory.
+const prefetch_rows = 32
+
 // Eight points in a row.
 pub type Row = [F64; lanes]
 
 // A value for each point. The last row's spare lanes are zero.
 pub type Vector = List<Row>
 
-// Sets `out` to the products of `shape` and `roots`, and returns its squared length.
-pub simd fn weigh(shape: [F64], roots: [F64], edit out: [Row]) -> F64 {
+// Sets `out` to the products of `shape` and `roots`. Returns its dot products with itself and with
+// `partner`, which may be empty.
+pub simd fn weigh(shape: [F64], roots: [F64], partner: [Row], edit out: [Row]) -> (F64, F64) {
   require roots.size == shape.size, out.size == shape.size.ceil_div(lanes)
 
-  var square = 0.0
+  full_rows = shape.size / lanes
+  var square = 0.0, dot = 0.0
   for from in 0..out.size by block_size {
-    var squares = [0.0; lanes]
-    for at in from..min(from + block_size, out.size) {
-      row = weighted_row(shape, roots, at * lanes)
-      for k in 0..lanes { squares[k] = row[k].mul_add(row[k], squares[k]) }
+    to = min(from + block_size, out.size)
+    var squares = [0.0; lanes], dots = [0.0; lanes]
+    for at in from..min(to, full_rows) {
+      shape.prefetch((at + prefetch_rows) * lanes)
+      partner.prefetch(at + prefetch_rows)
+      out.prefetch(at + prefetch_rows)
+
+      var row = [0.0; lanes]
+      for k in 0..lanes { row[k] = shape[at * lanes + k] * roots[at * lanes + k] }
+      add_products(edit squares, row, row)
+      if at < partner.size { add_products(edit dots, row, partner[at]) }
       out[at] = row
     }
 
+    if to > full_rows {
+      row = short_row(shape[full_rows * lanes..], roots[full_rows * lanes..])
+      add_products(edit squares, row, row)
+      if full_rows < partner.size { add_products(edit dots, row, partner[full_rows]) }
+      out[full_rows] = row
+    }
+
     square += total(squares)
+    dot += total(dots)
   }
 
-  square
+  (square, dot)
 }
 
-inline fn weighted_row(shape: [F64], roots: [F64], first: Size) -> Row {
-  var row = [0.0; lanes]
-  if first + lanes > shape.size { return last_weighted_row(shape[first..], roots[first..]) }
-  for k in 0..lanes { row[k] = shape[first + k] * roots[first + k] }
-  row
-}
-
-fn last_weighted_row(shape: [F64], roots: [F64]) -> Row {
+fn short_row(shape: [F64], roots: [F64]) -> Row {
   var row = [0.0; lanes]
   for k, movement in shape { row[k] = movement * roots[k] }
   row
@@ -112,13 +125,15 @@ inline fn multiply(a0: [Row], a1: [Row], a2: [Row], a3: [Row], b0: [Row], b1: [R
     a = [a0[at], a1[at], a2[at], a3[at]]
     b = [b0[at], b1[at]]
     for n in 0..lanes {
-      for k in 0..lanes {
-        sums[n][k] = a[n / tile_width][k].mul_add(b[n % tile_width][k], sums[n][k])
-      }
+      add_products(edit sums[n], a[n / tile_width], b[n % tile_width])
     }
   }
 
   totals(sums)
+}
+
+inline fn add_products(edit sums: Row, a: Row, b: Row) {
+  for k in 0..lanes { sums[k] = a[k].mul_add(b[k], sums[k]) }
 }
 
 inline fn add_row(edit sum: Row, row: Row) {

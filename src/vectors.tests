@@ -30,16 +30,18 @@ test "every pair of vectors is multiplied over every point" {
     == left.map(a => right.map(b => plain_dot(a, b)))
 }
 
-test "weighing fills every lane, and gives the vector's dot product with itself" {
+test "weighing fills every lane, and gives the vector's dot products with itself and a partner" {
   point_count = each(1, lanes, block_points, 2 * block_points + 1)
   var rng = random.new(2)
   shape = whole_numbers(edit rng, point_count)
   roots = whole_numbers(edit rng, point_count)
+  partner = vector_of(whole_numbers(edit rng, point_count))
 
   var out = List.filled(point_count.ceil_div(lanes), [F64.nan(); lanes])
-  square = weigh(shape, roots, edit out)
+  (square, dot) = weigh(shape, roots, partner, edit out)
   expect out == vector_of(List.filled_by(point_count, at => shape[at] * roots[at]))
-  expect square == plain_dot(out, out)
+  expect square == plain_dot(out, out) and dot == plain_dot(out, partner)
+  expect weigh(shape, roots, [], edit out) == (square, 0.0)
 }
 
 expect dot_products([], [vector_of([1.0])[..]], 1).is_empty()

@@ -1,6 +1,8 @@
 // The plain version, which the tests and the benchmark hold the package to. It's written from the
 // formula, and must share no code with the package.
 
+import campbell { Mode }
+
 pub fn similarity(a: [F64], b: [F64], weights: [F64]) -> F64 {
   var ab = 0.0, aa = 0.0, bb = 0.0
   for point, weight in weights {
@@ -11,3 +13,26 @@ pub fn similarity(a: [F64], b: [F64], weights: [F64]) -> F64 {
 
   ab * ab / (aa * bb)
 }
+
+// Scores every pair in full, and links them best first. Item j is the place in `before` of the mode
+// that after[j] carries on from.
+pub fn origins(before: [Mode], after: [Mode], weights: [F64], min_similarity: F64) -> List<Int?> {
+  var pairs = List<(F64, F64, Int, Int)>()
+  for from, a in before {
+    for to, b in after {
+      score = millionths(similarity(a.shape, b.shape, weights))
+      if score >= millionths(min_similarity) {
+        pairs.push((-score, (a.hertz - b.hertz).abs(), from, to))
+      }
+    }
+  }
+
+  var found = List<Int?>.filled(after.size, none)
+  for (_, _, from, to) in pairs.sorted_by(pair => pair) {
+    if found[to] is none and not found.has(from) { found[to] = from }
+  }
+
+  found
+}
+
+fn millionths(value: F64) -> F64 { (value * 1e6 + 0.381966011250105).floor() }
