@@ -37,7 +37,9 @@ pub fn find(tracks: [Track], excitations: [Excitation], top_rpm: F64) -> List<Cr
 
   var found = List<Crossing>()
   for track, path in tracks {
+    extent = extent_of(path.points)
     for excitation, source in excitations {
+      if extent.is_missed_by(source) { continue }
       for rpm in meeting_speeds(path.points, source) {
         found.push(Crossing { track, excitation, rpm, hertz: source.hertz_at(rpm) })
       }
@@ -50,6 +52,24 @@ pub fn find(tracks: [Track], excitations: [Excitation], top_rpm: F64) -> List<Cr
 
 fn is_usable(source: Excitation, top_rpm: F64) -> Bool {
   source.order > 0.0 and source.hertz_at(top_rpm).is_finite()
+}
+
+// The smallest box that holds a track's points.
+data Extent { min_rpm: F64, max_rpm: F64, min_hertz: F64, max_hertz: F64 }
+
+fn extent_of(points: [Point]) -> Extent {
+  var min_hertz = points[0].hertz, max_hertz = points[0].hertz
+  for point in points {
+    if point.hertz < min_hertz { min_hertz = point.hertz }
+    if point.hertz > max_hertz { max_hertz = point.hertz }
+  }
+
+  Extent { min_rpm: points[0].rpm, max_rpm: points[points.size - 1].rpm, min_hertz, max_hertz }
+}
+
+// An excitation's frequency never falls as the speed rises, even by rounding, so its ends decide.
+fn Extent.is_missed_by(self, source: Excitation) -> Bool {
+  source.hertz_at(@min_rpm) > @max_hertz or source.hertz_at(@max_rpm) < @min_hertz
 }
 
 fn meeting_speeds(points: [Point], source: Excitation) -> List<F64> {
