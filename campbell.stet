@@ -5,7 +5,7 @@ pub module
 
 import ./src/crossings
 import ./src/linking { Score }
-import ./src/matching { Profile }
+import ./src/matching { Match, Matcher }
 import ./src/problem
 import ./src/shapes { Weights }
 import ./src/tracks { Origin, Tracks }
@@ -20,19 +20,12 @@ pub type TrackPoint = tracks.Point
 // The most that a similarity differs from what its formula gives.
 pub const tolerance = 1e-10
 
-// Builds tracks from one speed at a time. It keeps only the latest speed's shapes, and `spare`
-// room for the next one's, so a sweep doesn't have to fit in memory.
-pub type Tracker {
-  weights: Weights,
-  sketch_points: List<Size>,
-  min_score: Score,
-  latest: Step?,
-  history: Tracks,
-  spare: List<Profile> = [],
-}
+// Builds tracks from one speed at a time. It keeps only the latest speed's shapes, so a sweep
+// doesn't have to fit in memory.
+pub type Tracker { matcher: Matcher, min_score: Score, latest: Step?, history: Tracks }
   claim @history.last_mode_count() == if @latest is some(step) { step.frequencies.size } else { 0 }
 
-type Step { rpm: F64, frequencies: List<F64>, profiles: List<Profile> }
+type Step { rpm: F64, frequencies: List<F64> }
 
 // Takes a weight for each point, as `similarities` does. A track ends where its best free match is
 // less similar than `min_similarity`.
@@ -40,10 +33,8 @@ pub fn Tracker.new(weights: [F64], min_similarity: F64 = 0.8) -> Tracker fails P
   claim if succeeds { result.track_numbers().is_empty() }
 
   if not (0.0 <= min_similarity <= 1.0) { fail :bad_threshold }
-  checked = Weights.new(weights)
   Tracker {
-    sketch_points: matching.sketch_points(checked),
-    weights: checked,
+    matcher: Matcher.new(Weights.new(weights)),
     min_score: linking.score(min_similarity),
     latest: none,
     history: Tracks.new(),
@@ -53,7 +44,7 @@ pub fn Tracker.new(weights: [F64], min_similarity: F64 = 0.8) -> Tracker fails P
 // Adds the modes at a speed, which has to be higher than the last. They may come in any order, and
 // there may be more or fewer than before.
 pub fn Tracker.add(edit self, rpm: F64, modes: [Mode]) fails Problem {
-  claim if fails { identical(self, Tracker { ..old self, spare: @spare }) }
+  claim if fails { identical(self, old self) }
 
   // Every new mode gets a track, and the earlier ones keep theirs.
   spec earlier = (old self).track_numbers()
@@ -69,21 +60,17 @@ pub fn Tracker.add(edit self, rpm: F64, modes: [Mode]) fails Problem {
     fail :bad_frequency(index)
   }
 
-  before: [Profile] = if @latest is some(previous) { previous.profiles[..] } else { [] }
-  step = Step {
-    rpm,
-    frequencies: modes.map(mode => mode.hertz),
-    profiles: matching.profiles(modes, @weights, @sketch_points, before, @spare.take()),
-  }
-
+  min_score = @min_score
+  matches = @matcher.advance(modes, similarity => linking.score(similarity) >= min_score)
+  step = Step { rpm, frequencies: modes.map(mode => mode.hertz) }
   origins = if @latest is some(previous) {
-    find_origins(previous, step, @min_score)
+    find_origins(previous, step, matches, min_score)
   } else {
     List<Origin?>.filled(modes.size, none)
   }
 
   @history.add_step(rpm, step.frequencies, origins)
-  if replace(edit @latest, step) is some(previous) { @spare = previous.profiles }
+  @latest = step
 }
 
 // The tracks so far, in order of the speed and then the mode that each began with.
@@ -107,21 +94,14 @@ pub fn Tracker.crossings(self, excitations: [Excitation]) -> List<Crossing> fail
 // There's a weight for each point, such as its mass, and a weight of 0 leaves its point out.
 pub fn similarities(before: [Mode], after: [Mode], weights: [F64]) -> List<List<F64>>
     fails Problem {
-  checked = Weights.new(weights)
-  (left, right) = (shapes.prepare(before, checked), shapes.prepare(after, checked))
-  shapes.similarities(left.map(shape => shape.view()), right.map(shape => shape.view()))
+  shapes.compare(before, after, Weights.new(weights))
 }
 
 // Says which of the previous step's modes, if any, each of the next step's carries on from.
-fn find_origins(previous: Step, next: Step, min_score: Score) -> List<Origin?> {
+fn find_origins(previous: Step, next: Step, matches: [Match], min_score: Score) -> List<Origin?> {
   claim result.size == next.frequencies.size
   claim tracks.are_distinct_modes(result, previous.frequencies.size)
 
-  matches = matching.contenders(
-    previous.profiles,
-    next.profiles,
-    similarity => linking.score(similarity) >= min_score,
-  )
   pairs = linking.scored_pairs(matches, previous.frequencies, next.frequencies)
   links = linking.choose(pairs, min_score)
 

@@ -1,13 +1,15 @@
 // Compares every shape with every shape at the next speed, as far as it takes to link them.
 //
 // Each pair's dot product is first summed over its sketches, which gives a ceiling on its
-// similarity. A new shape's likeliest match is summed in full. If that's above the ceilings of all
-// the other pairs that have either shape, the match is *clear*: the linker would take it before any
-// of them, so their sums needn't be finished. All pairs of the remaining shapes are summed in full.
+// similarity. A pair's *rivals* are the other pairs that have either of its shapes. If its ceiling
+// is above all of theirs, it's a *favorite*, and is summed in full. If its similarity is above them
+// too, it's *clear*: the linker would take it before any rival, so their sums needn't be finished.
+// All pairs of the remaining shapes are summed in full.
 
+import parallel
 import ./problem { Problem }
-import ./shapes { Mode, Shape, Weights }
-import ./sketches { Sketch }
+import ./shapes { Checked, Mode, Shape, Weights }
+import ./sketches { Probe, Sketch }
 
 // A sketch has one point in this many.
 const spacing = 32
@@ -15,58 +17,125 @@ const spacing = 32
 // A mode at one speed, a mode at the next, and their similarity.
 pub data Match { from: Size, to: Size, similarity: F64 }
 
-// A mode's shape, and how it compares with those of the speed before. It has a ceiling for each.
-pub type Profile { shape: Shape, sketch: Sketch, ceilings: List<F32>, likeliest: Match? }
+// Holds the latest speed's shapes.
+pub type Matcher { weights: Weights, probes: List<Probe>, kept: List<Kept> }
 
-pub fn sketch_points(weights: Weights) -> List<Size> {
-  sketches.choose_points(weights.roots, spacing)
+type Kept { movements: List<F64>, squared_length: F64, sketch: Sketch }
+
+// A shape at the next speed, with a ceiling for its similarity to each kept one.
+type Arrival { checked: Checked, sketch: Sketch, ceilings: List<F32>, leader: Leader? }
+
+// The place of the highest of some ceilings, and the highest of the rest.
+data Leader { at: Size, runner_up: F32 }
+
+// A kept shape's favorite pair, with the highest of its rivals' ceilings.
+data Favorite { to: Size, rival_ceiling: F32 }
+
+pub fn Matcher.new(take weights: Weights) -> Matcher {
+  Matcher { probes: sketches.choose_probes(weights.values, spacing), weights, kept: [] }
 }
 
-// Checks the modes' shapes, and makes their profiles. The result is written over `spare`, since
-// allocating its memory afresh takes as long as filling it.
-pub fn profiles(
-  modes: [Mode],
-  weights: Weights,
-  points: [Size],
-  before: [Profile],
-  take spare: List<Profile>,
-) -> List<Profile> fails Problem {
-  shapes.check_sizes(modes, weights)
-  spare.truncate(modes.size)
-  spare.grow_to(modes.size, Profile {
-    shape: Shape.new(),
-    sketch: Sketch.new(),
-    ceilings: [],
-    likeliest: none,
-  })
+// Replaces the kept shapes with those of `modes`. Returns the pairs of an old shape and a new one
+// that are good enough, apart from the rivals of clear ones. Pairs that share a shape are in order.
+pub fn Matcher.advance(edit self, modes: [Mode], is_good_enough: fn(F64) -> Bool) -> List<Match>
+    fails Problem {
+  claim if fails { identical(self, old self) }
 
-  spare.parallel_chunks(weights.shapes_per_job(), (first, edit job) => {
-    for at, edit profile in job {
-      profile.load(modes[first + at].shape, first + at, weights, points, before)
+  arrivals = shapes.check_each(modes, @weights, (mode, take checked) => @examine(mode, checked))
+  clear = settle_favorites(edit @kept, modes, arrivals, @weights)
+  var found = clear.filter(pair => is_good_enough(pair.similarity))
+  if clear.size < min(@kept.size, modes.size) {
+    found.append(@compare_rest(clear, modes, arrivals, is_good_enough))
+  }
+
+  @kept = keep(@kept.take(), clear, modes, arrivals)
+  found
+}
+
+fn Kept.shape(self) -> Shape {
+  Shape { movements: @movements, squared_length: @squared_length }
+}
+
+simd fn Matcher.examine(self, mode: Mode, take checked: Checked) -> Arrival {
+  sketch = Sketch.new(checked.shape(mode), @probes)
+  ceilings = @kept.map(other => sketch.ceiling(other.sketch))
+  Arrival { checked, sketch, leader: leader(ceilings), ceilings }
+}
+
+fn leader(ceilings: [F32]) -> Leader? {
+  var highest = try ceilings.first(), found = Leader { at: 0, runner_up: 0.0 }
+  for at in 1..ceilings.size {
+    if ceilings[at] > highest {
+      found = Leader { at, runner_up: highest }
+      highest = ceilings[at]
+    } else if ceilings[at] > found.runner_up {
+      found.runner_up = ceilings[at]
+    }
+  }
+
+  found
+}
+
+// Returns each kept shape's favorite, if it has one.
+simd fn favorites(kept_count: Size, arrivals: [Arrival]) -> List<Favorite?> {
+  // Each kept shape's two highest ceilings.
+  var highest = List.filled(kept_count, F32(0)), second = List.filled(kept_count, F32(0))
+  for arrival in arrivals {
+    for from, ceiling in arrival.ceilings[..kept_count] {
+      lower = if ceiling < highest[from] { ceiling } else { highest[from] }
+      highest[from] = if ceiling > highest[from] { ceiling } else { highest[from] }
+      second[from] = if lower > second[from] { lower } else { second[from] }
+    }
+  }
+
+  var found = List<Favorite?>.filled(kept_count, none)
+  for to, arrival in arrivals {
+    Leader { at: from, runner_up } = arrival.leader else continue
+    rival_ceiling = max(runner_up, second[from])
+    if arrival.ceilings[from] > rival_ceiling { found[from] = Favorite { to, rival_ceiling } }
+  }
+
+  found
+}
+
+// Returns the clear pairs. Each one's old movements are of no more use, so they're overwritten with
+// its new ones while both are in the cache.
+fn settle_favorites(
+  edit kept: [Kept],
+  modes: [Mode],
+  arrivals: [Arrival],
+  weights: Weights,
+) -> List<Match> {
+  chosen = favorites(kept.size, arrivals)
+  var clear = List<Match?>.filled(kept.size, none)
+  parallel.each_index(kept.size, from => {
+    Favorite { to, rival_ceiling } = chosen[from] else return
+    next = arrivals[to].checked.shape(modes[to])
+    similarity = shapes.similarity(kept[from].shape(), next, weights)
+    if similarity > rival_ceiling {
+      clear[from] = Match { from, to, similarity }
+      kept[from].movements.copy_from(next.movements)
     }
   })
 
-  spare
+  clear.filter_map(pair => pair)
 }
 
-// Returns the pairs that are good enough, less any that are sure to lose to a clear match. Those
-// that share a mode are in order of `from` and then `to`.
-pub fn contenders(
-  before: [Profile],
-  after: [Profile],
+// Returns the good enough pairs of shapes that are in no clear one.
+fn Matcher.compare_rest(
+  self,
+  clear: [Match],
+  modes: [Mode],
+  arrivals: [Arrival],
   is_good_enough: fn(F64) -> Bool,
 ) -> List<Match> {
-  clear = clear_matches(before.size, after)
-  var found = clear.filter(each => is_good_enough(each.similarity))
-  if clear.size == min(before.size, after.size) { return found }
+  froms = all_but(clear.map(pair => pair.from), @kept.size)
+  tos = all_but(clear.map(pair => pair.to), modes.size)
+  before = froms.map(from => @kept[from].shape())
+  after = tos.map(to => arrivals[to].checked.shape(modes[to]))
 
-  froms = all_but(clear.map(each => each.from), before.size)
-  tos = all_but(clear.map(each => each.to), after.size)
-  matrix = shapes.similarities(
-    froms.map(from => before[from].shape.view()),
-    tos.map(to => after[to].shape.view()),
-  )
-  for i, row in matrix {
+  var found = List<Match>()
+  for i, row in shapes.similarities(before, after, @weights) {
     for j, similarity in row {
       if is_good_enough(similarity) { found.push(Match { from: froms[i], to: tos[j], similarity }) }
     }
@@ -75,65 +144,48 @@ pub fn contenders(
   found
 }
 
-// The likeliest match is found first, so that one pass through the movements does all the rest.
-simd fn Profile.load(
-  edit self,
-  movements: [F64],
-  mode: Size,
-  weights: Weights,
-  points: [Size],
-  before: [Profile],
-) fails Problem {
-  @sketch.draw(points, point => movements[point] * weights.roots[point])
-  var cosines = before.map(other => @sketch.cosine(other.sketch))
-  likeliest = cosines.find_max_by(cosine => cosine)
-
-  similarity =
-    @shape.load(movements, mode, weights, partner: likeliest.map(from => before[from].shape.view()))
-  @likeliest = if (likeliest, similarity) is (some(from), some(value)) {
-    Match { from, to: mode, similarity: value }
-  } else {
-    none
-  }
-
-  // The products that were sketched above may not even have been finite.
-  if @shape.was_rescaled {
-    @sketch.draw(points, point => @shape.value_at(point))
-    cosines = before.map(other => @sketch.cosine(other.sketch))
-  }
-
-  @sketch.finish(@shape.squared_length)
-  @ceilings.clear()
-  for from, cosine in cosines { @ceilings.push(@sketch.ceiling(before[from].sketch, cosine)) }
-}
-
-// A pair's own ceiling is above its similarity, so it's clear if no second one is.
-simd fn clear_matches(before_count: Size, after: [Profile]) -> List<Match> {
-  var highest = List.filled(before_count, F32(0)), second = List.filled(before_count, F32(0))
-  for profile in after {
-    for from, ceiling in profile.ceilings[..before_count] {
-      lower = if ceiling < highest[from] { ceiling } else { highest[from] }
-      highest[from] = if ceiling > highest[from] { ceiling } else { highest[from] }
-      second[from] = if lower > second[from] { lower } else { second[from] }
-    }
-  }
-
-  var clear = List<Match>()
-  for profile in after {
-    likeliest = profile.likeliest else continue
-    similarity = F32(likeliest.similarity)
-    if second[likeliest.from] < similarity
-        and profile.ceilings.count(ceiling => ceiling >= similarity) == 1 {
-      clear.push(likeliest)
-    }
-  }
-
-  clear
-}
-
 // The numbers below `count` that aren't in `taken`, in order.
 fn all_but(taken: [Size], count: Size) -> List<Size> {
   var left = List<Size?>.filled_by(count, number => number)
   for number in taken { left[number] = none }
   left.filter_map(number => number)
+}
+
+// Returns the new shapes, in the memory of the previous ones, since allocating it afresh takes as
+// long as filling it. A clear pair's new movements are there already.
+fn keep(
+  take previous: List<Kept>,
+  clear: [Match],
+  modes: [Mode],
+  take arrivals: List<Arrival>,
+) -> List<Kept> {
+  var copies = List.filled(modes.size, List<F64>())
+  for pair in clear { copies[pair.to] = previous[pair.from].movements.take() }
+
+  if clear.size < modes.size {
+    previous.retain(shape => not shape.movements.is_empty())
+    for edit movements in copies {
+      if movements.is_empty() and previous.pop() is some(unused) {
+        movements = unused.movements
+        movements.clear()
+      }
+    }
+
+    copies.parallel_each((to, edit movements) => {
+      if movements.is_empty() {
+        movements.extend(arrivals[to].checked.shape(modes[to]).movements)
+      }
+    })
+  }
+
+  var kept = List<Kept>()
+  for to, Arrival { checked, sketch, .. } in take arrivals {
+    kept.push(Kept {
+      movements: copies[to].take(),
+      squared_length: checked.shape(modes[to]).squared_length,
+      sketch,
+    })
+  }
+
+  kept
 }

@@ -2,15 +2,18 @@ import random
 import ../tests/plain
 
 fn sketch_of(shape: [F64], points: [Size]) -> Sketch {
-  var sketch = Sketch.new()
-  sketch.draw(points, point => shape[point])
-  sketch.finish(shape.sum(value => value * value))
-  sketch
+  Sketch.new(
+    Shape { movements: shape, squared_length: shape.sum(value => value * value) },
+    points.map(point => Probe { point, root: 1.0 }),
+  )
 }
 
 fn ceiling_of(a: [F64], b: [F64], points: [Size]) -> F64 {
-  (first, second) = (sketch_of(a, points), sketch_of(b, points))
-  first.ceiling(second, first.cosine(second))
+  sketch_of(a, points).ceiling(sketch_of(b, points))
+}
+
+fn choose_points(weights: [F64], spacing: Size) -> List<Size> {
+  choose_probes(weights, spacing).map(probe => probe.point)
 }
 
 test "a ceiling is clear above the similarity, however much of a shape its sketch holds" (

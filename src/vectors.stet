@@ -1,135 +1,148 @@
-// The vector code: weighting shapes, and their dot products.
+// The vector code: weighted dot products, one at a time or as a whole matrix.
 //
-// Every sum here is added up in the same order: lane by lane through a block, then across the
-// lanes, and then block by block. So a result doesn't depend on how wide the processor's vectors
-// are, on how many cores it has, or on a shape's place in its list.
+// Every sum is added up in the same order: lane by lane through a block, then across the lanes,
+// then block by block through a part, and then part by part. So a result doesn't depend on how wide
+// the processor's vectors are, on how many cores it has, or on what else is being multiplied.
 
 import parallel
 
-pub const lanes = 8
+const lanes = 8
 
-// The rows in a block. Those of one tile fit in a 32 KB cache, and short sums gather less rounding
-// error than one long one.
-const block_size = 64
+// The points in a block. Those of one tile fit in a 32 KB cache, and short sums gather less
+// rounding error than one long one.
+const block_size = 512
 
-// A tile is this many dot products that are summed together, so that each row that's loaded is used
-// more than once.
+// A matrix's points are shared among the cores in up to this many parts.
+const max_parts = 8
+
+// A tile is the dot products of this many shapes with this many others, which are summed together
+// so that each row that's loaded is used more than once. They fill one Row.
 const tile_height = 4
 const tile_width = 2
 
-// The blocks are shared among the cores in up to this many parts.
-const max_parts = 16
+type Row = [F64; lanes]
 
-// The fewest products of rows that are worth handing to another core.
-const min_part_work = 16_384
-
-// How far ahead to ask for rows that have to come from memory.
-const prefetch_rows = 32
-
-// Eight points in a row.
-pub type Row = [F64; lanes]
-
-// A value for each point. The last row's spare lanes are zero.
-pub type Vector = List<Row>
-
-// Sets `out` to the products of `shape` and `roots`. Returns its dot products with itself and with
-// `partner`, which may be empty.
-pub simd fn weigh(shape: [F64], roots: [F64], partner: [Row], edit out: [Row]) -> (F64, F64) {
-  require roots.size == shape.size, out.size == shape.size.ceil_div(lanes)
-
-  full_rows = shape.size / lanes
-  var square = 0.0, dot = 0.0
-  for from in 0..out.size by block_size {
-    to = min(from + block_size, out.size)
-    var squares = [0.0; lanes], dots = [0.0; lanes]
-    for at in from..min(to, full_rows) {
-      shape.prefetch((at + prefetch_rows) * lanes)
-      partner.prefetch(at + prefetch_rows)
-      out.prefetch(at + prefetch_rows)
-
-      var row = [0.0; lanes]
-      for k in 0..lanes { row[k] = shape[at * lanes + k] * roots[at * lanes + k] }
-      add_products(edit squares, row, row)
-      if at < partner.size { add_products(edit dots, row, partner[at]) }
-      out[at] = row
+// The sum of weights * a * b.
+pub simd fn dot_product(a: [F64], b: [F64], weights: [F64]) -> F64 {
+  var sum = last_products(a, b, weights)
+  for part in 0..part_count(weights.size) {
+    (start, end) = part_range(part, weights.size)
+    var part_sum = 0.0
+    for from in start..end by block_size {
+      to = min(from + block_size, end)
+      part_sum += multiply_pair(a[from..to], b[from..to], weights[from..to])
     }
 
-    if to > full_rows {
-      row = short_row(shape[full_rows * lanes..], roots[full_rows * lanes..])
-      add_products(edit squares, row, row)
-      if full_rows < partner.size { add_products(edit dots, row, partner[full_rows]) }
-      out[full_rows] = row
-    }
-
-    square += total(squares)
-    dot += total(dots)
+    sum += part_sum
   }
 
-  (square, dot)
+  sum
 }
 
-fn short_row(shape: [F64], roots: [F64]) -> Row {
-  var row = [0.0; lanes]
-  for k, movement in shape { row[k] = movement * roots[k] }
-  row
-}
-
-// Item [i][j] is the dot product of left[i] and right[j]. Each vector has `row_count` rows.
-pub fn dot_products(left: [[Row]], right: [[Row]], row_count: Size) -> List<List<F64>> {
+// Item [i][j] is the dot_product of left[i] and right[j].
+pub fn dot_products(left: [[F64]], right: [[F64]], weights: [F64]) -> List<List<F64>> {
+  parts = parallel.filled_by(part_count(weights.size), part => tiles_of(part, left, right, weights))
   across = right.size.ceil_div(tile_width)
-  block_count = row_count.ceil_div(block_size)
-  parts = min(left.size * right.size * row_count / min_part_work, block_count).clamp(1, max_parts)
-  tiles = parallel.fold(
-    block_count,
-    parts,
-    List.filled(left.size.ceil_div(tile_height) * across, [0.0; lanes]),
-    (edit sums, block) => {
-      from = block * block_size
-      add_block(edit sums, left, right, from, min(from + block_size, row_count))
-    },
-    (edit sums, take part) => {
-      for at, tile in part { add_row(edit sums[at], tile) }
-    },
-  )
+  parallel.filled_by(left.size, i => {
+    var sums = right.map(b => last_products(left[i], b, weights))
+    for tiles in parts {
+      band = tiles.chunk(i / tile_height, across)
+      for j, edit sum in sums {
+        sum += band[j / tile_width][i % tile_height * tile_width + j % tile_width]
+      }
+    }
 
-  List.filled_by(left.size, i => {
-    List.filled_by(right.size, j => {
-      tiles[i / tile_height * across + j / tile_width][
-        i % tile_height * tile_width + j % tile_width
-      ]
-    })
+    sums
   })
 }
 
-// A tile that overhangs the end of a list repeats its last vector.
-simd fn add_block(edit tiles: [Row], left: [[Row]], right: [[Row]], from: Size, to: Size) {
-  var at: Size = 0
-  for top in 0..left.size by tile_height {
-    var a = [left[top][from..to]; tile_height]
-    for i in 1..tile_height { a[i] = left[min(top + i, left.size - 1)][from..to] }
-    for side in 0..right.size by tile_width {
-      b = [right[side][from..to], right[min(side + 1, right.size - 1)][from..to]]
-      add_row(edit tiles[at], multiply(a[0], a[1], a[2], a[3], b[0], b[1]))
-      at += 1
-    }
-  }
+fn part_count(point_count: Size) -> Size {
+  min((point_count / lanes).ceil_div(block_size / lanes), max_parts)
 }
 
-// Returns a tile: the dot product of each `a` with each `b`.
-inline fn multiply(a0: [Row], a1: [Row], a2: [Row], a3: [Row], b0: [Row], b1: [Row]) -> Row {
-  require a1.size == a0.size, a2.size == a0.size, a3.size == a0.size
-  require b0.size == a0.size, b1.size == a0.size
+// Parts hold whole rows, and so leave out the last few points.
+fn part_range(part: Size, point_count: Size) -> (Size, Size) {
+  (rows, parts) = (point_count / lanes, part_count(point_count))
+  (rows * part / parts * lanes, rows * (part + 1) / parts * lanes)
+}
+
+// The sum over the points that are in no part.
+fn last_products(a: [F64], b: [F64], weights: [F64]) -> F64 {
+  var sum = 0.0
+  for point in weights.size / lanes * lanes..weights.size {
+    sum += weights[point] * a[point] * b[point]
+  }
+
+  sum
+}
+
+inline fn multiply_pair(a: [F64], b: [F64], weights: [F64]) -> F64 {
+  require a.size == weights.size, b.size == weights.size
+
+  var sums = [0.0; lanes]
+  for at in 0..weights.size / lanes {
+    add_products(edit sums, products(row_at(weights, at), row_at(a, at)), row_at(b, at))
+  }
+
+  total(sums)
+}
+
+// Returns one part's tiles, in reading order. One that overhangs a list repeats its last shape.
+simd fn tiles_of(part: Size, left: [[F64]], right: [[F64]], weights: [F64]) -> List<Row> {
+  (start, end) = part_range(part, weights.size)
+  across = right.size.ceil_div(tile_width)
+  var tiles = List.filled(left.size.ceil_div(tile_height) * across, [0.0; lanes])
+  var room = List.filled(min(end - start, block_size) / lanes, [[0.0; lanes]; tile_height])
+  for from in start..end by block_size {
+    to = min(from + block_size, end)
+    edit stack = room[..(to - from) / lanes]
+    for top in 0..left.size by tile_height {
+      for i in 0..tile_height {
+        weigh_into(edit stack, i, left[min(top + i, left.size - 1)][from..to], weights[from..to])
+      }
+
+      for column, edit tile in tiles.chunk(top / tile_height, across) {
+        first = column * tile_width
+        second = min(first + 1, right.size - 1)
+        add_row(edit tile, multiply_tile(stack, right[first][from..to], right[second][from..to]))
+      }
+    }
+  }
+
+  tiles
+}
+
+// A stack holds a block of a tile's left shapes, weighted.
+inline fn weigh_into(edit stack: [[Row; tile_height]], i: Size, shape: [F64], weights: [F64]) {
+  require shape.size / lanes == stack.size, weights.size == shape.size, i < tile_height
+
+  for at, edit rows in stack { rows[i] = products(row_at(weights, at), row_at(shape, at)) }
+}
+
+inline fn multiply_tile(stack: [[Row; tile_height]], first: [F64], second: [F64]) -> Row {
+  require first.size / lanes == stack.size, second.size == first.size
 
   var sums = [[0.0; lanes]; lanes]
-  for at in 0..a0.size {
-    a = [a0[at], a1[at], a2[at], a3[at]]
-    b = [b0[at], b1[at]]
+  for at, a in stack {
+    b = [row_at(first, at), row_at(second, at)]
     for n in 0..lanes {
       add_products(edit sums[n], a[n / tile_width], b[n % tile_width])
     }
   }
 
   totals(sums)
+}
+
+inline fn row_at(values: [F64], at: Size) -> Row {
+  var row = [0.0; lanes]
+  for k in 0..lanes { row[k] = values[at * lanes + k] }
+  row
+}
+
+inline fn products(a: Row, b: Row) -> Row {
+  var row = [0.0; lanes]
+  for k in 0..lanes { row[k] = a[k] * b[k] }
+  row
 }
 
 inline fn add_products(edit sums: Row, a: Row, b: Row) {
