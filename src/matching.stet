@@ -10,6 +10,7 @@ import parallel
 import ./problem { Problem }
 import ./shapes { Checked, Mode, Shape, Weights }
 import ./sketches { Probe, Sketch }
+import ./vectors
 
 // A sketch has one point in this many.
 const spacing = 32
@@ -114,7 +115,7 @@ fn settle_favorites(
     similarity = shapes.similarity(kept[from].shape(), next, weights)
     if similarity > rival_ceiling {
       clear[from] = Match { from, to, similarity }
-      kept[from].movements.copy_from(next.movements)
+      vectors.overwrite(edit kept[from].movements, next.movements)
     }
   })
 
@@ -164,18 +165,15 @@ fn keep(
 
   if clear.size < modes.size {
     previous.retain(shape => not shape.movements.is_empty())
-    for edit movements in copies {
-      if movements.is_empty() and previous.pop() is some(unused) {
-        movements = unused.movements
-        movements.clear()
-      }
-    }
-
-    copies.parallel_each((to, edit movements) => {
-      if movements.is_empty() {
-        movements.extend(arrivals[to].checked.shape(modes[to]).movements)
-      }
+    rest = all_but(clear.map(pair => pair.to), modes.size)
+    var rooms = rest.map(to => take_room(edit previous, modes[to].shape.size))
+    rooms.parallel_each((at, edit room) => {
+      shape = arrivals[rest[at]].checked.shape(modes[rest[at]])
+      room.grow_to(shape.movements.size, 0.0)
+      vectors.overwrite(edit room, shape.movements)
     })
+
+    for at, room in take rooms { copies[rest[at]] = room }
   }
 
   var kept = List<Kept>()
@@ -188,4 +186,12 @@ fn keep(
   }
 
   kept
+}
+
+// New memory is reserved on the caller's thread, so that the caller can use it again afterward.
+fn take_room(edit unused: List<Kept>, point_count: Size) -> List<F64> {
+  if unused.pop() is some(shape) { return shape.movements }
+  var room = List<F64>()
+  room.reserve_exact(point_count)
+  room
 }

@@ -56,6 +56,19 @@ pub fn dot_products(left: [[F64]], right: [[F64]], weights: [F64]) -> List<List<
   })
 }
 
+// This is faster than `copy_from` when the target isn't in the cache.
+pub simd fn overwrite(edit target: [F64], source: [F64]) {
+  require target.size == source.size
+
+  rows = source.size / lanes
+  for at in 0..rows {
+    row = row_at(source, at)
+    for k in 0..lanes { target[at * lanes + k] = row[k] }
+  }
+
+  target[rows * lanes..].copy_from(source[rows * lanes..])
+}
+
 fn part_count(point_count: Size) -> Size {
   min((point_count / lanes).ceil_div(block_size / lanes), max_parts)
 }

@@ -38,3 +38,10 @@ test "a dot product is rounded the same way by itself as in a matrix" {
   expect shapes.map(a => shapes.map(b => dot_product(a, b, weights)))
     == dot_products(slices, slices, weights)
 }
+
+test "overwriting reaches every point" {
+  source = List.filled_by(each(point_counts), point => F64(point))
+  var target = List.filled(source.size, -1.0)
+  overwrite(edit target, source)
+  expect target == source
+}
