@@ -10,16 +10,14 @@ import parallel
 import ./problem { Problem }
 import ./shapes { Checked, Mode, Shape, Weights }
 import ./sketches { Probe, Sketch }
+import ./spacing { Spacing, Tally, has_room }
 import ./vectors
-
-// A sketch has one point in this many.
-const spacing = 32
 
 // A mode at one speed, a mode at the next, and their similarity.
 pub data Match { from: Size, to: Size, similarity: F64 }
 
 // Holds the latest speed's shapes.
-pub type Matcher { weights: Weights, probes: List<Probe>, kept: List<Kept> }
+pub type Matcher { weights: Weights, spacing: Spacing, probes: List<Probe>, kept: List<Kept> }
 
 type Kept { movements: List<F64>, squared_length: F64, sketch: Sketch }
 
@@ -33,7 +31,9 @@ data Leader { at: Size, runner_up: F32 }
 data Favorite { to: Size, rival_ceiling: F32 }
 
 pub fn Matcher.new(take weights: Weights) -> Matcher {
-  Matcher { probes: sketches.choose_probes(weights.values, spacing), weights, kept: [] }
+  first = Spacing.new(weights.values.size)
+  probes = sketches.choose_probes(weights.values, first.points)
+  Matcher { weights, spacing: first, probes, kept: [] }
 }
 
 // Replaces the kept shapes with those of `modes`. Returns the pairs of an old shape and a new one
@@ -43,14 +43,28 @@ pub fn Matcher.advance(edit self, modes: [Mode], is_good_enough: fn(F64) -> Bool
   claim if fails { identical(self, old self) }
 
   arrivals = shapes.check_each(modes, @weights, (mode, take checked) => @examine(mode, checked))
-  clear = settle_favorites(edit @kept, modes, arrivals, @weights)
-  var found = clear.filter(pair => is_good_enough(pair.similarity))
-  if clear.size < min(@kept.size, modes.size) {
-    found.append(@compare_rest(clear, modes, arrivals, is_good_enough))
-  }
-
+  favorites = find_favorites(@kept.size, arrivals)
+  clear = settle(edit @kept, favorites, modes, arrivals, @weights)
+  rest = @compare_rest(clear, modes, arrivals, is_good_enough)
   @kept = keep(@kept.take(), clear, modes, arrivals)
-  found
+
+  with_room = clear.count(
+    pair => favorites[pair.from] is some(favorite)
+      and has_room(pair.similarity, favorite.rival_ceiling)
+  )
+  missed = modes.size - all_but(rest.map(pair => pair.to), modes.size).size
+  @respace(Tally { shapes: modes.size, with_room, missed })
+  clear.filter(pair => is_good_enough(pair.similarity)) + rest
+}
+
+// Two sketches can only be compared if they have the same probes, so new ones mean new sketches.
+fn Matcher.respace(edit self, tally: Tally) {
+  previous = replace(edit @spacing, @spacing.after(tally))
+  if @spacing.points == previous.points { return }
+
+  probes = sketches.choose_probes(@weights.values, @spacing.points)
+  @kept.parallel_each((_, edit kept) => { kept.sketch = Sketch.new(kept.shape(), probes) })
+  @probes = probes
 }
 
 fn Kept.shape(self) -> Shape {
@@ -78,7 +92,7 @@ fn leader(ceilings: [F32]) -> Leader? {
 }
 
 // Returns each kept shape's favorite, if it has one.
-simd fn favorites(kept_count: Size, arrivals: [Arrival]) -> List<Favorite?> {
+simd fn find_favorites(kept_count: Size, arrivals: [Arrival]) -> List<Favorite?> {
   // Each kept shape's two highest ceilings.
   var highest = List.filled(kept_count, F32(0)), second = List.filled(kept_count, F32(0))
   for arrival in arrivals {
@@ -101,16 +115,16 @@ simd fn favorites(kept_count: Size, arrivals: [Arrival]) -> List<Favorite?> {
 
 // Returns the clear pairs. Each one's old movements are of no more use, so they're overwritten with
 // its new ones while both are in the cache.
-fn settle_favorites(
+fn settle(
   edit kept: [Kept],
+  favorites: [Favorite?],
   modes: [Mode],
   arrivals: [Arrival],
   weights: Weights,
 ) -> List<Match> {
-  chosen = favorites(kept.size, arrivals)
   var clear = List<Match?>.filled(kept.size, none)
   parallel.each_index(kept.size, from => {
-    Favorite { to, rival_ceiling } = chosen[from] else return
+    Favorite { to, rival_ceiling } = favorites[from] else return
     next = arrivals[to].checked.shape(modes[to])
     similarity = shapes.similarity(kept[from].shape(), next, weights)
     if similarity > rival_ceiling {
@@ -130,6 +144,8 @@ fn Matcher.compare_rest(
   arrivals: [Arrival],
   is_good_enough: fn(F64) -> Bool,
 ) -> List<Match> {
+  if clear.size == min(@kept.size, modes.size) { return [] }
+
   froms = all_but(clear.map(pair => pair.from), @kept.size)
   tos = all_but(clear.map(pair => pair.to), modes.size)
   before = froms.map(from => @kept[from].shape())

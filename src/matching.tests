@@ -1,0 +1,29 @@
+import random
+import ../tests/plain
+import ../tests/samples { disturbed, random_modes }
+
+test "each shape's true match is found as the drift changes, and its rivals are soon left out" {
+  var rng = random.new(1)
+  weights = List.filled(4100, 1.0)
+  var matcher = Matcher.new(Weights.new(weights)), before = random_modes(edit rng, 12, weights.size)
+  expect matcher.advance(before, _ => true) == []
+
+  var spacings = List<Int>(), counts = List<Int>()
+  for drift in [0.01, 0.01, 0.01, 0.3, 0.3, 0.3, 0.3, 0.01] {
+    after = before.map(mode => disturbed(edit rng, mode, drift))
+    matches = matcher.advance(after, _ => true)
+    for at, mode in after {
+      expected = plain.similarity(before[at].shape, mode.shape, weights)
+      expect matches.any(
+        pair => pair.from == at and pair.to == at and pair.similarity.is_near(expected, 1e-10)
+      )
+    }
+
+    spacings.push(matcher.spacing.points)
+    counts.push(matches.size)
+    before = after
+  }
+
+  expect spacings == [64, 128, 128, 64, 32, 16, 16, 16]
+  expect counts == [12, 12, 12, 144, 144, 144, 12, 12]
+}
