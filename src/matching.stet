@@ -13,6 +13,9 @@ import ./sketches { Probe, Sketch }
 import ./spacing { Spacing, Tally, has_room }
 import ./vectors
 
+// Shapes with fewer points take less time to sum in full than to sketch.
+const min_sketched_size = 256
+
 // A mode at one speed, a mode at the next, and their similarity.
 pub data Match { from: Size, to: Size, similarity: F64 }
 
@@ -32,7 +35,13 @@ data Favorite { to: Size, rival_ceiling: F32 }
 
 pub fn Matcher.new(take weights: Weights) -> Matcher {
   first = Spacing.new(weights.values.size)
-  probes = sketches.choose_probes(weights.values, first.points)
+  is_sketched = weights.values.size >= min_sketched_size
+  probes: List<Probe> = if is_sketched {
+    sketches.choose_probes(weights.values, first.points)
+  } else {
+    []
+  }
+
   Matcher { weights, spacing: first, probes, kept: [] }
 }
 
@@ -41,6 +50,8 @@ pub fn Matcher.new(take weights: Weights) -> Matcher {
 pub fn Matcher.advance(edit self, modes: [Mode], is_good_enough: fn(F64) -> Bool) -> List<Match>
     fails Problem {
   claim if fails { identical(self, old self) }
+
+  if @probes.is_empty() { return @advance_in_full(modes, is_good_enough) }
 
   arrivals = shapes.check_each(modes, @weights, (mode, take checked) => @examine(mode, checked))
   favorites = find_favorites(@kept.size, arrivals)
@@ -55,6 +66,23 @@ pub fn Matcher.advance(edit self, modes: [Mode], is_good_enough: fn(F64) -> Bool
   missed = modes.size - all_but(rest.map(pair => pair.to), modes.size).size
   @respace(Tally { shapes: modes.size, with_room, missed })
   clear.filter(pair => is_good_enough(pair.similarity)) + rest
+}
+
+fn Matcher.advance_in_full(edit self, modes: [Mode], is_good_enough: fn(F64) -> Bool) -> List<Match>
+    fails Problem {
+  checked = shapes.check_all(modes, @weights)
+  after = shapes.of(modes, checked)
+  found = good_pairs(@kept.map(kept => kept.shape()), after, @weights, is_good_enough)
+
+  @kept.truncate(modes.size)
+  @kept.grow_to(modes.size, Kept { movements: [], squared_length: 0.0, sketch: Sketch.empty() })
+  for to, edit kept in @kept {
+    kept.movements.clear()
+    kept.movements.extend(after[to].movements)
+    kept.squared_length = after[to].squared_length
+  }
+
+  found
 }
 
 // Two sketches can only be compared if they have the same probes, so new ones mean new sketches.
@@ -151,12 +179,24 @@ fn Matcher.compare_rest(
   before = froms.map(from => @kept[from].shape())
   after = tos.map(to => arrivals[to].checked.shape(modes[to]))
 
-  var found = List<Match>()
-  for i, row in shapes.similarities(before, after, @weights) {
-    for j, similarity in row {
-      if is_good_enough(similarity) { found.push(Match { from: froms[i], to: tos[j], similarity }) }
-    }
+  var found = good_pairs(before, after, @weights, is_good_enough)
+  for edit pair in found {
+    pair = Match { ..pair, from: froms[pair.from], to: tos[pair.to] }
   }
+
+  found
+}
+
+fn good_pairs(
+  before: [Shape],
+  after: [Shape],
+  weights: Weights,
+  is_good_enough: fn(F64) -> Bool,
+) -> List<Match> {
+  var found = List<Match>()
+  shapes.each_similarity(before, after, weights, (from, to, similarity) => {
+    if is_good_enough(similarity) { found.push(Match { from, to, similarity }) }
+  })
 
   found
 }

@@ -9,6 +9,9 @@ import ./vectors
 const min_safe_square = 1e-100
 const max_safe_square = 1e100
 
+// Fewer movements than this aren't worth sharing among cores.
+const min_parallel_size = 4096
+
 // One natural way of vibrating, at one speed. The shape has the movement at each point, in any
 // scale and with either sign.
 pub data Mode { hertz: F64, shape: List<F64> }
@@ -48,7 +51,20 @@ pub fn check_each<T: Owned>(
     fail :wrong_size(index, modes[index].shape.size, point_count)
   }
 
-  parallel.filled_by(modes.size, at => then(modes[at], check(modes[at].shape, at, weights)))
+  if modes.size * point_count < min_parallel_size {
+    List.filled_by(modes.size, at => then(modes[at], check(modes[at].shape, at, weights)))
+  } else {
+    parallel.filled_by(modes.size, at => then(modes[at], check(modes[at].shape, at, weights)))
+  }
+}
+
+pub fn check_all(modes: [Mode], weights: Weights) -> List<Checked> fails Problem {
+  check_each(modes, weights, (_, take checked) => checked)
+}
+
+// The shapes of modes that have been checked.
+pub fn of(modes: [Mode], checked: [Checked]) -> List<Shape> {
+  List.filled_by(modes.size, at => checked[at].shape(modes[at]))
 }
 
 // How alike two shapes are, from 0 to 1.
@@ -56,26 +72,30 @@ pub fn similarity(before: Shape, after: Shape, weights: Weights) -> F64 {
   normalized(vectors.dot_product(before.movements, after.movements, weights.values), before, after)
 }
 
-// Item [i][j] is the similarity of before[i] and after[j].
-pub fn similarities(before: [Shape], after: [Shape], weights: Weights) -> List<List<F64>> {
-  var matrix =
-    vectors.dot_products(before.map(a => a.movements), after.map(b => b.movements), weights.values)
-  for i, edit row in matrix {
-    for j, edit value in row { value = normalized(value, before[i], after[j]) }
-  }
-
-  matrix
+// Passes `visit` each i, each j and the similarity of before[i] and after[j], in order.
+pub fn each_similarity(
+  before: [Shape],
+  after: [Shape],
+  weights: Weights,
+  visit: fn(Size, Size, F64),
+) {
+  vectors.each_dot_product(
+    before.map(a => a.movements),
+    after.map(b => b.movements),
+    weights.values,
+    (i, j, dot) => visit(i, j, normalized(dot, before[i], after[j])),
+  )
 }
 
-// The same for modes that haven't been checked.
+// Item [i][j] is the similarity of before[i] and after[j].
 pub fn compare(before: [Mode], after: [Mode], weights: Weights) -> List<List<F64>> fails Problem {
-  left = check_each(before, weights, (_, take checked) => checked)
-  right = check_each(after, weights, (_, take checked) => checked)
-  similarities(
-    List.filled_by(before.size, i => left[i].shape(before[i])),
-    List.filled_by(after.size, j => right[j].shape(after[j])),
-    weights,
-  )
+  (left, right) = (check_all(before, weights), check_all(after, weights))
+  var matrix = before.map(_ => List.filled(after.size, 0.0))
+  each_similarity(of(before, left), of(after, right), weights, (i, j, value) => {
+    matrix[i][j] = value
+  })
+
+  matrix
 }
 
 fn normalized(dot: F64, a: Shape, b: Shape) -> F64 {

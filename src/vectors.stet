@@ -20,6 +20,9 @@ const max_parts = 8
 const tile_height = 4
 const tile_width = 2
 
+// A matrix with fewer products than this takes less time pair by pair than in tiles.
+const min_tiled_size = 4096
+
 type Row = [F64; lanes]
 
 // The sum of weights * a * b.
@@ -39,21 +42,27 @@ pub simd fn dot_product(a: [F64], b: [F64], weights: [F64]) -> F64 {
   sum
 }
 
-// Item [i][j] is the dot_product of left[i] and right[j].
-pub fn dot_products(left: [[F64]], right: [[F64]], weights: [F64]) -> List<List<F64>> {
-  parts = parallel.filled_by(part_count(weights.size), part => tiles_of(part, left, right, weights))
-  across = right.size.ceil_div(tile_width)
-  parallel.filled_by(left.size, i => {
-    var sums = right.map(b => last_products(left[i], b, weights))
-    for tiles in parts {
-      band = tiles.chunk(i / tile_height, across)
-      for j, edit sum in sums {
-        sum += band[j / tile_width][i % tile_height * tile_width + j % tile_width]
-      }
+// Passes `visit` each i, each j and the dot_product of left[i] and right[j], in order.
+pub fn each_dot_product(left: [[F64]], right: [[F64]], weights: [F64], visit: fn(Size, Size, F64)) {
+  if left.size * right.size * weights.size < min_tiled_size {
+    for i, a in left {
+      for j, b in right { visit(i, j, dot_product(a, b, weights)) }
     }
 
-    sums
-  })
+    return
+  }
+
+  parts = parallel.filled_by(part_count(weights.size), part => tiles_of(part, left, right, weights))
+  across = right.size.ceil_div(tile_width)
+  for i, a in left {
+    for j, b in right {
+      tile = i / tile_height * across + j / tile_width
+      lane = i % tile_height * tile_width + j % tile_width
+      var sum = last_products(a, b, weights)
+      for tiles in parts { sum += tiles[tile][lane] }
+      visit(i, j, sum)
+    }
+  }
 }
 
 // This is faster than `copy_from` when the target isn't in the cache.

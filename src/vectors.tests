@@ -11,6 +11,12 @@ fn plain_dot(a: [F64], b: [F64], weights: [F64]) -> F64 {
   sum
 }
 
+fn dot_products(left: [[F64]], right: [[F64]], weights: [F64]) -> List<List<F64>> {
+  var matrix = List.filled(left.size, List<F64>())
+  each_dot_product(left, right, weights, (i, j, dot) => matrix[i].insert(j, dot))
+  matrix
+}
+
 const point_counts = [
   1,
   lanes,
