@@ -77,6 +77,16 @@ pub fn choose(pairs: [Pair], min_score: Score) -> List<Pair> {
   links
 }
 
+// This is why a pair that beats all its rivals can be given to `choose` without them.
+pub proof fn a_pair_above_its_rivals_is_linked(pairs: [Pair], min_score: Score, best: Size) {
+  require best < pairs.size, pairs[best].score >= min_score
+  require every at, rival in pairs {
+    if at != best and share_a_mode(rival, pairs[best]) { rival.score < pairs[best].score }
+  }
+
+  claim any link in choose(pairs, min_score) { identical(link, pairs[best]) }
+}
+
 spec fn share_a_mode(a: Pair, b: Pair) -> Bool { a.from == b.from or a.to == b.to }
 
 pub spec fn are_disjoint(links: [Pair]) -> Bool {
