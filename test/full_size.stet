@@ -10,6 +10,7 @@ fn main() {
   check_similarities(edit rng, mode_count: 50, point_count: 10_001)
   check_similarities(edit rng, mode_count: 3, point_count: 1_000_000)
   check_shuffled_sweep(edit rng, speed_count: 20, mode_count: 100, point_count: 10_000)
+  check_close_contests(edit rng, mode_count: 100, point_count: 15_003)
 }
 
 fn check_similarities(edit rng: Rng, mode_count: Size, point_count: Size) {
@@ -45,5 +46,26 @@ fn check_shuffled_sweep(edit rng: Rng, speed_count: Size, mode_count: Size, poin
     if track.points.any(point => point.hertz != track.points[0].hertz) {
       panic("a track changed modes")
     }
+  }
+}
+
+// Some modes have near twins, and the drift rises and falls, so the sketches change size.
+fn check_close_contests(edit rng: Rng, mode_count: Size, point_count: Size) {
+  weights = List.filled_by(point_count, _ => 0.5 + rng.float())
+  var tracker = Tracker.new(weights), before = random_modes(edit rng, mode_count, point_count)
+  tracker.add(0.0, before)
+  for step, drift in [0.001, 0.01, 0.01, 0.01, 0.1, 0.3, 0.5, 0.6, 0.3, 0.01] {
+    var after = before.map(mode => disturbed(edit rng, mode, drift))
+    after[0] = disturbed(edit rng, before[1], drift)
+    rng.shuffle(edit after)
+    tracker.add(F64(step + 1), after.map(mode => scaled(mode, 1e6 * rng.normal())))
+
+    numbers = tracker.track_numbers()
+    origins = numbers[step + 1].map(track => numbers[step].find(track))
+    if origins != plain.origins(before, after, weights, 0.8) {
+      panic("the links aren't the plain ones")
+    }
+
+    before = after
   }
 }

@@ -51,13 +51,14 @@ fn latest_origins(tracker: Tracker) -> List<Int?> {
 
 test "links and similarities are those of summing every pair in full" (seed: u64) {
   var rng = random.new(seed)
-  var weights = random_weights(edit rng, rng.between(30, 700))
+  var weights = random_weights(edit rng, rng.between(30, 1000))
   if rng.chance(0.5) { weights.fill(1.0) }
   for point in 0..weights.size by 7 { weights[point] = 0.0 }
   min_similarity = [0.0, 0.5, 0.8, 0.999, 1.0][rng.below(5)]
   drift = [0.01, 0.1, 0.6][rng.below(3)]
 
-  var tracker = Tracker.new(weights, min_similarity)
+  unit = [1.0, 1.0, 1e-300, 1e300][rng.below(4)]
+  var tracker = Tracker.new(weights.map(weight => weight * unit), min_similarity)
   var before = random_modes(edit rng, 6, weights.size)
   tracker.add(0.0, before)
   for step in 1..=5 {

@@ -66,6 +66,14 @@ test "a huge movement at a point with no weight doesn't drown the tiny ones that
   expect similarity([1e308, 5e-324, 5e-324], [0.0, 1.0, 0.0], [0.0, 1.0, 1.0]) == 0.5
 }
 
+test "the lightest and the heaviest of points can count equally" {
+  weights = [5e-324, 1.0, F64.max_value()]
+  scale = each(1e-140, 1e-50, 1.0, 1e49, 1e140)
+  a = weights.map(weight => scale / weight.sqrt())
+  b = [a[0], a[1], -a[2]]
+  expect similarity(a, b, weights).is_near(1.0 / 9.0, tolerance)
+}
+
 test "bad weights are refused" {
   bad = each(-1.0, F64.nan(), F64.infinity())
   expect similarities([], [], [1.0, bad]) fails :bad_weight(1)
