@@ -1,6 +1,7 @@
 # Notes
 
 ## Open questions
+- **Does comparing every shape with every shape mean finishing every sum?** Every pair gets a weighted dot product, but a Tracker stops one after a sample of the points if the rest couldn't make that pair a link. The tracks are the same either way.
 - **Are shapes real or complex?** The spec speaks of movements that can be flipped, so they're real. A solver that models gyroscopic effects or damping gives complex ones, which the caller has to make real first.
 - **What are the weights?** One for each entry of a shape, such as its mass or inertia, and the same at every speed. A full mass matrix isn't accepted.
 - **How good is good enough?** A similarity of 0.8, unless the caller gives another.

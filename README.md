@@ -57,25 +57,30 @@ Every mode is compared with every mode at the next speed. The most similar pair 
 Crossings are interpolated along straight lines between a track's points. **Where a track ends and another begins, nothing is searched between those two speeds.** If that happens near an excitation, solve more speeds there.
 
 ## Speed
-The dot products use 64-bit SIMD (AVX2 or AVX-512 on x86-64) on all cores, and only the latest speed's shapes are kept. These are bench/main.stet's times for one speed, on four cores of an AMD EPYC with AVX-512:
+The dot products use SIMD (AVX2 or AVX-512 on x86-64) on all cores. A Tracker sums each pair over a sample of the points first, which puts a ceiling on its similarity. It leaves the sum there only if one of the two modes has a match that's above the ceilings of all its rivals. Every other pair is summed over all points, in 64 bits, so the links are those of summing every pair in full. `similarities` finishes every sum.
+
+These are bench/main.stet's times for one speed, on four cores of an AMD EPYC with AVX-512:
 
 | Modes | Points | Four cores | One core | Plain loop |
 |-:|-:|-:|-:|-:|
-| 30 | 6,000 | 0.22 ms | 0.24 ms | 2.2 ms |
-| 100 | 10,000 | 1.6 ms | 4.1 ms | 27 ms |
-| 300 | 30,000 | 25 ms | 84 ms | 780 ms |
+| 30 | 6,000 | 0.06 ms | 0.11 ms | 1.9 ms |
+| 100 | 10,000 | 0.24 ms | 0.78 ms | 25 ms |
+| 300 | 30,000 | 2.3 ms | 8.9 ms | 690 ms |
 
-With only AVX2, the larger sizes take about twice as long.
+Most of that is spent reading the shapes, so AVX2 is about as fast. If no match stands out, as when all the shapes are alike, every sum is finished, and 100 modes take about nine times as long.
+
+bench/study.stet is a design study of 20 sweeps, each of 100 speeds with about 100 modes of 15,000 points. The package's share of it is 0.9 s and 16 MB. A Tracker holds one copy of the latest speed's shapes, which is 12 MB there.
 
 ## What's proved
 - Every mode of a speed that was accepted is in exactly one track, and stays in it as more speeds are added. No track is empty, skips a speed or has two modes at one.
 - A speed that's refused changes nothing.
-- Of the scored pairs that the linker is given, it links none below the threshold and no mode twice. It passes over a good enough pair only if one of its modes has a link that's at least as good. Scoring the pairs, and that the tracks follow the chosen links, are only tested.
-- The search of one track for one excitation gives as many speeds as the track has points on the excitation's line and changes of side. Where those speeds lie, and gathering them into the result, are only tested.
+- Of the scored pairs that the linker is given, it links none below the threshold and no mode twice. It passes over a good enough pair only if one of its modes has a link that's at least as good, so it always links one that scores above all its rivals. Scoring the pairs, choosing which to leave out, and that the tracks follow the chosen links, are only tested.
+- The search of one track for one excitation gives as many speeds as the track has points on the excitation's line and changes of side. Where those speeds lie, skipping the search for an excitation that's wholly above or below the track, and gathering the result, are only tested.
 
 ## What's only tested
 - Similarities agree with the plain version in tests/plain.stet, also for shapes and weights scaled by 1e-300 or 1e300.
 - Flipping and rescaling change no track, and the tracks are those of a plain model, on generated sweeps that are full of ties.
+- A ceiling is above its similarity, and cutting sums short changes no link, on sweeps with twins, near twins and local movements.
 - Each crossing lies on both lines, and a fine scan of the speeds finds no other.
 - Good input is accepted, and bad input is refused.
 
