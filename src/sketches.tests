@@ -39,6 +39,14 @@ test "a ceiling is clear above the similarity, however much of a shape its sketc
   expect ceiling_of(a, b, points) > plain.similarity(a, b, weights) + 1e-5
 }
 
+// Equal terms all round the same way, so their errors add up. With this many, that's more than
+// `margin` covers.
+test "a ceiling is clear above the similarity of long, even shapes" {
+  shape = List.filled(each(150_000, 200_000, 250_000, 300_000), 1.0)
+  sketch = sketch_of(shape, List.filled_by(shape.size, point => point))
+  expect sketch.ceiling(sketch) > 1.0 + 1e-5
+}
+
 test "a ceiling is low enough to tell shapes apart that differ in the sketch" {
   expect ceiling_of([1.0, 1.0, 1.0, 1.0], [1.0, -1.0, 1.0, -1.0], [0, 1]).is_near(0.25, 2e-4)
 }

@@ -3,6 +3,8 @@
 
 import campbell { Mode, Tracker, similarities, tolerance }
 import random { Rng }
+import ../src/matching { Matcher }
+import ../src/shapes { Weights }
 import ./plain
 import ./samples { disturbed, random_modes, random_weights, scaled }
 
@@ -49,20 +51,31 @@ fn latest_origins(tracker: Tracker) -> List<Int?> {
   latest.map(track => previous.find(track))
 }
 
-test "links and similarities are those of summing every pair in full" (seed: u64) {
-  var rng = random.new(seed)
+data Sweep { weights: List<F64>, steps: List<List<Mode>> }
+
+fn misleading_sweep(edit rng: Rng) -> Sweep {
   var weights = random_weights(edit rng, rng.between(30, 1000))
   if rng.chance(0.5) { weights.fill(1.0) }
   for point in 0..weights.size by 7 { weights[point] = 0.0 }
-  min_similarity = [0.0, 0.5, 0.8, 0.999, 1.0][rng.below(5)]
   drift = [0.01, 0.1, 0.6][rng.below(3)]
 
+  var steps: List<List<Mode>> = [random_modes(edit rng, 6, weights.size)]
+  for step in 0..5 {
+    steps.push(next_modes(edit rng, steps[step], weights.size, drift))
+  }
+
+  Sweep { weights, steps }
+}
+
+test "links and similarities are those of summing every pair in full" (seed: u64) {
+  var rng = random.new(seed)
+  Sweep { weights, steps } = misleading_sweep(edit rng)
+  min_similarity = [0.0, 0.5, 0.8, 0.999, 1.0][rng.below(5)]
   unit = [1.0, 1.0, 1e-300, 1e300][rng.below(4)]
   var tracker = Tracker.new(weights.map(weight => weight * unit), min_similarity)
-  var before = random_modes(edit rng, 6, weights.size)
-  tracker.add(0.0, before)
-  for step in 1..=5 {
-    after = next_modes(edit rng, before, weights.size, drift)
+  tracker.add(0.0, steps[0])
+  for step in 1..steps.size {
+    (before, after) = (steps[step - 1], steps[step])
     tracker.add(F64(step), after.map(mode => rescaled(edit rng, mode)))
 
     origins = plain.origins(before, after, weights, min_similarity)
@@ -73,9 +86,28 @@ test "links and similarities are those of summing every pair in full" (seed: u64
       expected = plain.similarity(before[from].shape, after[to].shape, weights)
       expect point?.similarity is some(found) and found.is_near(expected, tolerance)
     }
-
-    before = after
   }
+}
+
+// The test above would pass without using a sketch, if tuning left its shapes too short for one.
+test "these sweeps mostly mix sums that are cut short with contests that are summed in full" {
+  var rng = random.new(1), mixed_count = 0, step_count = 0
+  for _ in 0..20 {
+    sweep = misleading_sweep(edit rng)
+    var matcher = Matcher.new(Weights.new(sweep.weights)), previous_count = 0
+    for modes in sweep.steps {
+      // Every pair is good enough here, so one that's missing was cut short.
+      finished = matcher.advance(modes, _ => true).size
+      if previous_count > 0 { step_count += 1 }
+      if max(previous_count, modes.size) < finished < previous_count * modes.size {
+        mixed_count += 1
+      }
+
+      previous_count = modes.size
+    }
+  }
+
+  expect mixed_count > step_count / 2
 }
 
 test "a track's similarity is the matrix's, to the last bit" {
