@@ -79,12 +79,11 @@ pub fn each_similarity(
   weights: Weights,
   visit: fn(Size, Size, F64),
 ) {
-  vectors.each_dot_product(
-    before.map(a => a.movements),
-    after.map(b => b.movements),
-    weights.values,
-    (i, j, dot) => visit(i, j, normalized(dot, before[i], after[j])),
-  )
+  dots =
+    vectors.Table.new(before.map(a => a.movements), after.map(b => b.movements), weights.values)
+  for i, a in before {
+    for j, b in after { visit(i, j, normalized(dots.at(i, j), a, b)) }
+  }
 }
 
 // Item [i][j] is the similarity of before[i] and after[j].

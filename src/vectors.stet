@@ -4,7 +4,11 @@
 // then block by block through a part, and then part by part. So a result doesn't depend on how wide
 // the processor's vectors are, on how many cores it has, or on what else is being multiplied.
 
+must only panic explicitly
+
 import parallel
+
+part proofs/sums
 
 const lanes = 8
 
@@ -27,50 +31,100 @@ type Row = [F64; lanes]
 
 // The sum of weights * a * b.
 pub simd fn dot_product(a: [F64], b: [F64], weights: [F64]) -> F64 {
+  require a.size == weights.size, b.size == weights.size
+  claim identical(result, dot(a, b, weights))
+
   var sum = last_products(a, b, weights)
   for part in 0..part_count(weights.size) {
+    invariant identical(sum, sum_of_parts(a, b, weights, part))
+
     (start, end) = part_range(part, weights.size)
     var part_sum = 0.0
     for from in start..end by block_size {
+      invariant identical(
+        part_sum,
+        sum_of_blocks(a, b, weights, start, end, (from - start) / block_size),
+      )
+
       to = min(from + block_size, end)
       part_sum += multiply_pair(a[from..to], b[from..to], weights[from..to])
     }
 
+    prove identical(part_sum, sum_of_part(a, b, weights, part))
     sum += part_sum
   }
 
   sum
 }
 
-// Passes `visit` each i, each j and the dot_product of left[i] and right[j], in order.
-pub fn each_dot_product(left: [[F64]], right: [[F64]], weights: [F64], visit: fn(Size, Size, F64)) {
-  if left.size * right.size * weights.size < min_tiled_size {
-    for i, a in left {
-      for j, b in right { visit(i, j, dot_product(a, b, weights)) }
-    }
+// The dot products of some shapes with some others. A small table has no parts, and works out each
+// one when it's asked.
+pub type Table {
+  pub readonly left: List<[F64]>,
+  pub readonly right: List<[F64]>,
+  pub readonly weights: [F64],
+  parts: List<Tiles>,
+}
+  claim all_fit(@left, @weights) and all_fit(@right, @weights)
+  claim @parts.size == 0 or @parts.size == part_count(@weights.size)
+  claim every part, tiles in @parts { holds_part(tiles, part, @left, @right, @weights) }
 
-    return
+// Item [down][across] is a tile.
+type Tiles = List<List<Row>>
+
+pub fn Table.new(take left: List<[F64]>, take right: List<[F64]>, weights: [F64]) -> Table {
+  require left.all(a => a.size == weights.size), right.all(b => b.size == weights.size)
+  claim identical(result.left, left) and identical(result.right, right)
+  claim identical(result.weights, weights)
+
+  is_small = Int(left.size).saturating_mul(right.size).saturating_mul(weights.size) < min_tiled_size
+  parts: List<Tiles> = if is_small {
+    []
+  } else {
+    parallel.filled_by(part_count(weights.size), part => tiles_of(part, left, right, weights))
   }
 
-  parts = parallel.filled_by(part_count(weights.size), part => tiles_of(part, left, right, weights))
-  across = right.size.ceil_div(tile_width)
-  for i, a in left {
-    for j, b in right {
-      tile = i / tile_height * across + j / tile_width
-      lane = i % tile_height * tile_width + j % tile_width
-      var sum = last_products(a, b, weights)
-      for tiles in parts { sum += tiles[tile][lane] }
-      visit(i, j, sum)
-    }
+  Table { left, right, weights, parts }
+}
+
+// The dot_product of left[i] and right[j], to the last bit.
+pub inline fn Table.at(self, i: Size, j: Size) -> F64 {
+  require i < @left.size, j < @right.size
+  claim identical(result, dot(@left[i], @right[j], @weights))
+
+  if @parts.is_empty() { return dot_product(@left[i], @right[j], @weights) }
+
+  var sum = last_products(@left[i], @right[j], @weights)
+  for part, tiles in @parts {
+    invariant identical(sum, sum_of_parts(@left[i], @right[j], @weights, part))
+
+    sum += tiles[i / tile_height][j / tile_width][i % tile_height * tile_width + j % tile_width]
   }
+
+  sum
+}
+
+// Whether each shape has a movement for each weight.
+spec fn all_fit(shapes: [[F64]], weights: [F64]) -> Bool {
+  every shape in shapes { shape.size == weights.size }
+}
+
+// What the sum of weights * a * b comes to, in the order that this module adds it up.
+pub spec fn dot(a: [F64], b: [F64], weights: [F64]) -> F64 {
+  opaque
+  if not fit(a, b, weights) { return F64.nan() }
+  sum_of_parts(a, b, weights, part_count(weights.size))
 }
 
 // This is faster than `copy_from` when the target isn't in the cache.
 pub simd fn overwrite(edit target: [F64], source: [F64]) {
   require target.size == source.size
+  claim identical(target, source)
 
   rows = source.size / lanes
   for at in 0..rows {
+    invariant every point in 0..at * lanes { identical(target[point], source[point]) }
+
     row = row_at(source, at)
     for k in 0..lanes { target[at * lanes + k] = row[k] }
   }
@@ -84,14 +138,22 @@ fn part_count(point_count: Size) -> Size {
 
 // Parts hold whole rows, and so leave out the last few points.
 fn part_range(part: Size, point_count: Size) -> (Size, Size) {
+  require part < part_count(point_count)
+  claim result.0 <= result.1 <= point_count and result.0 % lanes == 0 and result.1 % lanes == 0
+
   (rows, parts) = (point_count / lanes, part_count(point_count))
   (rows * part / parts * lanes, rows * (part + 1) / parts * lanes)
 }
 
 // The sum over the points that are in no part.
 fn last_products(a: [F64], b: [F64], weights: [F64]) -> F64 {
+  require a.size == weights.size, b.size == weights.size
+  claim identical(result, sum_of_last(a, b, weights, weights.size))
+
   var sum = 0.0
   for point in weights.size / lanes * lanes..weights.size {
+    invariant identical(sum, sum_of_last(a, b, weights, point))
+
     sum += weights[point] * a[point] * b[point]
   }
 
@@ -100,34 +162,52 @@ fn last_products(a: [F64], b: [F64], weights: [F64]) -> F64 {
 
 inline fn multiply_pair(a: [F64], b: [F64], weights: [F64]) -> F64 {
   require a.size == weights.size, b.size == weights.size
+  claim identical(result, sum_of_block(a, b, weights))
 
   var sums = [0.0; lanes]
   for at in 0..weights.size / lanes {
+    invariant every k in 0..lanes { identical(sums[k], sum_of_lane(a, b, weights, k, at)) }
+
     add_products(edit sums, products(row_at(weights, at), row_at(a, at)), row_at(b, at))
   }
 
   total(sums)
 }
 
-// Returns one part's tiles, in reading order. One that overhangs a list repeats its last shape.
-simd fn tiles_of(part: Size, left: [[F64]], right: [[F64]], weights: [F64]) -> List<Row> {
+// Returns one part's tiles. One that overhangs a list repeats its last shape.
+simd fn tiles_of(part: Size, left: [[F64]], right: [[F64]], weights: [F64]) -> Tiles {
+  require part < part_count(weights.size)
+  proved require all_fit(left, weights), all_fit(right, weights)
+  claim holds_part(result, part, left, right, weights)
+
   (start, end) = part_range(part, weights.size)
   across = right.size.ceil_div(tile_width)
-  var tiles = List.filled(left.size.ceil_div(tile_height) * across, [0.0; lanes])
+  var tiles = List.filled(left.size.ceil_div(tile_height), List.filled(across, [0.0; lanes]))
   var room = List.filled(min(end - start, block_size) / lanes, [[0.0; lanes]; tile_height])
-  for from in start..end by block_size {
+  for block in 0..(end - start).ceil_div(block_size) {
+    invariant holds_blocks(tiles, left, right, weights, start, end, block)
+
+    from = start + block * block_size
     to = min(from + block_size, end)
     edit stack = room[..(to - from) / lanes]
-    for top in 0..left.size by tile_height {
-      for i in 0..tile_height {
-        weigh_into(edit stack, i, left[min(top + i, left.size - 1)][from..to], weights[from..to])
+    for down, edit strip in tiles {
+      invariant every d in 0..tiles.size {
+        is_strip(
+          tiles[d],
+          d,
+          left,
+          right,
+          weights,
+          start,
+          end,
+          if d < down { block + 1 } else { block },
+        )
       }
 
-      for column, edit tile in tiles.chunk(top / tile_height, across) {
-        first = column * tile_width
-        second = min(first + 1, right.size - 1)
-        add_row(edit tile, multiply_tile(stack, right[first][from..to], right[second][from..to]))
-      }
+      stack_up(edit stack, left, down * tile_height, weights, from, to)
+      spec before = strip
+      add_strip(edit strip, stack, right, from, to)
+      proof one_more_block(before, strip, stack, down, left, right, weights, start, end, block)
     }
   }
 
@@ -135,17 +215,87 @@ simd fn tiles_of(part: Size, left: [[F64]], right: [[F64]], weights: [F64]) -> L
 }
 
 // A stack holds a block of a tile's left shapes, weighted.
-inline fn weigh_into(edit stack: [[Row; tile_height]], i: Size, shape: [F64], weights: [F64]) {
+type Stack = [[Row; tile_height]]
+
+inline fn stack_up(
+  edit stack: Stack,
+  left: [[F64]],
+  top: Size,
+  weights: [F64],
+  from: Size,
+  to: Size,
+) {
+  proved require all_fit(left, weights), top < left.size
+  proved require from <= to <= weights.size, stack.size == (to - from) / lanes
+  claim every i in 0..tile_height {
+    is_stacked(stack, i, left[min(top + i, left.size - 1)][from..to], weights[from..to])
+  }
+
+  for i in 0..tile_height {
+    invariant every done in 0..i {
+      is_stacked(stack, done, left[min(top + done, left.size - 1)][from..to], weights[from..to])
+    }
+
+    weigh_into(edit stack, i, left[min(top + i, left.size - 1)][from..to], weights[from..to])
+  }
+}
+
+inline fn weigh_into(edit stack: Stack, i: Size, shape: [F64], weights: [F64]) {
   require shape.size / lanes == stack.size, weights.size == shape.size, i < tile_height
+  claim is_stacked(stack, i, shape, weights)
+  claim every at, rows in stack {
+    every other in 0..tile_height { other == i or identical(rows[other], (old stack)[at][other]) }
+  }
 
   for at, edit rows in stack { rows[i] = products(row_at(weights, at), row_at(shape, at)) }
 }
 
-inline fn multiply_tile(stack: [[Row; tile_height]], first: [F64], second: [F64]) -> Row {
+// Adds a block to a strip of tiles, which have the same left shapes.
+inline fn add_strip(edit strip: [Row], stack: Stack, right: [[F64]], from: Size, to: Size) {
+  proved require from <= to, stack.size == (to - from) / lanes
+  proved require strip.size == right.size.ceil_div(tile_width), every b in right { to <= b.size }
+  claim every j, b in right {
+    every i in 0..tile_height {
+      identical(item(strip, i, j), item(old strip, i, j) + sum_of_stack(stack, i, b[from..to]))
+    }
+  }
+
+  for across, edit tile in strip {
+    invariant every j, b in right {
+      every i in 0..tile_height {
+        identical(
+          item(strip, i, j),
+          if j / tile_width < across {
+            item(old strip, i, j) + sum_of_stack(stack, i, b[from..to])
+          } else {
+            item(old strip, i, j)
+          },
+        )
+      }
+    }
+
+    first = across * tile_width
+    second = min(first + 1, right.size - 1)
+    add_row(edit tile, multiply_tile(stack, right[first][from..to], right[second][from..to]))
+  }
+}
+
+inline fn multiply_tile(stack: Stack, first: [F64], second: [F64]) -> Row {
   require first.size / lanes == stack.size, second.size == first.size
+  claim every i in 0..tile_height {
+    identical(result[i * tile_width], sum_of_stack(stack, i, first))
+      and identical(result[i * tile_width + 1], sum_of_stack(stack, i, second))
+  }
 
   var sums = [[0.0; lanes]; lanes]
   for at, a in stack {
+    invariant every i in 0..tile_height {
+      every k in 0..lanes {
+        identical(sums[i * tile_width][k], sum_of_stack_lane(stack, i, first, k, at))
+          and identical(sums[i * tile_width + 1][k], sum_of_stack_lane(stack, i, second, k, at))
+      }
+    }
+
     b = [row_at(first, at), row_at(second, at)]
     for n in 0..lanes {
       add_products(edit sums[n], a[n / tile_width], b[n % tile_width])
@@ -156,22 +306,31 @@ inline fn multiply_tile(stack: [[Row; tile_height]], first: [F64], second: [F64]
 }
 
 inline fn row_at(values: [F64], at: Size) -> Row {
+  require at < values.size / lanes
+  claim every k in 0..lanes { identical(result[k], values[at * lanes + k]) }
+
   var row = [0.0; lanes]
   for k in 0..lanes { row[k] = values[at * lanes + k] }
   row
 }
 
 inline fn products(a: Row, b: Row) -> Row {
+  claim every k in 0..lanes { identical(result[k], a[k] * b[k]) }
+
   var row = [0.0; lanes]
   for k in 0..lanes { row[k] = a[k] * b[k] }
   row
 }
 
 inline fn add_products(edit sums: Row, a: Row, b: Row) {
+  claim every k in 0..lanes { identical(sums[k], a[k].mul_add(b[k], (old sums)[k])) }
+
   for k in 0..lanes { sums[k] = a[k].mul_add(b[k], sums[k]) }
 }
 
 inline fn add_row(edit sum: Row, row: Row) {
+  claim every k in 0..lanes { identical(sum[k], (old sum)[k] + row[k]) }
+
   for k in 0..lanes { sum[k] += row[k] }
 }
 
@@ -181,6 +340,8 @@ inline fn total(row: Row) -> F64 {
 
 // The `total` of each row.
 inline fn totals(rows: [Row; lanes]) -> Row {
+  claim every n in 0..lanes { identical(result[n], total(rows[n])) }
+
   add_neighbors(
     add_neighbors(add_neighbors(rows[0], rows[1]), add_neighbors(rows[2], rows[3])),
     add_neighbors(add_neighbors(rows[4], rows[5]), add_neighbors(rows[6], rows[7])),

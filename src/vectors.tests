@@ -12,9 +12,8 @@ fn plain_dot(a: [F64], b: [F64], weights: [F64]) -> F64 {
 }
 
 fn dot_products(left: [[F64]], right: [[F64]], weights: [F64]) -> List<List<F64>> {
-  var matrix = List.filled(left.size, List<F64>())
-  each_dot_product(left, right, weights, (i, j, dot) => matrix[i].insert(j, dot))
-  matrix
+  table = Table.new(left, right, weights)
+  List.filled_by(left.size, i => List.filled_by(right.size, j => table.at(i, j)))
 }
 
 const point_counts = [
