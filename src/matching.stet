@@ -194,9 +194,13 @@ fn good_pairs(
   is_good_enough: fn(F64) -> Bool,
 ) -> List<Match> {
   var found = List<Match>()
-  shapes.each_similarity(before, after, weights, (from, to, similarity) => {
-    if is_good_enough(similarity) { found.push(Match { from, to, similarity }) }
-  })
+  table = shapes.Table.new(before, after, weights)
+  for from in 0..before.size {
+    for to in 0..after.size {
+      similarity = table.at(from, to)
+      if is_good_enough(similarity) { found.push(Match { from, to, similarity }) }
+    }
+  }
 
   found
 }

@@ -1,5 +1,7 @@
 // Checks shapes and weights, and measures how alike two shapes are.
 
+must only panic explicitly
+
 import parallel
 import ./problem { Problem }
 import ./vectors
@@ -16,10 +18,16 @@ const min_parallel_size = 4096
 // scale and with either sign.
 pub data Mode { hertz: F64, shape: List<F64> }
 
+pub type Similarity = F64 where 0.0 <= it <= 1.0
+
 // Weights that have been checked.
 pub type Weights { pub readonly values: List<F64> }
 
 pub fn Weights.new(weights: [F64]) -> Weights fails Problem {
+  claim succeeds == are_good_weights(weights)
+  claim if succeeds { identical(result.values, weights) }
+  claim if fails :bad_weight(point) { point < weights.size and not is_quantity(weights[point]) }
+
   if weights.find_where(weight => not weight.is_finite() or weight < 0.0) is some(point) {
     fail :bad_weight(point)
   }
@@ -41,7 +49,7 @@ pub fn Checked.shape(self, mode: Mode) -> Shape {
 }
 
 // Checks every mode's shape. `then` is called while that shape is still in the cache.
-pub fn check_each<T: Owned>(
+pub inline fn check_each<T: Owned>(
   modes: [Mode],
   weights: Weights,
   then: pure fn(Mode, take Checked) -> T,
@@ -51,69 +59,98 @@ pub fn check_each<T: Owned>(
     fail :wrong_size(index, modes[index].shape.size, point_count)
   }
 
-  if modes.size * point_count < min_parallel_size {
-    List.filled_by(modes.size, at => then(modes[at], check(modes[at].shape, at, weights)))
+  if i128(modes.size) * point_count < min_parallel_size {
+    List.filled_by(modes.size, at => then(modes[at], check(modes[at], at, weights)))
   } else {
-    parallel.filled_by(modes.size, at => then(modes[at], check(modes[at].shape, at, weights)))
+    parallel.filled_by(modes.size, at => then(modes[at], check(modes[at], at, weights)))
   }
 }
 
 pub fn check_all(modes: [Mode], weights: Weights) -> List<Checked> fails Problem {
+  claim if succeeds { are_checked(result, modes, weights) }
+  claim if fails problem { is_fault_of(problem, modes, weights.values) }
+
   check_each(modes, weights, (_, take checked) => checked)
 }
 
 // The shapes of modes that have been checked.
 pub fn of(modes: [Mode], checked: [Checked]) -> List<Shape> {
+  require checked.size == modes.size
+  claim result.size == modes.size
+  claim every at, shape in result { identical(shape, checked[at].shape(modes[at])) }
+
   List.filled_by(modes.size, at => checked[at].shape(modes[at]))
 }
 
-// How alike two shapes are, from 0 to 1.
-pub fn similarity(before: Shape, after: Shape, weights: Weights) -> F64 {
+// How alike two shapes are.
+pub fn similarity(before: Shape, after: Shape, weights: Weights) -> Similarity {
+  proved require is_ready(before, weights), is_ready(after, weights)
+  claim identical(result, formula(before.movements, after.movements, weights.values))
+
   normalized(vectors.dot_product(before.movements, after.movements, weights.values), before, after)
 }
 
-// Passes `visit` each i, each j and the similarity of before[i] and after[j], in order.
-pub fn each_similarity(
-  before: [Shape],
-  after: [Shape],
-  weights: Weights,
-  visit: fn(Size, Size, F64),
-) {
-  dots =
-    vectors.Table.new(before.map(a => a.movements), after.map(b => b.movements), weights.values)
-  for i, a in before {
-    for j, b in after { visit(i, j, normalized(dots.at(i, j), a, b)) }
-  }
+// The similarities of some shapes to some others.
+pub type Table { pub readonly before: [Shape], pub readonly after: [Shape], dots: vectors.Table }
+  claim are_listed(@before, @dots.left, @dots.weights)
+  claim are_listed(@after, @dots.right, @dots.weights)
+
+pub fn Table.new(before: [Shape], after: [Shape], weights: Weights) -> Table {
+  proved require every shape in before { is_ready(shape, weights) }
+  proved require every shape in after { is_ready(shape, weights) }
+  claim identical(result.before, before) and identical(result.after, after)
+  claim identical(result.weights(), weights.values)
+
+  (left, right) = (before.map(a => a.movements), after.map(b => b.movements))
+  Table { before, after, dots: vectors.Table.new(left, right, weights.values) }
 }
+
+pub inline fn Table.at(self, i: Size, j: Size) -> Similarity {
+  require i < @before.size, j < @after.size
+  claim identical(result, formula(@before[i].movements, @after[j].movements, @weights()))
+
+  normalized(@dots.at(i, j), @before[i], @after[j])
+}
+
+pub spec fn Table.weights(self) -> [F64] { @dots.weights }
 
 // Item [i][j] is the similarity of before[i] and after[j].
 pub fn compare(before: [Mode], after: [Mode], weights: Weights) -> List<List<F64>> fails Problem {
+  claim if succeeds { is_matrix(result, before, after, weights.values) }
+  claim if fails problem {
+    is_fault_of(problem, before, weights.values) or is_fault_of(problem, after, weights.values)
+  }
+
   (left, right) = (check_all(before, weights), check_all(after, weights))
-  var matrix = before.map(_ => List.filled(after.size, 0.0))
-  each_similarity(of(before, left), of(after, right), weights, (i, j, value) => {
-    matrix[i][j] = value
-  })
-
-  matrix
+  (rows, columns) = (of(before, left), of(after, right))
+  table = Table.new(rows, columns, weights)
+  List.filled_by(before.size, i => List.filled_by(after.size, j => F64(table.at(i, j))))
 }
 
-fn normalized(dot: F64, a: Shape, b: Shape) -> F64 {
-  // Rounding can take parallel shapes just over 1.
-  min(dot * dot / (a.squared_length * b.squared_length), 1.0)
+// Rounding can take parallel shapes just over 1.
+inline fn normalized(dot: F64, a: Shape, b: Shape) -> Similarity {
+  ratio = min(dot * dot / (a.squared_length * b.squared_length), 1.0)
+  Similarity.of(ratio)
+    else panic("the sums of checked shapes are finite, and their lengths positive")
 }
 
-fn check(shape: [F64], mode: Size, weights: Weights) -> Checked fails Problem {
+fn check(mode: Mode, number: Size, weights: Weights) -> Checked fails Problem {
+  require mode.shape.size == weights.values.size
+  claim if succeeds { is_shape_of(result.shape(mode), mode, weights) }
+  claim if fails problem { is_bad_shape(problem, mode.shape, number, weights.values) }
+
   // A bad or extreme shape shows in its length, so an ordinary one needs no second look.
+  shape = mode.shape[..]
   squared_length = vectors.dot_product(shape, shape, weights.values)
   if min_safe_square <= squared_length <= max_safe_square {
     return Checked { squared_length, rescaled: none }
   }
 
   if shape.find_where(movement => not movement.is_finite()) is some(point) {
-    fail :bad_movement(mode, point)
+    fail :bad_movement(number, point)
   }
 
-  rescaled = scaled_near_one(shape, weights.values) else fail :no_movement(mode)
+  rescaled = scaled_near_one(shape, weights.values) else fail :no_movement(number)
   Checked { squared_length: vectors.dot_product(rescaled, rescaled, weights.values), rescaled }
 }
 
@@ -121,8 +158,16 @@ fn check(shape: [F64], mode: Size, weights: Weights) -> Checked fails Problem {
 // exponents are added, since the terms themselves may not fit in a float. Nor may a movement with
 // no weight, so that becomes zero. Returns none if every term is zero.
 fn scaled_near_one(shape: [F64], weights: [F64]) -> List<F64>? {
+  require shape.size == weights.size
+  claim never panics
+  claim (result is none) == is_still(shape, weights)
+  claim if result is some(scaled) { scaled.size == shape.size }
+
   var largest: Int? = none
   for point, weight in weights {
+    invariant (largest is none) == every p in 0..point { weights[p] == 0.0 or shape[p] == 0.0 }
+    invariant if largest is some(exponent) { -3300 <= exponent <= 3300 }
+
     if weight == 0.0 or shape[point] == 0.0 { continue }
     exponent = weight.frexp().1 + 2 * shape[point].frexp().1
     largest = max(largest else exponent, exponent)
@@ -134,4 +179,89 @@ fn scaled_near_one(shape: [F64], weights: [F64]) -> List<F64>? {
   } else {
     shape[point].ldexp(shift)
   })
+}
+
+// The weighted modal assurance criterion.
+pub spec fn formula(a: [F64], b: [F64], weights: [F64]) -> F64 {
+  opaque
+  ab = vectors.dot(a, b, weights)
+  min(ab * ab / (vectors.dot(a, a, weights) * vectors.dot(b, b, weights)), 1.0)
+}
+
+// The movements that stand for a mode: its own, unless they have to be rescaled.
+pub spec fn movements_of(mode: Mode, weights: [F64]) -> [F64] {
+  opaque
+  is_safe = min_safe_square <= vectors.dot(mode.shape, mode.shape, weights) <= max_safe_square
+  if is_safe or mode.shape.size != weights.size { return mode.shape }
+  scaled_near_one(mode.shape, weights) else mode.shape
+}
+
+pub spec fn is_matrix(matrix: [List<F64>], before: [Mode], after: [Mode], weights: [F64]) -> Bool {
+  matrix.size == before.size and every i, row in matrix {
+    row.size == after.size and every j, value in row {
+      0.0 <= value <= 1.0
+        and identical(
+          value,
+          formula(movements_of(before[i], weights), movements_of(after[j], weights), weights),
+        )
+    }
+  }
+}
+
+pub spec fn is_ready(shape: Shape, weights: Weights) -> Bool {
+  shape.movements.size == weights.values.size and has_its_length(shape, weights.values)
+}
+
+pub spec fn is_shape_of(shape: Shape, mode: Mode, weights: Weights) -> Bool {
+  mode.shape.size == weights.values.size
+    and is_ready(shape, weights)
+    and identical(shape.movements, movements_of(mode, weights.values))
+}
+
+spec fn has_its_length(shape: Shape, weights: [F64]) -> Bool {
+  identical(shape.squared_length, vectors.dot(shape.movements, shape.movements, weights))
+}
+
+spec fn are_checked(checked: [Checked], modes: [Mode], weights: Weights) -> Bool {
+  checked.size == modes.size
+    and every at, mode in modes { is_shape_of(checked[at].shape(mode), mode, weights) }
+}
+
+spec fn are_listed(shapes: [Shape], movements: [[F64]], weights: [F64]) -> Bool {
+  movements.size == shapes.size and every at, shape in shapes {
+    identical(movements[at], shape.movements) and has_its_length(shape, weights)
+  }
+}
+
+// What a weight, a speed or a frequency has to be.
+pub spec fn is_quantity(value: F64) -> Bool { value.is_finite() and value >= 0.0 }
+
+pub spec fn are_good_weights(weights: [F64]) -> Bool {
+  (every weight in weights { is_quantity(weight) }) and any weight in weights { weight > 0.0 }
+}
+
+// Whether one of the shapes really has this problem.
+pub spec fn is_fault_of(problem: Problem, modes: [Mode], weights: [F64]) -> Bool {
+  match problem {
+    :wrong_size(at, found, expected) => at < modes.size
+      and found == modes[at].shape.size
+      and expected == weights.size
+      and found != expected
+    :bad_movement(at, _) | :no_movement(at) =>
+      at < modes.size and is_bad_shape(problem, modes[at].shape, at, weights)
+    else => false
+  }
+}
+
+spec fn is_bad_shape(problem: Problem, shape: [F64], number: Int, weights: [F64]) -> Bool {
+  match problem {
+    :bad_movement(at, point) => at == number and point < shape.size and not shape[point].is_finite()
+    :no_movement(at) => at == number and is_still(shape, weights)
+    else => false
+  }
+}
+
+pub spec fn is_still(shape: [F64], weights: [F64]) -> Bool {
+  shape.size == weights.size
+    and every point, weight in weights { weight == 0.0 or shape[point] == 0.0 }
 }

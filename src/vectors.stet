@@ -73,7 +73,7 @@ pub type Table {
 type Tiles = List<List<Row>>
 
 pub fn Table.new(take left: List<[F64]>, take right: List<[F64]>, weights: [F64]) -> Table {
-  require left.all(a => a.size == weights.size), right.all(b => b.size == weights.size)
+  proved require all_fit(left, weights), all_fit(right, weights)
   claim identical(result.left, left) and identical(result.right, right)
   claim identical(result.weights, weights)
 
