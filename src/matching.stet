@@ -6,6 +6,8 @@
 // too, it's *clear*: the linker would take it before any rival, so their sums needn't be finished.
 // All pairs of the remaining shapes are summed in full.
 
+must only panic explicitly
+
 import parallel
 import ./problem { Problem }
 import ./shapes { Checked, Mode, Shape, Weights }
@@ -21,6 +23,11 @@ pub data Match { from: Size, to: Size, similarity: F64 }
 
 // Holds the latest speed's shapes.
 pub type Matcher { weights: Weights, spacing: Spacing, probes: List<Probe>, kept: List<Kept> }
+  claim sketches.are_within(@probes, @weights.values.size)
+  claim are_ready(@kept, @weights)
+
+  // No sketch is out of date.
+  claim @probes.is_empty() or every kept in @kept { kept.sketch.is_of(kept.shape(), @probes) }
 
 type Kept { movements: List<F64>, squared_length: F64, sketch: Sketch }
 
@@ -34,6 +41,8 @@ data Leader { at: Size, runner_up: F32 }
 data Favorite { to: Size, rival_ceiling: F32 }
 
 pub fn Matcher.new(take weights: Weights) -> Matcher {
+  claim result.holds([]) and identical(result.weight_list(), weights.values)
+
   first = Spacing.new(weights.values.size)
   is_sketched = weights.values.size >= min_sketched_size
   probes: List<Probe> = if is_sketched {
@@ -50,14 +59,21 @@ pub fn Matcher.new(take weights: Weights) -> Matcher {
 pub fn Matcher.advance(edit self, modes: [Mode], is_good_enough: fn(F64) -> Bool) -> List<Match>
     fails Problem {
   claim if fails { identical(self, old self) }
+  claim if fails problem { shapes.is_fault_of(problem, modes, @weight_list()) }
+  claim identical(@weight_list(), (old self).weight_list())
+  claim if succeeds {
+    @holds(modes) and are_in_range(result, (old self).count(), modes.size)
+  }
 
   if @probes.is_empty() { return @advance_in_full(modes, is_good_enough) }
 
-  arrivals = shapes.check_each(modes, @weights, (mode, take checked) => @examine(mode, checked))
+  arrivals = @examine_all(modes)
   favorites = find_favorites(@kept.size, arrivals)
-  clear = settle(edit @kept, favorites, modes, arrivals, @weights)
-  rest = @compare_rest(clear, modes, arrivals, is_good_enough)
-  @kept = keep(@kept.take(), clear, modes, arrivals)
+  var kept = @kept.take()
+  clear = settle(edit kept, favorites, modes, arrivals, @weights)
+  tos = all_but(clear.map(pair => pair.to), modes.size)
+  rest = compare_rest(kept, clear, tos, modes, arrivals, @weights, is_good_enough)
+  @kept = keep(kept, clear, tos, modes, arrivals, @weights)
 
   with_room = clear.count(
     pair => favorites[pair.from] is some(favorite)
@@ -70,42 +86,89 @@ pub fn Matcher.advance(edit self, modes: [Mode], is_good_enough: fn(F64) -> Bool
 
 fn Matcher.advance_in_full(edit self, modes: [Mode], is_good_enough: fn(F64) -> Bool) -> List<Match>
     fails Problem {
+  proved require @probes.is_empty()
+  claim if fails { identical(self, old self) }
+  claim if fails problem { shapes.is_fault_of(problem, modes, @weight_list()) }
+  claim identical(@weight_list(), (old self).weight_list())
+  claim if succeeds {
+    @holds(modes) and are_in_range(result, (old self).count(), modes.size)
+  }
+
   checked = shapes.check_all(modes, @weights)
   after = shapes.of(modes, checked)
   found = good_pairs(@kept.map(kept => kept.shape()), after, @weights, is_good_enough)
-
-  @kept.truncate(modes.size)
-  @kept.grow_to(modes.size, Kept { movements: [], squared_length: 0.0, sketch: Sketch.empty() })
-  for to, edit kept in @kept {
-    kept.movements.clear()
-    kept.movements.extend(after[to].movements)
-    kept.squared_length = after[to].squared_length
-  }
-
+  copy_in(edit @kept, after)
   found
+}
+
+fn copy_in(edit kept: List<Kept>, after: [Shape]) {
+  claim kept.size == after.size and every to, shape in after { identical(kept[to].shape(), shape) }
+
+  kept.truncate(after.size)
+  kept.grow_to(after.size, Kept { movements: [], squared_length: 0.0, sketch: Sketch.empty() })
+  for to, edit each in kept {
+    invariant every done in 0..to { identical(kept[done].shape(), after[done]) }
+
+    each.movements.clear()
+    each.movements.extend(after[to].movements)
+    each.squared_length = after[to].squared_length
+  }
 }
 
 // Two sketches can only be compared if they have the same probes, so new ones mean new sketches.
 fn Matcher.respace(edit self, tally: Tally) {
+  claim identical(@weights, old @weights) and @kept.size == old @kept.size
+  claim every at, kept in @kept { identical(kept.shape(), (old @kept)[at].shape()) }
+
   previous = replace(edit @spacing, @spacing.after(tally))
   if @spacing.points == previous.points { return }
 
   probes = sketches.choose_probes(@weights.values, @spacing.points)
-  @kept.parallel_each((_, edit kept) => { kept.sketch = Sketch.new(kept.shape(), probes) })
+  sketch_again(edit @kept, probes)
   @probes = probes
+}
+
+fn sketch_again(edit kept: [Kept], probes: [Probe]) {
+  proved require every each in kept { sketches.are_within(probes, each.movements.size) }
+  claim every at, each in kept {
+    identical(each.shape(), (old kept)[at].shape()) and each.sketch.is_of(each.shape(), probes)
+  }
+
+  kept.parallel_each((at, edit each) => {
+    invariant every i in 0..kept.size { identical(kept[i].shape(), (old kept)[i].shape()) }
+    invariant every i in 0..at { kept[i].sketch.is_of(kept[i].shape(), probes) }
+
+    each.sketch = Sketch.new(each.shape(), probes)
+  })
 }
 
 fn Kept.shape(self) -> Shape {
   Shape { movements: @movements, squared_length: @squared_length }
 }
 
+fn Matcher.examine_all(self, modes: [Mode]) -> List<Arrival> fails Problem {
+  proved require not @probes.is_empty()
+  claim if fails problem { shapes.is_fault_of(problem, modes, @weight_list()) }
+  claim if succeeds { have_arrived(result, modes, @weights) }
+  claim if succeeds {
+    every to, arrival in result { @has_examined(arrival, modes[to]) }
+  }
+
+  shapes.check_each(modes, @weights, (mode, take checked) => @examine(mode, checked))
+}
+
 simd fn Matcher.examine(self, mode: Mode, take checked: Checked) -> Arrival {
+  proved require not @probes.is_empty(), shapes.is_ready(checked.shape(mode), @weights)
+  claim identical(result.checked, checked) and @has_examined(result, mode)
+
   sketch = Sketch.new(checked.shape(mode), @probes)
   ceilings = @kept.map(other => sketch.ceiling(other.sketch))
   Arrival { checked, sketch, leader: leader(ceilings), ceilings }
 }
 
 fn leader(ceilings: [F32]) -> Leader? {
+  claim if result is some(found) { leads(found, ceilings) }
+
   var highest = try ceilings.first(), found = Leader { at: 0, runner_up: 0.0 }
   for at in 1..ceilings.size {
     if ceilings[at] > highest {
@@ -121,6 +184,9 @@ fn leader(ceilings: [F32]) -> Leader? {
 
 // Returns each kept shape's favorite, if it has one.
 simd fn find_favorites(kept_count: Size, arrivals: [Arrival]) -> List<Favorite?> {
+  proved require every arrival in arrivals { is_ranked(arrival, kept_count) }
+  claim result.size == kept_count and are_favorites(result, arrivals)
+
   // Each kept shape's two highest ceilings.
   var highest = List.filled(kept_count, F32(0)), second = List.filled(kept_count, F32(0))
   for arrival in arrivals {
@@ -133,6 +199,8 @@ simd fn find_favorites(kept_count: Size, arrivals: [Arrival]) -> List<Favorite?>
 
   var found = List<Favorite?>.filled(kept_count, none)
   for to, arrival in arrivals {
+    invariant found.size == kept_count and are_favorites(found, arrivals)
+
     Leader { at: from, runner_up } = arrival.leader else continue
     rival_ceiling = max(runner_up, second[from])
     if arrival.ceilings[from] > rival_ceiling { found[from] = Favorite { to, rival_ceiling } }
@@ -150,8 +218,35 @@ fn settle(
   arrivals: [Arrival],
   weights: Weights,
 ) -> List<Match> {
+  proved require favorites.size == kept.size, are_favorites(favorites, arrivals)
+  proved require are_ready(kept, weights), have_arrived(arrivals, modes, weights)
+  claim are_in_range(result, kept.size, modes.size)
+  claim every i in 0..result.size {
+    every j in 0..i { result[j].from < result[i].from }
+  }
+
+  claim every pair in result {
+    identical(kept[pair.from].movements, arrivals[pair.to].checked.shape(modes[pair.to]).movements)
+  }
+
+  claim every from, each in kept {
+    each.movements.size == weights.values.size
+      and (identical(each, (old kept)[from]) or any pair in result { pair.from == from })
+  }
+
   var clear = List<Match?>.filled(kept.size, none)
   parallel.each_index(kept.size, from => {
+    invariant clear.size == kept.size and every at, each in kept {
+      if clear[at] is some(pair) {
+        at < from
+          and pair.from == at
+          and pair.to < modes.size
+          and identical(each.movements, arrivals[pair.to].checked.shape(modes[pair.to]).movements)
+      } else {
+        identical(each, (old kept)[at])
+      }
+    }
+
     Favorite { to, rival_ceiling } = favorites[from] else return
     next = arrivals[to].checked.shape(modes[to])
     similarity = shapes.similarity(kept[from].shape(), next, weights)
@@ -164,27 +259,31 @@ fn settle(
   clear.filter_map(pair => pair)
 }
 
-// Returns the good enough pairs of shapes that are in no clear one.
-fn Matcher.compare_rest(
-  self,
+// Returns the good enough pairs of shapes that are in no clear one. `tos` lists the new ones.
+fn compare_rest(
+  kept: [Kept],
   clear: [Match],
+  tos: [Size],
   modes: [Mode],
   arrivals: [Arrival],
+  weights: Weights,
   is_good_enough: fn(F64) -> Bool,
 ) -> List<Match> {
-  if clear.size == min(@kept.size, modes.size) { return [] }
-
-  froms = all_but(clear.map(pair => pair.from), @kept.size)
-  tos = all_but(clear.map(pair => pair.to), modes.size)
-  before = froms.map(from => @kept[from].shape())
-  after = tos.map(to => arrivals[to].checked.shape(modes[to]))
-
-  var found = good_pairs(before, after, @weights, is_good_enough)
-  for edit pair in found {
-    pair = Match { ..pair, from: froms[pair.from], to: tos[pair.to] }
+  proved require are_in_range(clear, kept.size, modes.size), every to in tos { to < modes.size }
+  proved require have_arrived(arrivals, modes, weights)
+  proved require every from, each in kept {
+    shapes.is_ready(each.shape(), weights) or any pair in clear { pair.from == from }
   }
 
-  found
+  claim are_in_range(result, kept.size, modes.size)
+
+  if tos.is_empty() { return [] }
+
+  froms = all_but(clear.map(pair => pair.from), kept.size)
+  before = froms.map(from => kept[from].shape())
+  after = tos.map(to => arrivals[to].checked.shape(modes[to]))
+  good_pairs(before, after, weights, is_good_enough)
+    .map(pair => Match { ..pair, from: froms[pair.from], to: tos[pair.to] })
 }
 
 fn good_pairs(
@@ -193,6 +292,10 @@ fn good_pairs(
   weights: Weights,
   is_good_enough: fn(F64) -> Bool,
 ) -> List<Match> {
+  proved require every shape in before { shapes.is_ready(shape, weights) }
+  proved require every shape in after { shapes.is_ready(shape, weights) }
+  claim are_in_range(result, before.size, after.size)
+
   var found = List<Match>()
   table = shapes.Table.new(before, after, weights)
   for from in 0..before.size {
@@ -207,37 +310,95 @@ fn good_pairs(
 
 // The numbers below `count` that aren't in `taken`, in order.
 fn all_but(taken: [Size], count: Size) -> List<Size> {
+  proved require every number in taken { number < count }
+  claim result.size <= count and every number in result { number < count and not taken.has(number) }
+  claim every number in 0..count { taken.has(number) or result.has(number) }
+
   var left = List<Size?>.filled_by(count, number => number)
-  for number in taken { left[number] = none }
+  for at, number in taken {
+    invariant left.size == count and every n in 0..count {
+      if taken[..at].has(n) { left[n] is none } else { left[n] == n }
+    }
+
+    left[number] = none
+  }
+
   left.filter_map(number => number)
 }
 
 // Returns the new shapes, in the memory of the previous ones, since allocating it afresh takes as
-// long as filling it. A clear pair's new movements are there already.
+// long as filling it. A clear pair's new movements are there already, and `rest` lists the others.
 fn keep(
   take previous: List<Kept>,
   clear: [Match],
+  rest: [Size],
   modes: [Mode],
   take arrivals: List<Arrival>,
+  weights: Weights,
 ) -> List<Kept> {
+  proved require have_arrived(arrivals, modes, weights),
+    are_in_range(clear, previous.size, modes.size)
+  proved require every each in previous { each.movements.size <= weights.values.size }
+  proved require every i in 0..clear.size {
+    every j in 0..i { clear[j].from < clear[i].from }
+  }
+
+  proved require every pair in clear {
+    identical(
+      previous[pair.from].movements,
+      arrivals[pair.to].checked.shape(modes[pair.to]).movements,
+    )
+  }
+
+  proved require every to in rest { to < modes.size }
+  proved require every to in 0..modes.size {
+    rest.has(to) or any pair in clear { pair.to == to }
+  }
+
+  claim result.size == modes.size and every to, each in result {
+    identical(each.shape(), arrivals[to].checked.shape(modes[to]))
+      and identical(each.sketch, arrivals[to].sketch)
+  }
+
+  spec wanted = range_list(0, modes.size).map(to => arrivals[to].checked.shape(modes[to]))
   var copies = List.filled(modes.size, List<F64>())
-  for pair in clear { copies[pair.to] = previous[pair.from].movements.take() }
+  for at, pair in clear {
+    invariant copies.size == modes.size and previous.size == (old previous).size
+    invariant every each in previous { each.movements.size <= weights.values.size }
+    invariant every i in 0..at {
+      identical(copies[clear[i].to], wanted[clear[i].to].movements)
+    }
 
-  if clear.size < modes.size {
-    previous.retain(shape => not shape.movements.is_empty())
-    rest = all_but(clear.map(pair => pair.to), modes.size)
-    var rooms = rest.map(to => take_room(edit previous, modes[to].shape.size))
-    rooms.parallel_each((at, edit room) => {
-      shape = arrivals[rest[at]].checked.shape(modes[rest[at]])
-      room.grow_to(shape.movements.size, 0.0)
-      vectors.overwrite(edit room, shape.movements)
-    })
+    invariant every i in at..clear.size {
+      identical(previous[clear[i].from].movements, wanted[clear[i].to].movements)
+    }
 
-    for at, room in take rooms { copies[rest[at]] = room }
+    copies[pair.to] = previous[pair.from].movements.take()
+  }
+
+  if not rest.is_empty() {
+    rooms = copies_of(
+      rest.map(to => arrivals[to].checked.shape(modes[to])),
+      previous,
+      weights.values.size,
+    )
+    for at, room in take rooms {
+      invariant copies.size == modes.size
+      invariant every pair in clear { identical(copies[pair.to], wanted[pair.to].movements) }
+      invariant every i in 0..at { identical(copies[rest[i]], wanted[rest[i]].movements) }
+
+      copies[rest[at]] = room
+    }
   }
 
   var kept = List<Kept>()
   for to, Arrival { checked, sketch, .. } in take arrivals {
+    invariant kept.size == to and copies.size == modes.size
+    invariant every i in to..modes.size { identical(copies[i], wanted[i].movements) }
+    invariant every i, each in kept {
+      identical(each.shape(), wanted[i]) and identical(each.sketch, (old arrivals)[i].sketch)
+    }
+
     kept.push(Kept {
       movements: copies[to].take(),
       squared_length: checked.shape(modes[to]).squared_length,
@@ -248,10 +409,78 @@ fn keep(
   kept
 }
 
+// Copies each shape's movements, into the memory of `unused` while that lasts.
+fn copies_of(originals: [Shape], take unused: List<Kept>, point_count: Size) -> List<List<F64>> {
+  proved require every shape in originals { shape.movements.size == point_count }
+  proved require every each in unused { each.movements.size <= point_count }
+  claim result.size == originals.size
+  claim every at, shape in originals { identical(result[at], shape.movements) }
+
+  unused.retain(shape => not shape.movements.is_empty())
+  var rooms = List<List<F64>>()
+  for at in 0..originals.size {
+    invariant rooms.size == at and every room in rooms { room.size <= point_count }
+    invariant every each in unused { each.movements.size <= point_count }
+
+    rooms.push(take_room(edit unused, point_count))
+  }
+
+  rooms.parallel_each((at, edit room) => {
+    invariant rooms.size == originals.size and every each in rooms { each.size <= point_count }
+    invariant every i in 0..at { identical(rooms[i], originals[i].movements) }
+
+    room.grow_to(point_count, 0.0)
+    vectors.overwrite(edit room, originals[at].movements)
+  })
+
+  rooms
+}
+
 // New memory is reserved on the caller's thread, so that the caller can use it again afterward.
 fn take_room(edit unused: List<Kept>, point_count: Size) -> List<F64> {
   if unused.pop() is some(shape) { return shape.movements }
   var room = List<F64>()
   room.reserve_exact(point_count)
   room
+}
+
+pub spec fn Matcher.weight_list(self) -> [F64] { @weights.values }
+
+pub spec fn Matcher.count(self) -> Int { @kept.size }
+
+// Whether the kept shapes are those of these modes, each under its own mode's number.
+pub spec fn Matcher.holds(self, modes: [Mode]) -> Bool {
+  @kept.size == modes.size
+    and every at, mode in modes { shapes.is_shape_of(@kept[at].shape(), mode, @weights) }
+}
+
+pub spec fn are_in_range(matches: [Match], from_count: Int, to_count: Int) -> Bool {
+  every pair in matches { pair.from < from_count and pair.to < to_count }
+}
+
+spec fn are_ready(kept: [Kept], weights: Weights) -> Bool {
+  every each in kept { shapes.is_ready(each.shape(), weights) }
+}
+
+spec fn have_arrived(arrivals: [Arrival], modes: [Mode], weights: Weights) -> Bool {
+  arrivals.size == modes.size and every to, mode in modes {
+    shapes.is_shape_of(arrivals[to].checked.shape(mode), mode, weights)
+  }
+}
+
+spec fn Matcher.has_examined(self, arrival: Arrival, mode: Mode) -> Bool {
+  arrival.sketch.is_of(arrival.checked.shape(mode), @probes) and is_ranked(arrival, @kept.size)
+}
+
+spec fn is_ranked(arrival: Arrival, kept_count: Int) -> Bool {
+  arrival.ceilings.size == kept_count
+    and if arrival.leader is some(found) { leads(found, arrival.ceilings) }
+}
+
+spec fn leads(leader: Leader, ceilings: [F32]) -> Bool { leader.at < ceilings.size }
+
+spec fn are_favorites(favorites: [Favorite?], arrivals: [Arrival]) -> Bool {
+  every found in favorites {
+    if found is some(favorite) { favorite.to < arrivals.size }
+  }
 }

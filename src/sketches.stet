@@ -28,11 +28,14 @@ pub data Probe { point: Size, root: F64 }
 // only light ones. So every other run gives its heaviest point, and the rest give one at an
 // irregular offset, which doesn't fall in step with a mesh.
 pub fn choose_probes(weights: [F64], spacing: Size) -> List<Probe> {
+  require spacing > 0
+  claim are_within(result, weights.size)
+
   List.filled_by(weights.size / spacing, run => {
     offset = if run % 2 == 0 {
       weights.chunk(run, spacing).find_max_by(weight => weight) else panic("a run has points")
     } else {
-      run * run % 1009 % spacing
+      (run % 1009) * (run % 1009) % 1009 % spacing
     }
 
     point = run * spacing + offset
@@ -41,6 +44,10 @@ pub fn choose_probes(weights: [F64], spacing: Size) -> List<Probe> {
 }
 
 pub simd fn Sketch.new(shape: Shape, probes: [Probe]) -> Sketch {
+  proved require are_within(probes, shape.movements.size)
+  claim never panics
+  claim result.rows() == probes.size.ceil_div(lanes)
+
   var values = List.filled(probes.size.round_up(lanes), 0.0)
   for at, probe in probes { values[at] = shape.movements[probe.point] * probe.root }
   square = math.dot(values, values)
@@ -62,6 +69,8 @@ pub fn Sketch.empty() -> Sketch { Sketch { direction: [], inside: 0.0, outside: 
 
 // A number that's above the similarity of the two whole shapes.
 pub inline fn Sketch.ceiling(self, other: Sketch) -> F32 {
+  proved require @rows() == other.rows()
+
   most = @cosine(other) * @inside * other.inside + @outside * other.outside
   most * most + margin
 }
@@ -80,4 +89,17 @@ inline fn total(row: Row) -> F32 {
   var sums = [F32(0); 4]
   for k in 0..4 { sums[k] = (row[k] + row[k + 4]) + (row[k + 8] + row[k + 12]) }
   (sums[0] + sums[2]) + (sums[1] + sums[3])
+}
+
+pub spec fn Sketch.rows(self) -> Int { @direction.size }
+
+pub spec fn are_within(probes: [Probe], point_count: Int) -> Bool {
+  every probe in probes { probe.point < point_count }
+}
+
+// The sketch that `Sketch.new` makes of this shape.
+pub spec fn Sketch.is_of(self, shape: Shape, probes: [Probe]) -> Bool {
+  are_within(probes, shape.movements.size)
+    and @rows() == probes.size.ceil_div(lanes)
+    and identical(self, Sketch.new(shape, probes))
 }

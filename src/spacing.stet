@@ -14,7 +14,7 @@ const narrowest = 8
 const cheap_count = 8
 
 // `widest` comes down each time that a spacing proves too wide, so the two can't take turns.
-pub type Spacing { pub readonly points: Size, widest: Size }
+pub type Spacing { pub readonly points: Size, widest: Size } where points > 0
 
 // How one speed's shapes fared. Some were in a clear pair with so much `room` that half the sketch
 // would have done, and some were `missed`: they had a good match, but it wasn't clear.
