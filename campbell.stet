@@ -60,11 +60,10 @@ pub fn Tracker.add(edit self, rpm: F64, modes: [Mode]) fails Problem {
     fail :bad_frequency(index)
   }
 
-  min_score = @min_score
-  matches = @matcher.advance(modes, similarity => linking.score(similarity) >= min_score)
+  matches = @matcher.advance(modes, @min_score)
   step = Step { rpm, frequencies: modes.map(mode => mode.hertz) }
   origins = if @latest is some(previous) {
-    find_origins(previous, step, matches, min_score)
+    find_origins(previous, step, matches, @min_score)
   } else {
     List<Origin?>.filled(modes.size, none)
   }

@@ -1,6 +1,7 @@
 // Decides which mode at one speed becomes which mode at the next.
 
 import ./matching { Match }
+import ./shapes { Similarity }
 
 // A similarity in whole millionths. Rescaling a shape moves its similarities by a few roundings,
 // which mustn't break a tie or tip a match under the threshold, so links are decided on scores.
@@ -10,10 +11,18 @@ pub type Score = Int where 0 <= it <= 1_000_000
 // models give, such as 121/128. The golden section is far from every simple fraction.
 const step_offset = 0.381966011250105
 
-pub fn score(similarity: F64) -> Score {
-  require 0.0 <= similarity <= 1.0
+pub fn score(similarity: Similarity) -> Score {
+  claim never panics
+  claim F64(result) - 1.0 < similarity * 1e6 < F64(result) + 1.0
 
-  (similarity * 1e6 + step_offset).floor().to_int() else panic("a similarity is finite")
+  steps = (similarity * 1e6 + step_offset).floor().to_int() else never
+  prove 0 <= steps <= 1_000_000
+  steps
+}
+
+// A number that's no similarity has a score below them all.
+pub spec fn score_of(similarity: F64) -> Int {
+  if 0.0 <= similarity <= 1.0 { score(similarity) } else { -1 }
 }
 
 // A mode at one speed, a mode at the next, and how alike they are.

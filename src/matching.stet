@@ -9,17 +9,20 @@
 must only panic explicitly
 
 import parallel
+import ./linking { Score, score, score_of }
 import ./problem { Problem }
-import ./shapes { Checked, Mode, Shape, Weights }
+import ./shapes { Checked, Mode, Shape, Similarity, Weights }
 import ./sketches { Probe, Sketch }
 import ./spacing { Spacing, Tally, has_room }
 import ./vectors
+
+part proofs/rivals
 
 // Shapes with fewer points take less time to sum in full than to sketch.
 const min_sketched_size = 256
 
 // A mode at one speed, a mode at the next, and their similarity.
-pub data Match { from: Size, to: Size, similarity: F64 }
+pub data Match { from: Size, to: Size, similarity: Similarity }
 
 // Holds the latest speed's shapes.
 pub type Matcher { weights: Weights, spacing: Spacing, probes: List<Probe>, kept: List<Kept> }
@@ -56,23 +59,25 @@ pub fn Matcher.new(take weights: Weights) -> Matcher {
 
 // Replaces the kept shapes with those of `modes`. Returns the pairs of an old shape and a new one
 // that are good enough, apart from the rivals of clear ones. Pairs that share a shape are in order.
-pub fn Matcher.advance(edit self, modes: [Mode], is_good_enough: fn(F64) -> Bool) -> List<Match>
-    fails Problem {
+pub fn Matcher.advance(edit self, modes: [Mode], min_score: Score) -> List<Match> fails Problem {
   claim if fails { identical(self, old self) }
   claim if fails problem { shapes.is_fault_of(problem, modes, @weight_list()) }
   claim identical(@weight_list(), (old self).weight_list())
   claim if succeeds {
-    @holds(modes) and are_in_range(result, (old self).count(), modes.size)
+    @holds(modes) and (old self).are_matches(result, modes, min_score)
   }
 
-  if @probes.is_empty() { return @advance_in_full(modes, is_good_enough) }
+  if @probes.is_empty() { return @advance_in_full(modes, min_score) }
 
   arrivals = @examine_all(modes)
   favorites = find_favorites(@kept.size, arrivals)
   var kept = @kept.take()
   clear = settle(edit kept, favorites, modes, arrivals, @weights)
+  prove every pair in clear { is_clear(pair, old @kept, favorites, modes, @weights) }
   tos = all_but(clear.map(pair => pair.to), modes.size)
-  rest = compare_rest(kept, clear, tos, modes, arrivals, @weights, is_good_enough)
+  rest = compare_rest(kept, clear, tos, modes, arrivals, @weights, min_score)
+  prove is_rest(rest, old @kept, clear, modes, @weights, min_score)
+  proof nothing_good_is_left_out(old self, modes, arrivals, favorites, clear, rest, min_score)
   @kept = keep(kept, clear, tos, modes, arrivals, @weights)
 
   with_room = clear.count(
@@ -81,22 +86,23 @@ pub fn Matcher.advance(edit self, modes: [Mode], is_good_enough: fn(F64) -> Bool
   )
   missed = modes.size - all_but(rest.map(pair => pair.to), modes.size).size
   @respace(Tally { shapes: modes.size, with_room, missed })
-  clear.filter(pair => is_good_enough(pair.similarity)) + rest
+  clear.filter(pair => score(pair.similarity) >= min_score) + rest
 }
 
-fn Matcher.advance_in_full(edit self, modes: [Mode], is_good_enough: fn(F64) -> Bool) -> List<Match>
+fn Matcher.advance_in_full(edit self, modes: [Mode], min_score: Score) -> List<Match>
     fails Problem {
   proved require @probes.is_empty()
   claim if fails { identical(self, old self) }
   claim if fails problem { shapes.is_fault_of(problem, modes, @weight_list()) }
   claim identical(@weight_list(), (old self).weight_list())
   claim if succeeds {
-    @holds(modes) and are_in_range(result, (old self).count(), modes.size)
+    @holds(modes) and (old self).are_matches(result, modes, min_score)
   }
 
   checked = shapes.check_all(modes, @weights)
   after = shapes.of(modes, checked)
-  found = good_pairs(@kept.map(kept => kept.shape()), after, @weights, is_good_enough)
+  found = good_pairs(@kept.map(kept => kept.shape()), after, @weights, min_score)
+  prove @are_matches(found, modes, min_score)
   copy_in(edit @kept, after)
   found
 }
@@ -158,11 +164,12 @@ fn Matcher.examine_all(self, modes: [Mode]) -> List<Arrival> fails Problem {
 }
 
 simd fn Matcher.examine(self, mode: Mode, take checked: Checked) -> Arrival {
-  proved require not @probes.is_empty(), shapes.is_ready(checked.shape(mode), @weights)
+  proved require not @probes.is_empty(), shapes.is_shape_of(checked.shape(mode), mode, @weights)
   claim identical(result.checked, checked) and @has_examined(result, mode)
 
   sketch = Sketch.new(checked.shape(mode), @probes)
   ceilings = @kept.map(other => sketch.ceiling(other.sketch))
+  prove identical(checked.shape(mode), shapes.shape_of(mode, @weights.values))
   Arrival { checked, sketch, leader: leader(ceilings), ceilings }
 }
 
@@ -171,6 +178,12 @@ fn leader(ceilings: [F32]) -> Leader? {
 
   var highest = try ceilings.first(), found = Leader { at: 0, runner_up: 0.0 }
   for at in 1..ceilings.size {
+    invariant found.at < at
+      and not found.runner_up.is_nan()
+      and identical(highest, ceilings[found.at])
+    invariant every k in 0..at { not (ceilings[k] > highest) }
+    invariant every k in 0..at { k == found.at or not (ceilings[k] > found.runner_up) }
+
     if ceilings[at] > highest {
       found = Leader { at, runner_up: highest }
       highest = ceilings[at]
@@ -189,12 +202,13 @@ simd fn find_favorites(kept_count: Size, arrivals: [Arrival]) -> List<Favorite?>
 
   // Each kept shape's two highest ceilings.
   var highest = List.filled(kept_count, F32(0)), second = List.filled(kept_count, F32(0))
-  for arrival in arrivals {
-    for from, ceiling in arrival.ceilings[..kept_count] {
-      lower = if ceiling < highest[from] { ceiling } else { highest[from] }
-      highest[from] = if ceiling > highest[from] { ceiling } else { highest[from] }
-      second[from] = if lower > second[from] { lower } else { second[from] }
+  for to, arrival in arrivals {
+    invariant highest.size == kept_count and second.size == kept_count
+    invariant every from in 0..kept_count {
+      are_top_two(highest[from], second[from], arrivals, to, from)
     }
+
+    raise(edit highest, edit second, arrival.ceilings)
   }
 
   var found = List<Favorite?>.filled(kept_count, none)
@@ -209,6 +223,27 @@ simd fn find_favorites(kept_count: Size, arrivals: [Arrival]) -> List<Favorite?>
   found
 }
 
+inline fn raise(edit highest: [F32], edit second: [F32], ceilings: [F32]) {
+  require highest.size == ceilings.size, second.size == ceilings.size
+  claim every at, ceiling in ceilings {
+    is_raised(highest[at], second[at], (old highest)[at], (old second)[at], ceiling)
+  }
+
+  for from, ceiling in ceilings {
+    invariant every at in 0..from {
+      is_raised(highest[at], second[at], (old highest)[at], (old second)[at], ceilings[at])
+    }
+
+    invariant every at in from..ceilings.size {
+      identical(highest[at], (old highest)[at]) and identical(second[at], (old second)[at])
+    }
+
+    lower = if ceiling < highest[from] { ceiling } else { highest[from] }
+    highest[from] = if ceiling > highest[from] { ceiling } else { highest[from] }
+    second[from] = if lower > second[from] { lower } else { second[from] }
+  }
+}
+
 // Returns the clear pairs. Each one's old movements are of no more use, so they're overwritten with
 // its new ones while both are in the cache.
 fn settle(
@@ -221,6 +256,7 @@ fn settle(
   proved require favorites.size == kept.size, are_favorites(favorites, arrivals)
   proved require are_ready(kept, weights), have_arrived(arrivals, modes, weights)
   claim are_in_range(result, kept.size, modes.size)
+  claim every pair in result { is_clear(pair, old kept, favorites, modes, weights) }
   claim every i in 0..result.size {
     every j in 0..i { result[j].from < result[i].from }
   }
@@ -240,6 +276,7 @@ fn settle(
       if clear[at] is some(pair) {
         at < from
           and pair.from == at
+          and is_clear(pair, old kept, favorites, modes, weights)
           and pair.to < modes.size
           and identical(each.movements, arrivals[pair.to].checked.shape(modes[pair.to]).movements)
       } else {
@@ -267,41 +304,77 @@ fn compare_rest(
   modes: [Mode],
   arrivals: [Arrival],
   weights: Weights,
-  is_good_enough: fn(F64) -> Bool,
+  min_score: Score,
 ) -> List<Match> {
   proved require are_in_range(clear, kept.size, modes.size), every to in tos { to < modes.size }
+  proved require every to in 0..modes.size {
+    tos.has(to) != any pair in clear { pair.to == to }
+  }
+
   proved require have_arrived(arrivals, modes, weights)
   proved require every from, each in kept {
     shapes.is_ready(each.shape(), weights) or any pair in clear { pair.from == from }
   }
 
-  claim are_in_range(result, kept.size, modes.size)
+  claim is_rest(result, kept, clear, modes, weights, min_score)
 
   if tos.is_empty() { return [] }
 
   froms = all_but(clear.map(pair => pair.from), kept.size)
   before = froms.map(from => kept[from].shape())
   after = tos.map(to => arrivals[to].checked.shape(modes[to]))
-  good_pairs(before, after, weights, is_good_enough)
-    .map(pair => Match { ..pair, from: froms[pair.from], to: tos[pair.to] })
+  pairs = good_pairs(before, after, weights, min_score)
+  found = pairs.map(pair => Match { ..pair, from: froms[pair.from], to: tos[pair.to] })
+  prove every i, from in froms {
+    every j, to in tos {
+      if score_of(similarity_to(kept[from], modes[to], weights)) >= min_score {
+        has_pair(found, from, to)
+      }
+    }
+  } by {
+    prove identical(
+      shapes.formula(before[i].movements, after[j].movements, weights.values),
+      similarity_to(kept[from], modes[to], weights),
+    )
+  }
+
+  found
 }
 
-fn good_pairs(
-  before: [Shape],
-  after: [Shape],
-  weights: Weights,
-  is_good_enough: fn(F64) -> Bool,
-) -> List<Match> {
+fn good_pairs(before: [Shape], after: [Shape], weights: Weights, min_score: Score) -> List<Match> {
   proved require every shape in before { shapes.is_ready(shape, weights) }
   proved require every shape in after { shapes.is_ready(shape, weights) }
-  claim are_in_range(result, before.size, after.size)
+  claim every pair in result { is_good_pair(pair, before, after, weights, min_score) }
+  claim every i in 0..before.size {
+    every j in 0..after.size {
+      is_listed_if_good(result, i, j, before, after, weights, min_score)
+    }
+  }
 
   var found = List<Match>()
   table = shapes.Table.new(before, after, weights)
   for from in 0..before.size {
+    invariant every pair in found { is_good_pair(pair, before, after, weights, min_score) }
+    invariant every i in 0..from {
+      every j in 0..after.size {
+        is_listed_if_good(found, i, j, before, after, weights, min_score)
+      }
+    }
+
     for to in 0..after.size {
+      invariant every pair in found { is_good_pair(pair, before, after, weights, min_score) }
+      invariant every i in 0..from {
+        every j in 0..after.size {
+          is_listed_if_good(found, i, j, before, after, weights, min_score)
+        }
+      }
+
+      invariant every j in 0..to {
+        is_listed_if_good(found, from, j, before, after, weights, min_score)
+      }
+
       similarity = table.at(from, to)
-      if is_good_enough(similarity) { found.push(Match { from, to, similarity }) }
+      if score(similarity) >= min_score { found.push(Match { from, to, similarity }) }
     }
   }
 
@@ -454,33 +527,68 @@ pub spec fn Matcher.holds(self, modes: [Mode]) -> Bool {
     and every at, mode in modes { shapes.is_shape_of(@kept[at].shape(), mode, @weights) }
 }
 
+// The similarity of a kept shape to a mode at the next speed.
+pub spec fn Matcher.similarity(self, from: Int, mode: Mode) -> F64 {
+  if 0 <= from < @kept.size { similarity_to(@kept[from], mode, @weights) } else { F64.nan() }
+}
+
+// Whether the ceiling of that pair, if it's sketched, is ten steps of a score above its similarity.
+// That's so for every pair, but it rests on how long sums round, and is only tested.
+pub spec fn Matcher.is_under_ceiling(self, from: Int, mode: Mode) -> Bool {
+  @probes.is_empty() or @similarity(from, mode) + 1e-5 < @ceiling(from, mode)
+}
+
+// Whether these matches are all good ones, and stand for all the good ones that there are.
+pub spec fn Matcher.are_matches(self, matches: [Match], modes: [Mode], min_score: Score) -> Bool {
+  (every pair in matches {
+    is_match(pair, @kept, modes, @weights) and score(pair.similarity) >= min_score
+  })
+    and every from in 0..@kept.size {
+      every to, mode in modes {
+        if score_of(@similarity(from, mode)) >= min_score and @is_under_ceiling(from, mode) {
+          has_pair(matches, from, to)
+            or is_beaten(matches, from, to, score_of(@similarity(from, mode)))
+        }
+      }
+    }
+}
+
+pub spec fn has_pair(matches: [Match], from: Int, to: Int) -> Bool {
+  any pair in matches { pair.from == from and pair.to == to }
+}
+
+// Whether one of a pair's shapes has a match with a higher score, which has no rival in the list.
+pub spec fn is_beaten(matches: [Match], from: Int, to: Int, pair_score: Int) -> Bool {
+  any best in matches {
+    (best.from == from or best.to == to)
+      and score(best.similarity) > pair_score
+      and is_alone(best, matches)
+  }
+}
+
+pub spec fn is_alone(pair: Match, matches: [Match]) -> Bool {
+  every other in matches { (other.from == pair.from) == (other.to == pair.to) }
+}
+
 pub spec fn are_in_range(matches: [Match], from_count: Int, to_count: Int) -> Bool {
   every pair in matches { pair.from < from_count and pair.to < to_count }
 }
 
+spec fn is_match(pair: Match, kept: [Kept], modes: [Mode], weights: Weights) -> Bool {
+  pair.from < kept.size
+    and pair.to < modes.size
+    and identical(pair.similarity, similarity_to(kept[pair.from], modes[pair.to], weights))
+}
+
+spec fn similarity_to(kept: Kept, mode: Mode, weights: Weights) -> F64 {
+  shapes.formula(kept.movements, shapes.movements_of(mode, weights.values), weights.values)
+}
+
+spec fn Matcher.ceiling(self, from: Int, mode: Mode) -> F32 {
+  if not (0 <= from < @kept.size) { return F32.nan() }
+  sketches.ceiling_between(@kept[from].shape(), shapes.shape_of(mode, @weights.values), @probes)
+}
+
 spec fn are_ready(kept: [Kept], weights: Weights) -> Bool {
   every each in kept { shapes.is_ready(each.shape(), weights) }
-}
-
-spec fn have_arrived(arrivals: [Arrival], modes: [Mode], weights: Weights) -> Bool {
-  arrivals.size == modes.size and every to, mode in modes {
-    shapes.is_shape_of(arrivals[to].checked.shape(mode), mode, weights)
-  }
-}
-
-spec fn Matcher.has_examined(self, arrival: Arrival, mode: Mode) -> Bool {
-  arrival.sketch.is_of(arrival.checked.shape(mode), @probes) and is_ranked(arrival, @kept.size)
-}
-
-spec fn is_ranked(arrival: Arrival, kept_count: Int) -> Bool {
-  arrival.ceilings.size == kept_count
-    and if arrival.leader is some(found) { leads(found, arrival.ceilings) }
-}
-
-spec fn leads(leader: Leader, ceilings: [F32]) -> Bool { leader.at < ceilings.size }
-
-spec fn are_favorites(favorites: [Favorite?], arrivals: [Arrival]) -> Bool {
-  every found in favorites {
-    if found is some(favorite) { favorite.to < arrivals.size }
-  }
 }

@@ -6,12 +6,12 @@ test "each shape's true match is found as the drift changes, and its rivals are 
   var rng = random.new(1)
   weights = List.filled(4100, 1.0)
   var matcher = Matcher.new(Weights.new(weights)), before = random_modes(edit rng, 12, weights.size)
-  expect matcher.advance(before, _ => true) == []
+  expect matcher.advance(before, min_score: 0) == []
 
   var spacings = List<Int>(), counts = List<Int>()
   for drift in [0.01, 0.01, 0.01, 0.3, 0.3, 0.3, 0.3, 0.01] {
     after = before.map(mode => disturbed(edit rng, mode, drift))
-    matches = matcher.advance(after, _ => true)
+    matches = matcher.advance(after, min_score: 0)
     for at, mode in after {
       expected = plain.similarity(before[at].shape, mode.shape, weights)
       expect matches.any(

@@ -191,9 +191,17 @@ pub spec fn formula(a: [F64], b: [F64], weights: [F64]) -> F64 {
 // The movements that stand for a mode: its own, unless they have to be rescaled.
 pub spec fn movements_of(mode: Mode, weights: [F64]) -> [F64] {
   opaque
+
+  claim result.size == mode.shape.size
+
   is_safe = min_safe_square <= vectors.dot(mode.shape, mode.shape, weights) <= max_safe_square
   if is_safe or mode.shape.size != weights.size { return mode.shape }
   scaled_near_one(mode.shape, weights) else mode.shape
+}
+
+pub spec fn shape_of(mode: Mode, weights: [F64]) -> Shape {
+  movements = movements_of(mode, weights)
+  Shape { movements, squared_length: vectors.dot(movements, movements, weights) }
 }
 
 pub spec fn is_matrix(matrix: [List<F64>], before: [Mode], after: [Mode], weights: [F64]) -> Bool {

@@ -103,3 +103,12 @@ pub spec fn Sketch.is_of(self, shape: Shape, probes: [Probe]) -> Bool {
     and @rows() == probes.size.ceil_div(lanes)
     and identical(self, Sketch.new(shape, probes))
 }
+
+pub spec fn ceiling_between(before: Shape, after: Shape, probes: [Probe]) -> F32 {
+  opaque
+  if not (are_within(probes, before.movements.size) and are_within(probes, after.movements.size)) {
+    return F32.nan()
+  }
+
+  Sketch.new(after, probes).ceiling(Sketch.new(before, probes))
+}

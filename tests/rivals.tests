@@ -97,7 +97,7 @@ test "these sweeps mostly mix sums that are cut short with contests that are sum
     var matcher = Matcher.new(Weights.new(sweep.weights)), previous_count = 0
     for modes in sweep.steps {
       // Every pair is good enough here, so one that's missing was cut short.
-      finished = matcher.advance(modes, _ => true).size
+      finished = matcher.advance(modes, min_score: 0).size
       if previous_count > 0 { step_count += 1 }
       if max(previous_count, modes.size) < finished < previous_count * modes.size {
         mixed_count += 1
