@@ -4,7 +4,7 @@
 pub module
 
 import ./src/crossings
-import ./src/linking { Score }
+import ./src/linking { Score, score, score_of }
 import ./src/matching { Match, Matcher }
 import ./src/problem
 import ./src/shapes { Weights }
@@ -24,6 +24,7 @@ pub const tolerance = 1e-10
 // doesn't have to fit in memory.
 pub type Tracker { matcher: Matcher, min_score: Score, latest: Step?, history: Tracks }
   claim @history.last_mode_count() == if @latest is some(step) { step.frequencies.size } else { 0 }
+  claim @matcher.count() == @history.last_mode_count()
 
 type Step { rpm: F64, frequencies: List<F64> }
 
@@ -35,7 +36,7 @@ pub fn Tracker.new(weights: [F64], min_similarity: F64 = 0.8) -> Tracker fails P
   if not (0.0 <= min_similarity <= 1.0) { fail :bad_threshold }
   Tracker {
     matcher: Matcher.new(Weights.new(weights)),
-    min_score: linking.score(min_similarity),
+    min_score: score(min_similarity),
     latest: none,
     history: Tracks.new(),
   }
@@ -98,22 +99,59 @@ pub fn similarities(before: [Mode], after: [Mode], weights: [F64]) -> List<List<
 
 // Says which of the previous step's modes, if any, each of the next step's carries on from.
 fn find_origins(previous: Step, next: Step, matches: [Match], min_score: Score) -> List<Origin?> {
+  proved require matching.are_in_range(matches, previous.frequencies.size, next.frequencies.size)
   claim result.size == next.frequencies.size
   claim tracks.are_distinct_modes(result, previous.frequencies.size)
+  claim are_drawn_from(result, matches)
+  claim every pair in matches {
+    if score(pair.similarity) >= min_score {
+      is_settled(result, pair.from, pair.to, score(pair.similarity))
+    }
+  }
 
   pairs = linking.scored_pairs(matches, previous.frequencies, next.frequencies)
   links = linking.choose(pairs, min_score)
 
   var origins = List<Origin?>.filled(next.frequencies.size, none)
-  for link in links {
+  for at, link in links {
     invariant every to, found in origins {
       if found is some(origin) {
-        any each in links { each.from == origin.mode and each.to == to }
+        any each in links {
+          each.from == origin.mode
+            and each.to == to
+            and identical(each.similarity, origin.similarity)
+        }
       }
+    }
+
+    invariant every i in 0..at {
+      origins[links[i].to] is some(origin)
+        and origin.mode == links[i].from
+        and identical(origin.similarity, links[i].similarity)
     }
 
     origins[link.to] = Origin { mode: link.from, similarity: link.similarity }
   }
 
+  prove every at, pair in matches { pairs[at].score == score(pair.similarity) }
   origins
+}
+
+spec fn are_drawn_from(origins: [Origin?], matches: [Match]) -> Bool {
+  every to, found in origins {
+    if found is some(origin) {
+      any pair in matches {
+        pair.from == origin.mode and pair.to == to and identical(pair.similarity, origin.similarity)
+      }
+    }
+  }
+}
+
+// Whether one of a pair's modes has a link with at least this score.
+spec fn is_settled(origins: [Origin?], from: Int, to: Int, least_score: Int) -> Bool {
+  any other, found in origins {
+    found is some(origin)
+      and (origin.mode == from or other == to)
+      and score_of(origin.similarity) >= least_score
+  }
 }

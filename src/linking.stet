@@ -26,19 +26,21 @@ pub spec fn score_of(similarity: F64) -> Int {
 }
 
 // A mode at one speed, a mode at the next, and how alike they are.
-pub data Pair { from: Size, to: Size, similarity: F64, score: Score, hertz_apart: F64 }
+pub data Pair { from: Size, to: Size, similarity: Similarity, score: Score, hertz_apart: F64 }
 
 // Adds what links are decided on to each match, given the frequencies at the two speeds.
 pub fn scored_pairs(matches: [Match], hertz_before: [F64], hertz_after: [F64]) -> List<Pair> {
-  claim every pair in result { pair.from < hertz_before.size }
-
-  var pairs = List<Pair>()
-  for Match { from, to, similarity } in matches {
-    hertz_apart = (hertz_after[to] - hertz_before[from]).abs()
-    pairs.push(Pair { from, to, similarity, score: score(similarity), hertz_apart })
+  proved require matching.are_in_range(matches, hertz_before.size, hertz_after.size)
+  claim result.size == matches.size
+  claim every at, pair in result {
+    identical(Match { from: pair.from, to: pair.to, similarity: pair.similarity }, matches[at])
+      and pair.score == score(pair.similarity)
   }
 
-  pairs
+  matches.map((Match { from, to, similarity }) => {
+    hertz_apart = (hertz_after[to] - hertz_before[from]).abs()
+    Pair { from, to, similarity, score: score(similarity), hertz_apart }
+  })
 }
 
 // Chooses the pairs to link: the most alike first, and then the most alike of those whose modes

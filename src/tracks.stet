@@ -36,10 +36,24 @@ pub fn Tracks.add_step(edit self, rpm: F64, frequencies: [F64], origins: [Origin
   claim @owners.size == old @owners.size + 1 and @last_mode_count() == frequencies.size
   claim @owners[..@owners.size - 1] == old @owners
 
+  // Each mode ends its origin's track, or else a new one, and no earlier point changes.
+  claim every mode, owner in @owners[@owners.size - 1] {
+    is_joined(owner, origins[mode], old @owners, old @all.size)
+      and ends_at(@all[owner], rpm, frequencies[mode], origins[mode]?.similarity)
+  }
+
+  claim has_grown(@all, old @all)
+
   step = @owners.size
   var row = List<Size>()
   for mode, hertz in frequencies {
-    invariant row.size == mode
+    invariant row.size == mode and has_grown(@all, old @all)
+    invariant every m, owner in row {
+      owner < @all.size
+        and end_step(@all[owner]) == step + 1
+        and is_joined(owner, origins[m], @owners, old @all.size)
+        and ends_at(@all[owner], rpm, frequencies[m], origins[m]?.similarity)
+    }
 
     // A track that's still to be continued hasn't been yet.
     invariant every m in mode..origins.size {
@@ -73,6 +87,26 @@ pub spec fn are_distinct_modes(origins: [Origin?], mode_count: Int) -> Bool {
       }
     }
   }
+}
+
+// Whether every point of the earlier tracks is still in its place.
+pub spec fn has_grown(tracks: [Track], earlier: [Track]) -> Bool {
+  tracks.size >= earlier.size and every number, track in earlier {
+    tracks[number].points.size >= track.points.size
+      and every at, point in track.points { identical(tracks[number].points[at], point) }
+  }
+}
+
+pub spec fn ends_at(track: Track, rpm: F64, hertz: F64, similarity: F64?) -> Bool {
+  track.points.last() is some(point)
+    and identical(point.rpm, rpm)
+    and identical(point.hertz, hertz)
+    and identical(point.similarity, similarity)
+}
+
+spec fn is_joined(owner: Int, origin: Origin?, owners: [List<Size>], track_count: Int) -> Bool {
+  found = origin else return owner >= track_count
+  owners.last() is some(row) and found.mode < row.size and owner == row[found.mode]
 }
 
 spec fn is_unbroken(track: Track) -> Bool {
