@@ -10,6 +10,8 @@ import ./src/problem
 import ./src/shapes { Weights }
 import ./src/tracks { Origin, Tracks }
 
+part src/rules
+
 pub type Crossing = crossings.Crossing
 pub type Excitation = crossings.Excitation
 pub type Mode = shapes.Mode
@@ -25,13 +27,17 @@ pub const tolerance = 1e-10
 pub type Tracker { matcher: Matcher, min_score: Score, latest: Step?, history: Tracks }
   claim @history.last_mode_count() == if @latest is some(step) { step.frequencies.size } else { 0 }
   claim @matcher.count() == @history.last_mode_count()
+  claim if @latest is some(step) { shapes.is_quantity(step.rpm) }
 
 type Step { rpm: F64, frequencies: List<F64> }
 
 // Takes a weight for each point, as `similarities` does. A track ends where its best free match is
 // less similar than `min_similarity`.
 pub fn Tracker.new(weights: [F64], min_similarity: F64 = 0.8) -> Tracker fails Problem {
-  claim if succeeds { result.track_numbers().is_empty() }
+  claim succeeds == (0.0 <= min_similarity <= 1.0 and shapes.are_good_weights(weights))
+  claim if succeeds {
+    result.track_numbers().is_empty() and result.is_set_to(weights, min_similarity)
+  }
 
   if not (0.0 <= min_similarity <= 1.0) { fail :bad_threshold }
   Tracker {
@@ -55,6 +61,22 @@ pub fn Tracker.add(edit self, rpm: F64, modes: [Mode]) fails Problem {
       and @track_numbers()[..earlier.size] == earlier
   }
 
+  claim if succeeds {
+    tracks.has_grown(@tracks(), (old self).tracks()) and @ends_with(rpm, modes)
+  }
+
+  claim @min_score == old @min_score
+    and identical(@matcher.weight_list(), (old @matcher).weight_list())
+
+  // A track never goes on through a poor match, and never ends while a good enough one is free.
+  claim if succeeds {
+    @has_only_good_links(old self, modes) and @has_the_best_links(old self, modes)
+  }
+
+  // Nothing is refused without a fault, which the problem names.
+  claim if fails problem { (old self).is_fault_of(problem, rpm, modes) }
+  claim if succeeds { (old self).can_follow(rpm, modes) }
+
   if not rpm.is_finite() or rpm < 0.0 { fail :bad_speed }
   if @latest is some(previous) and rpm <= previous.rpm { fail :speed_not_rising(rpm, previous.rpm) }
   if modes.find_where(mode => not mode.hertz.is_finite() or mode.hertz < 0.0) is some(index) {
@@ -71,6 +93,8 @@ pub fn Tracker.add(edit self, rpm: F64, modes: [Mode]) fails Problem {
 
   @history.add_step(rpm, step.frequencies, origins)
   @latest = step
+  prove @follows(origins)
+  proof the_best_links_are_made(old self, self, modes, matches, origins)
 }
 
 // The tracks so far, in order of the speed and then the mode that each began with.
@@ -94,6 +118,14 @@ pub fn Tracker.crossings(self, excitations: [Excitation]) -> List<Crossing> fail
 // There's a weight for each point, such as its mass, and a weight of 0 leaves its point out.
 pub fn similarities(before: [Mode], after: [Mode], weights: [F64]) -> List<List<F64>>
     fails Problem {
+  claim if succeeds {
+    shapes.are_good_weights(weights) and shapes.is_matrix(result, before, after, weights)
+  }
+
+  claim if fails problem and shapes.are_good_weights(weights) {
+    shapes.is_fault_of(problem, before, weights) or shapes.is_fault_of(problem, after, weights)
+  }
+
   shapes.compare(before, after, Weights.new(weights))
 }
 
@@ -135,23 +167,4 @@ fn find_origins(previous: Step, next: Step, matches: [Match], min_score: Score) 
 
   prove every at, pair in matches { pairs[at].score == score(pair.similarity) }
   origins
-}
-
-spec fn are_drawn_from(origins: [Origin?], matches: [Match]) -> Bool {
-  every to, found in origins {
-    if found is some(origin) {
-      any pair in matches {
-        pair.from == origin.mode and pair.to == to and identical(pair.similarity, origin.similarity)
-      }
-    }
-  }
-}
-
-// Whether one of a pair's modes has a link with at least this score.
-spec fn is_settled(origins: [Origin?], from: Int, to: Int, least_score: Int) -> Bool {
-  any other, found in origins {
-    found is some(origin)
-      and (origin.mode == from or other == to)
-      and score_of(origin.similarity) >= least_score
-  }
 }

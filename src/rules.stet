@@ -1,0 +1,162 @@
+// The words that a Tracker's claims are written in, and the last steps of their proofs.
+
+part of campbell
+
+pub spec fn Tracker.is_set_to(self, weights: [F64], min_similarity: F64) -> Bool {
+  identical(@matcher.weight_list(), weights) and @min_score == score_of(min_similarity)
+}
+
+// Whether these are the latest speed and its modes, with each frequency at the end of its track.
+pub spec fn Tracker.ends_with(self, rpm: F64, modes: [Mode]) -> Bool {
+  @matcher.holds(modes)
+    and @latest is some(step)
+    and identical(step.rpm, rpm)
+    and every to, mode in modes {
+      @latest_point(to) is some(point)
+        and identical(point.rpm, rpm)
+        and identical(point.hertz, mode.hertz)
+    }
+}
+
+pub spec fn Tracker.latest_point(self, mode: Int) -> TrackPoint? {
+  number = try (try @history.owners.last()).get(mode)
+  (try @history.all.get(number)).points.last()
+}
+
+// Whether mode `from` of the speed before and mode `to` of the latest are in the same track.
+pub spec fn Tracker.links(self, from: Int, to: Int) -> Bool {
+  steps = @history.owners.size
+  steps >= 2
+    and 0 <= from < @history.owners[steps - 2].size
+    and 0 <= to < @history.owners[steps - 1].size
+    and @history.owners[steps - 2][from] == @history.owners[steps - 1][to]
+}
+
+// Whether a pair's ceiling is above its similarity. That's only tested, and is all that
+// `has_the_best_links` supposes.
+pub spec fn Tracker.is_under_ceiling(self, from: Int, mode: Mode) -> Bool {
+  @matcher.is_under_ceiling(from, mode)
+}
+
+spec fn Tracker.score(self, from: Int, mode: Mode) -> Int {
+  score_of(@matcher.similarity(from, mode))
+}
+
+// Each link is good enough, and its point reports the similarity of its own two shapes.
+spec fn Tracker.has_only_good_links(self, before: Tracker, modes: [Mode]) -> Bool {
+  every from in 0..before.matcher.count() {
+    every to, mode in modes {
+      if @links(from, to) {
+        before.score(from, mode) >= before.min_score
+          and @latest_point(to)?.similarity is some(reported)
+          and identical(reported, before.matcher.similarity(from, mode))
+      }
+    }
+  }
+}
+
+// Each good enough pair is linked, unless one of its modes has a link that's at least as good.
+spec fn Tracker.has_the_best_links(self, before: Tracker, modes: [Mode]) -> Bool {
+  every from in 0..before.matcher.count() {
+    every to, mode in modes {
+      if before.score(from, mode) >= before.min_score and before.is_under_ceiling(from, mode) {
+        @has_link_as_good(before, modes, from, to, before.score(from, mode))
+      }
+    }
+  }
+}
+
+spec fn Tracker.has_link_as_good(
+  self,
+  before: Tracker,
+  modes: [Mode],
+  from: Int,
+  to: Int,
+  least_score: Int,
+) -> Bool {
+  any i in 0..before.matcher.count() {
+    any j, mode in modes {
+      @links(i, j) and (i == from or j == to) and before.score(i, mode) >= least_score
+    }
+  }
+}
+
+spec fn Tracker.can_follow(self, rpm: F64, modes: [Mode]) -> Bool {
+  shapes.is_quantity(rpm)
+    and (if @latest is some(step) { rpm > step.rpm })
+    and every mode in modes {
+      shapes.is_quantity(mode.hertz) and mode.shape.size == @matcher.weight_list().size
+    }
+}
+
+spec fn Tracker.is_fault_of(self, problem: Problem, rpm: F64, modes: [Mode]) -> Bool {
+  match problem {
+    :bad_speed => not shapes.is_quantity(rpm)
+    :speed_not_rising(given, previous) =>
+      @latest is some(step) and given == rpm and previous == step.rpm and rpm <= previous
+    :bad_frequency(at) => at < modes.size and not shapes.is_quantity(modes[at].hertz)
+    else => shapes.is_fault_of(problem, modes, @matcher.weight_list())
+  }
+}
+
+spec fn are_drawn_from(origins: [Origin?], matches: [Match]) -> Bool {
+  every to, found in origins {
+    if found is some(origin) {
+      any pair in matches {
+        pair.from == origin.mode and pair.to == to and identical(pair.similarity, origin.similarity)
+      }
+    }
+  }
+}
+
+// Whether one of a pair's modes has a link with at least this score.
+spec fn is_settled(origins: [Origin?], from: Int, to: Int, least_score: Int) -> Bool {
+  any other, found in origins {
+    found is some(origin)
+      and (origin.mode == from or other == to)
+      and score_of(origin.similarity) >= least_score
+  }
+}
+
+spec fn Tracker.follows(self, origins: [Origin?]) -> Bool {
+  every to, found in origins {
+    identical(@latest_point(to)?.similarity, found?.similarity)
+      and (if found is some(origin) { @links(origin.mode, to) })
+      and every from: Size {
+        if @links(from, to) { found?.mode == from }
+      }
+  }
+}
+
+proof fn the_best_links_are_made(
+  before: Tracker,
+  after: Tracker,
+  modes: [Mode],
+  matches: [Match],
+  origins: [Origin?],
+) {
+  require origins.size == modes.size, after.follows(origins)
+  require before.matcher.are_matches(matches, modes, before.min_score),
+    are_drawn_from(origins, matches)
+  require every pair in matches {
+    is_settled(origins, pair.from, pair.to, score(pair.similarity))
+  }
+
+  claim after.has_only_good_links(before, modes)
+  claim after.has_the_best_links(before, modes)
+
+  prove every to, found in origins {
+    if found is some(origin) {
+      origin.mode < before.matcher.count()
+        and identical(origin.similarity, before.matcher.similarity(origin.mode, modes[to]))
+    }
+  }
+
+  prove every from in 0..before.matcher.count() {
+    every to, mode in modes {
+      if before.score(from, mode) >= before.min_score and before.is_under_ceiling(from, mode) {
+        is_settled(origins, from, to, before.score(from, mode))
+      }
+    }
+  }
+}
