@@ -27,7 +27,11 @@ pub const tolerance = 1e-10
 pub type Tracker { matcher: Matcher, min_score: Score, latest: Step?, history: Tracks }
   claim @history.last_mode_count() == if @latest is some(step) { step.frequencies.size } else { 0 }
   claim @matcher.count() == @history.last_mode_count()
-  claim if @latest is some(step) { shapes.is_quantity(step.rpm) }
+  claim if @latest is some(step) {
+    shapes.is_quantity(step.rpm) and tracks.stop_by(@history.all, step.rpm)
+  } else {
+    @history.all.is_empty()
+  }
 
 type Step { rpm: F64, frequencies: List<F64> }
 
@@ -107,6 +111,11 @@ pub fn Tracker.track_numbers(self) -> [List<Size>] { @history.owners }
 // Finds where the tracks so far meet the excitations, slowest first. A track's frequency is taken
 // to change in a straight line from one speed to the next, and isn't extended past its ends.
 pub fn Tracker.crossings(self, excitations: [Excitation]) -> List<Crossing> fails Problem {
+  spec top_rpm = @latest?.rpm else 0.0
+  claim succeeds == every source in excitations { crossings.has_frequency(source, top_rpm) }
+  claim if fails problem { crossings.is_fault_of(problem, excitations, top_rpm) }
+  claim if succeeds { crossings.are_the_crossings(result, @tracks(), excitations) }
+
   crossings.find(@tracks(), excitations, top_rpm: @latest?.rpm else 0.0)
 }
 

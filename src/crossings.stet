@@ -1,7 +1,10 @@
 // Finds the speeds at which a track's frequency meets one that the drivetrain produces.
 
 import ./problem { Problem }
-import ./tracks { Point, Track }
+import ./shapes { is_quantity }
+import ./tracks { Point, Track, is_curve, stop_by }
+
+part proofs/meetings
 
 // Something that shakes the drivetrain `order` times in each turn of the reference shaft, which is
 // the one whose speed the sweep is given in.
@@ -31,23 +34,58 @@ pub data Crossing { track: Size, excitation: Size, rpm: F64, hertz: F64 }
 // `top_rpm`.
 pub fn find(tracks: [Track], excitations: [Excitation], top_rpm: F64) -> List<Crossing>
     fails Problem {
+  proved require stop_by(tracks, top_rpm), every track in tracks { is_curve(track.points) }
+  claim succeeds == every source in excitations { has_frequency(source, top_rpm) }
+  claim if fails problem { is_fault_of(problem, excitations, top_rpm) }
+  claim if succeeds { are_the_crossings(result, tracks, excitations) }
+
   if excitations.find_where(source => not is_usable(source, top_rpm)) is some(index) {
     fail :bad_excitation(index)
   }
 
   var found = List<Crossing>()
   for track, path in tracks {
+    invariant is_searched(found, tracks, excitations, track, 0)
+
     extent = extent_of(path.points)
     for excitation, source in excitations {
-      if extent.is_missed_by(source) { continue }
-      for rpm in meeting_speeds(path.points, source) {
-        found.push(Crossing { track, excitation, rpm, hertz: source.hertz_at(rpm) })
+      invariant is_searched(found, tracks, excitations, track, excitation)
+
+      prove every point in path.points { is_quantity(line(source, point.rpm)) } by {
+        lines_rise(source, point.rpm, top_rpm)
       }
+
+      if extent.is_missed_by(source) {
+        proof a_missed_track_has_no_meetings(path.points, extent, source)
+        continue
+      }
+
+      spec before = found
+      speeds = meeting_speeds(path.points, source)
+      add_crossings(edit found, speeds, track, excitation, source)
+      proof one_more_search(before, found, speeds, tracks, excitations, track, excitation)
     }
   }
 
   found.sort_by(crossing => crossing.rpm)
   found
+}
+
+fn add_crossings(
+  edit found: List<Crossing>,
+  speeds: [F64],
+  track: Size,
+  excitation: Size,
+  source: Excitation,
+) {
+  claim identical(
+    found,
+    old found + speeds.map(rpm => Crossing { track, excitation, rpm, hertz: line(source, rpm) }),
+  )
+
+  for rpm in speeds {
+    found.push(Crossing { track, excitation, rpm, hertz: source.hertz_at(rpm) })
+  }
 }
 
 fn is_usable(source: Excitation, top_rpm: F64) -> Bool {
@@ -58,8 +96,14 @@ fn is_usable(source: Excitation, top_rpm: F64) -> Bool {
 data Extent { min_rpm: F64, max_rpm: F64, min_hertz: F64, max_hertz: F64 }
 
 fn extent_of(points: [Point]) -> Extent {
+  proved require is_curve(points)
+  claim result.holds(points)
+
   var min_hertz = points[0].hertz, max_hertz = points[0].hertz
-  for point in points {
+  for at, point in points {
+    invariant not min_hertz.is_nan() and not max_hertz.is_nan()
+    invariant every i in 0..at { min_hertz <= points[i].hertz <= max_hertz }
+
     if point.hertz < min_hertz { min_hertz = point.hertz }
     if point.hertz > max_hertz { max_hertz = point.hertz }
   }
@@ -73,11 +117,17 @@ fn Extent.is_missed_by(self, source: Excitation) -> Bool {
 }
 
 fn meeting_speeds(points: [Point], source: Excitation) -> List<F64> {
+  proved require is_curve(points), every point in points { is_quantity(line(source, point.rpm)) }
+
   // There's one for each point that's on the excitation's line, and one for each change of side.
   claim result.size == meeting_count(points, source, points.size)
+  claim are_meetings(result, points, source, points.size)
 
   var speeds = List<F64>()
   for at, point in points {
+    invariant speeds.size == meeting_count(points, source, at)
+      and are_meetings(speeds, points, source, at)
+
     if point.hertz == source.hertz_at(point.rpm) {
       speeds.push(point.rpm)
     } else if at > 0 and crossing_between(points[at - 1], point, source) is some(rpm) {
@@ -90,33 +140,136 @@ fn meeting_speeds(points: [Point], source: Excitation) -> List<F64> {
 
 // Where the straight line from a to b passes from one side of the excitation to the other.
 fn crossing_between(a: Point, b: Point, source: Excitation) -> F64? {
+  proved require 0.0 <= a.rpm < b.rpm, b.rpm.is_finite(), a.hertz.is_finite(), b.hertz.is_finite()
+  proved require a.hertz >= 0.0,
+    b.hertz >= 0.0,
+    is_quantity(line(source, a.rpm)),
+    is_quantity(line(source, b.rpm))
+  claim (result is not none) == are_opposite(side(a, source), side(b, source))
+  claim if result is some(rpm) { is_between(rpm, a, b, source) }
+
   (at_a, at_b) = (source.hertz_at(a.rpm), source.hertz_at(b.rpm))
   if not ((a.hertz > at_a and b.hertz < at_b) or (a.hertz < at_a and b.hertz > at_b)) {
     return none
   }
 
+  root(a.rpm, b.rpm, a.hertz - at_a, b.hertz - at_b)
+}
+
+// Where a gap that changes in a straight line between two speeds is zero.
+fn root(rpm_a: F64, rpm_b: F64, gap_a: F64, gap_b: F64) -> F64 {
+  proved require 0.0 <= rpm_a < rpm_b, rpm_b.is_finite(), gap_a.is_finite(), gap_b.is_finite()
+  proved require (gap_a > 0.0 and gap_b < 0.0) or (gap_a < 0.0 and gap_b > 0.0)
+  claim rpm_a <= result <= rpm_b
+  claim is_root(result, rpm_a, rpm_b, gap_a, gap_b)
+
   // This is gap_a / (gap_a - gap_b), in a form that can't overflow into a wrong answer.
-  fraction = 1.0 / (1.0 - (b.hertz - at_b) / (a.hertz - at_a))
+  fraction = 1.0 / (1.0 - gap_b / gap_a)
 
   // Rounding could take the sum just past b.
-  min(a.rpm + fraction * (b.rpm - a.rpm), b.rpm)
+  min(rpm_a + fraction * (rpm_b - rpm_a), rpm_b)
+}
+
+// Whether these are the tracks' crossings, slowest first, with none made up, missed or repeated.
+pub spec fn are_the_crossings(
+  found: [Crossing],
+  tracks: [Track],
+  excitations: [Excitation],
+) -> Bool {
+  (every crossing in found { is_real(crossing, tracks, excitations) })
+    and (every track, path in tracks {
+      every excitation, source in excitations {
+        has_every_meeting(found, track, path.points, excitation, source)
+      }
+    })
+    and every i in 1..found.size { found[i - 1].rpm <= found[i].rpm }
+}
+
+spec fn is_real(crossing: Crossing, tracks: [Track], excitations: [Excitation]) -> Bool {
+  path = tracks.get(crossing.track) else return false
+  source = excitations.get(crossing.excitation) else return false
+  identical(crossing.hertz, line(source, crossing.rpm))
+    and any at in 0..path.points.size { is_meeting(crossing.rpm, path.points, source, at) }
+}
+
+spec fn has_every_meeting(
+  found: [Crossing],
+  track: Int,
+  points: [Point],
+  excitation: Int,
+  source: Excitation,
+) -> Bool {
+  count_of(found, track, excitation) == meeting_count(points, source, points.size)
+    and every at in 0..points.size {
+      if meets(points, source, at) {
+        any crossing in found {
+          crossing.track == track
+            and crossing.excitation == excitation
+            and is_meeting(crossing.rpm, points, source, at)
+        }
+      }
+    }
+}
+
+spec fn count_of(found: [Crossing], track: Int, excitation: Int) -> Int {
+  found.count(crossing => crossing.track == track and crossing.excitation == excitation)
 }
 
 // How often the first `end` points touch or cross the excitation's line.
 spec fn meeting_count(points: [Point], source: Excitation, end: Int) -> Int {
   if not (0 < end <= points.size) { return 0 }
-  last = side(points[end - 1], source)
-  meets = last == :on or (end > 1 and are_opposite(side(points[end - 2], source), last))
-  meeting_count(points, source, end - 1) + Int(meets)
+  meeting_count(points, source, end - 1) + Int(meets(points, source, end - 1))
+}
+
+// Whether this point is on the line, or on the other side from the point before.
+spec fn meets(points: [Point], source: Excitation, at: Int) -> Bool {
+  if not (0 <= at < points.size) { return false }
+  last = side(points[at], source)
+  last == :on or (at > 0 and are_opposite(side(points[at - 1], source), last))
+}
+
+// Whether that happens at this speed.
+spec fn is_meeting(rpm: F64, points: [Point], source: Excitation, at: Int) -> Bool {
+  claim if result { not rpm.is_nan() }
+
+  if not meets(points, source, at) { return false }
+  if side(points[at], source) == :on { return rpm == points[at].rpm }
+  is_between(rpm, points[at - 1], points[at], source)
+}
+
+// The speed is between a's and b's, and for any drivetrain's numbers, the straight line from a to b
+// meets the excitation's within 1e-14 of b's speed from there.
+spec fn is_between(rpm: F64, a: Point, b: Point, source: Excitation) -> Bool {
+  (gap_a, gap_b) = (a.hertz - line(source, a.rpm), b.hertz - line(source, b.rpm))
+  a.rpm <= rpm <= b.rpm and is_root(rpm, a.rpm, b.rpm, gap_a, gap_b)
+}
+
+spec fn is_root(rpm: F64, rpm_a: F64, rpm_b: F64, gap_a: F64, gap_b: F64) -> Bool {
+  opaque
+  if 1e-9 <= rpm_b <= 1e9 and 1e-18 <= gap_a.abs() <= 1e9 and 1e-18 <= gap_b.abs() <= 1e9 {
+    ((rpm_b - rpm) * gap_a + (rpm - rpm_a) * gap_b).abs() <= 1e-14 * rpm_b * (gap_a - gap_b).abs()
+  }
 }
 
 type Side = above | on | below | unordered
 
 spec fn side(point: Point, source: Excitation) -> Side {
-  line = source.order * point.rpm / 60.0
-  if point.hertz > line { return :above }
-  if point.hertz < line { return :below }
-  if point.hertz == line { :on } else { :unordered }
+  hertz = line(source, point.rpm)
+  if point.hertz > hertz { return :above }
+  if point.hertz < hertz { return :below }
+  if point.hertz == hertz { :on } else { :unordered }
 }
 
 spec fn are_opposite(a: Side, b: Side) -> Bool { (a, b) is (:above, :below) | (:below, :above) }
+
+spec fn line(source: Excitation, rpm: F64) -> F64 { source.order * rpm / 60.0 }
+
+pub spec fn has_frequency(source: Excitation, top_rpm: F64) -> Bool {
+  source.order > 0.0 and line(source, top_rpm).is_finite()
+}
+
+pub spec fn is_fault_of(problem: Problem, excitations: [Excitation], top_rpm: F64) -> Bool {
+  problem is :bad_excitation(at)
+    and at < excitations.size
+    and not has_frequency(excitations[at], top_rpm)
+}

@@ -1,5 +1,7 @@
 // Keeps the tracks, and the rule that each mode is in exactly one of them.
 
+import ./shapes { is_quantity }
+
 // One mode at one speed. `step` is the speed's place in the sweep, and `mode` is the mode's place
 // in that speed's list, both from 0. `similarity` is to the track's previous point, if it has one.
 pub data Point { step: Size, mode: Size, rpm: F64, hertz: F64, similarity: F64? }
@@ -14,6 +16,9 @@ pub data Origin { mode: Size, similarity: F64 }
 pub type Tracks { pub readonly all: List<Track>, pub readonly owners: List<List<Size>> }
   // No track is empty, skips a speed or visits one twice.
   claim every track in @all { is_unbroken(track) }
+
+  // Speeds rise along a track, and no speed or frequency is negative, infinite or NaN.
+  claim every track in @all { is_curve(track.points) }
 
   // Each mode is in its owner's track.
   claim every step, row in @owners {
@@ -31,6 +36,10 @@ pub fn Tracks.new() -> Tracks { Tracks { all: [], owners: [] } }
 pub fn Tracks.add_step(edit self, rpm: F64, frequencies: [F64], origins: [Origin?]) {
   proved require origins.size == frequencies.size
   proved require are_distinct_modes(origins, @last_mode_count())
+  proved require is_quantity(rpm), every hertz in frequencies { is_quantity(hertz) }
+  proved require every track in @all {
+    every point in track.points { point.rpm < rpm }
+  }
 
   // The step has all of its modes, and no earlier mode changes track.
   claim @owners.size == old @owners.size + 1 and @last_mode_count() == frequencies.size
@@ -42,12 +51,19 @@ pub fn Tracks.add_step(edit self, rpm: F64, frequencies: [F64], origins: [Origin
       and ends_at(@all[owner], rpm, frequencies[mode], origins[mode]?.similarity)
   }
 
-  claim has_grown(@all, old @all)
+  claim has_grown(@all, old @all) and stop_by(@all, rpm)
 
   step = @owners.size
   var row = List<Size>()
   for mode, hertz in frequencies {
     invariant row.size == mode and has_grown(@all, old @all)
+    invariant every track in @all { is_curve(track.points) }
+    invariant every track in @all {
+      every point in track.points {
+        if point.step < step { point.rpm < rpm } else { point.rpm == rpm }
+      }
+    }
+
     invariant every m, owner in row {
       owner < @all.size
         and end_step(@all[owner]) == step + 1
@@ -86,6 +102,20 @@ pub spec fn are_distinct_modes(origins: [Origin?], mode_count: Int) -> Bool {
         if origins[j] is some(b) { a.mode != b.mode }
       }
     }
+  }
+}
+
+pub spec fn is_curve(points: [Point]) -> Bool {
+  points.size > 0 and every i, point in points {
+    is_quantity(point.rpm)
+      and is_quantity(point.hertz)
+      and every j in 0..i { points[j].rpm < point.rpm }
+  }
+}
+
+pub spec fn stop_by(tracks: [Track], top_rpm: F64) -> Bool {
+  every track in tracks {
+    every point in track.points { point.rpm <= top_rpm }
   }
 }
 
