@@ -3,6 +3,9 @@
 
 pub module
 
+// A panic would end the caller's program, where bad data should only be refused.
+must only panic explicitly
+
 import ./src/crossings
 import ./src/linking { Score, score, score_of }
 import ./src/matching { Match, Matcher }
@@ -38,6 +41,7 @@ type Step { rpm: F64, frequencies: List<F64> }
 // Takes a weight for each point, as `similarities` does. A track ends where its best free match is
 // less similar than `min_similarity`.
 pub fn Tracker.new(weights: [F64], min_similarity: F64 = 0.8) -> Tracker fails Problem {
+  claim never panics
   claim succeeds == (0.0 <= min_similarity <= 1.0 and shapes.are_good_weights(weights))
   claim if succeeds {
     result.track_numbers().is_empty() and result.is_set_to(weights, min_similarity)
@@ -55,6 +59,7 @@ pub fn Tracker.new(weights: [F64], min_similarity: F64 = 0.8) -> Tracker fails P
 // Adds the modes at a speed, which has to be higher than the last. They may come in any order, and
 // there may be more or fewer than before.
 pub fn Tracker.add(edit self, rpm: F64, modes: [Mode]) fails Problem {
+  claim never panics except [shapes.not_a_number]
   claim if fails { identical(self, old self) }
 
   // Every new mode gets a track, and the earlier ones keep theirs.
@@ -111,6 +116,8 @@ pub fn Tracker.track_numbers(self) -> [List<Size>] { @history.owners }
 // Finds where the tracks so far meet the excitations, slowest first. A track's frequency is taken
 // to change in a straight line from one speed to the next, and isn't extended past its ends.
 pub fn Tracker.crossings(self, excitations: [Excitation]) -> List<Crossing> fails Problem {
+  claim never panics
+
   spec top_rpm = @latest?.rpm else 0.0
   claim succeeds == every source in excitations { crossings.has_frequency(source, top_rpm) }
   claim if fails problem { crossings.is_fault_of(problem, excitations, top_rpm) }
@@ -127,6 +134,7 @@ pub fn Tracker.crossings(self, excitations: [Excitation]) -> List<Crossing> fail
 // There's a weight for each point, such as its mass, and a weight of 0 leaves its point out.
 pub fn similarities(before: [Mode], after: [Mode], weights: [F64]) -> List<List<F64>>
     fails Problem {
+  claim never panics except [shapes.not_a_number]
   claim if succeeds {
     shapes.are_good_weights(weights) and shapes.is_matrix(result, before, after, weights)
   }

@@ -6,8 +6,6 @@
 // too, it's *clear*: the linker would take it before any rival, so their sums needn't be finished.
 // All pairs of the remaining shapes are summed in full.
 
-must only panic explicitly
-
 import parallel
 import ./linking { Score, score, score_of }
 import ./problem { Problem }
@@ -286,7 +284,9 @@ fn settle(
 
     Favorite { to, rival_ceiling } = favorites[from] else return
     next = arrivals[to].checked.shape(modes[to])
-    similarity = shapes.similarity(kept[from].shape(), next, weights)
+
+    // `never panics` can't allow a panic in a parallel loop, so that's left to `compare_rest`.
+    similarity = shapes.similarity(kept[from].shape(), next, weights) else return
     if similarity > rival_ceiling {
       clear[from] = Match { from, to, similarity }
       vectors.overwrite(edit kept[from].movements, next.movements)

@@ -1,7 +1,5 @@
 // Checks shapes and weights, and measures how alike two shapes are.
 
-must only panic explicitly
-
 import parallel
 import ./problem { Problem }
 import ./vectors
@@ -82,10 +80,12 @@ pub fn of(modes: [Mode], checked: [Checked]) -> List<Shape> {
   List.filled_by(modes.size, at => checked[at].shape(modes[at]))
 }
 
-// How alike two shapes are.
-pub fn similarity(before: Shape, after: Shape, weights: Weights) -> Similarity {
+// How alike two shapes are. This is none where a Table would panic.
+pub fn similarity(before: Shape, after: Shape, weights: Weights) -> Similarity? {
   proved require is_ready(before, weights), is_ready(after, weights)
-  claim identical(result, formula(before.movements, after.movements, weights.values))
+  claim if result is some(value) {
+    identical(value, formula(before.movements, after.movements, weights.values))
+  }
 
   normalized(vectors.dot_product(before.movements, after.movements, weights.values), before, after)
 }
@@ -109,7 +109,7 @@ pub inline fn Table.at(self, i: Size, j: Size) -> Similarity {
   require i < @before.size, j < @after.size
   claim identical(result, formula(@before[i].movements, @after[j].movements, @weights()))
 
-  normalized(@dots.at(i, j), @before[i], @after[j])
+  normalized(@dots.at(i, j), @before[i], @after[j]) else not_a_number()
 }
 
 pub spec fn Table.weights(self) -> [F64] { @dots.weights }
@@ -128,10 +128,14 @@ pub fn compare(before: [Mode], after: [Mode], weights: Weights) -> List<List<F64
 }
 
 // Rounding can take parallel shapes just over 1.
-inline fn normalized(dot: F64, a: Shape, b: Shape) -> Similarity {
-  ratio = min(dot * dot / (a.squared_length * b.squared_length), 1.0)
-  Similarity.of(ratio)
-    else panic("the sums of checked shapes are finite, and their lengths positive")
+inline fn normalized(dot: F64, a: Shape, b: Shape) -> Similarity? {
+  Similarity.of(min(dot * dot / (a.squared_length * b.squared_length), 1.0))
+}
+
+// The package's only panic. The safe squares above rule it out, but that rests on how long sums
+// round, which is only tested.
+pub fn not_a_number() -> never {
+  panic("the sums of checked shapes are finite, and their lengths positive")
 }
 
 fn check(mode: Mode, number: Size, weights: Weights) -> Checked fails Problem {

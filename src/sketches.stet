@@ -33,7 +33,7 @@ pub fn choose_probes(weights: [F64], spacing: Size) -> List<Probe> {
 
   List.filled_by(weights.size / spacing, run => {
     offset = if run % 2 == 0 {
-      weights.chunk(run, spacing).find_max_by(weight => weight) else panic("a run has points")
+      weights.chunk(run, spacing).find_max_by(weight => weight) else never
     } else {
       (run % 1009) * (run % 1009) % 1009 % spacing
     }

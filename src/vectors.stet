@@ -4,8 +4,6 @@
 // then block by block through a part, and then part by part. So a result doesn't depend on how wide
 // the processor's vectors are, on how many cores it has, or on what else is being multiplied.
 
-must only panic explicitly
-
 import parallel
 
 part proofs/sums
