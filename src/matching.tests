@@ -1,6 +1,6 @@
 import random
 import ../tests/plain
-import ../tests/samples { disturbed, random_modes }
+import ../tests/samples { disturbed, extreme_mode, extreme_values, random_modes, random_weights }
 
 test "each shape's true match is found as the drift changes, and its rivals are soon left out" {
   var rng = random.new(1)
@@ -26,4 +26,28 @@ test "each shape's true match is found as the drift changes, and its rivals are 
 
   expect spacings == [64, 128, 128, 64, 32, 16, 16, 16]
   expect counts == [12, 12, 12, 144, 144, 144, 12, 12]
+}
+
+// This is `is_under_ceiling`, which the proof of rule 3 supposes.
+test "every pair is under its ceiling, whatever the weights and the movements" (seed: u64) {
+  var rng = random.new(seed)
+  point_count = min_sketched_size + rng.below(100)
+  weights = if rng.chance(0.5) {
+    extreme_values(edit rng, point_count)
+  } else {
+    random_weights(edit rng, point_count)
+  }
+
+  before = random_modes(edit rng, 2, point_count)
+    + List.filled_by(3, _ => extreme_mode(edit rng, point_count))
+  after = before + before.map(mode => disturbed(edit rng, mode, rng.float()))
+
+  var matcher = Matcher.new(Weights.new(weights))
+  _ = matcher.advance(before, min_score: 0)
+  expect not matcher.probes.is_empty()
+
+  arrivals = matcher.examine_all(after)
+  for from, row in shapes.compare(before, after, matcher.weights) {
+    for to, similarity in row { expect similarity + 1e-5 < arrivals[to].ceilings[from] }
+  }
 }

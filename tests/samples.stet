@@ -29,3 +29,23 @@ pub fn disturbed(edit rng: Rng, original: Mode, amount: F64) -> Mode {
 pub fn scaled(original: Mode, factor: F64) -> Mode {
   Mode { hertz: original.hertz, shape: original.shape.map(movement => movement * factor) }
 }
+
+// A finite number that isn't negative, often at an end of what a float or a safe shape can hold.
+pub fn extreme_size(edit rng: Rng) -> F64 {
+  edges = [0.0, 5e-324, 1e-160, 1e-100, 1e-50, 1.0, 1e50, 1e100, 1e160, F64.max_value()]
+  if rng.chance(0.5) { return edges[rng.below(edges.size)] }
+  rng.float().ldexp(rng.between(-1074, 1023))
+}
+
+// Numbers in one to three extreme sizes. The first isn't zero, so they can be weights or a shape.
+pub fn extreme_values(edit rng: Rng, count: Size) -> List<F64> {
+  sizes = List.filled_by(rng.between(1, 3), _ => extreme_size(edit rng))
+  var values = List.filled_by(count, _ => sizes[rng.below(sizes.size)] * rng.float())
+  values[0] = max(values[0], 5e-324)
+  values
+}
+
+pub fn extreme_mode(edit rng: Rng, point_count: Size) -> Mode {
+  shape = extreme_values(edit rng, point_count).map(size => size.copysign(rng.float() - 0.5))
+  Mode { hertz: extreme_size(edit rng), shape }
+}
