@@ -47,6 +47,12 @@ test "a ceiling is clear above the similarity of long, even shapes" {
   expect sketch.ceiling(sketch) > 1.0 + 1e-5
 }
 
+test "a sketch of the faintest shape that isn't rescaled still counts" {
+  faint = [each(1e-51, 1e-52, 1e-53), 1e-50]
+  similarity = plain.similarity(faint, [1.0, 1.0], [1.0, 1.0])
+  expect ceiling_of(faint, [1.0, 1.0], [0]) > similarity + 1e-5
+}
+
 test "a ceiling is low enough to tell shapes apart that differ in the sketch" {
   expect ceiling_of([1.0, 1.0, 1.0, 1.0], [1.0, -1.0, 1.0, -1.0], [0, 1]).is_near(0.25, 2e-4)
 }

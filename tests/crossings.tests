@@ -40,6 +40,14 @@ test "modes that trade places are crossed where they really are" {
   ]
 }
 
+test "crossings at one speed are in order of track, and then of excitation" {
+  var tracker = Tracker.new([1.0, 1.0])
+  tracker.add(60.0, [mode(1.0, [1.0, 0.0]), mode(1.0, [0.0, 1.0])])
+  found = tracker.crossings([Excitation.rotation("rotor"), Excitation.gear_mesh("cam", 1)])
+  expect found.map(crossing => (Int(crossing.track), Int(crossing.excitation)))
+    == [(0, 0), (0, 1), (1, 0), (1, 1)]
+}
+
 test "no crossing is made up between the end of one track and the start of another" {
   var tracker = Tracker.new([1.0, 1.0])
   tracker.add(60.0, [mode(1.5, [1.0, 0.0])])

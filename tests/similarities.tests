@@ -14,6 +14,9 @@ expect similarity([1.0, 1.0], [1.0, -1.0], [4.0, 1.0]) == 0.36
 expect similarity([1.0, 1.0], [1.0, -1.0], [4.0, 0.0]) == 1.0
 expect similarity([1.0, 0.0], [1.0, 1.0], [1.0, 1.0]) == 0.5
 
+// The other tests measure against this, so it mustn't grow unnoticed.
+expect tolerance == 1e-10
+
 test "similarities agree with the plain version" (seed: u64) {
   var rng = random.new(seed)
   weights = random_weights(edit rng, rng.between(1, 600))

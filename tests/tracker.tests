@@ -21,6 +21,14 @@ test "a track ends when no match is good enough" {
   expect tracker.tracks().size == if min_similarity == 0.5 { 1 } else { 2 }
 }
 
+test "a similarity of 0.8 is good enough by default, and no less" {
+  sideways = each(0.5, 0.50001)
+  var tracker = Tracker.new([1.0, 1.0])
+  tracker.add(10.0, [mode(4.0, [1.0, 0.0])])
+  tracker.add(20.0, [mode(5.0, [1.0, sideways])])
+  expect tracker.tracks().size == if sideways == 0.5 { 1 } else { 2 }
+}
+
 test "a shape that turns slowly is followed until it's nothing like it was" {
   var tracker = Tracker.new([1.0, 1.0])
   for degrees in 0..=90 by 15 {
