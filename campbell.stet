@@ -102,6 +102,8 @@ pub fn Tracker.add(edit self, rpm: F64, modes: [Mode]) fails Problem {
 
   @history.add_step(rpm, step.frequencies, origins)
   @latest = step
+
+  // The tracks now have the links in `origins`, and no others.
   prove @follows(origins)
   proof the_best_links_are_made(old self, self, modes, matches, origins)
 }

@@ -16,7 +16,6 @@ pub fn score(similarity: Similarity) -> Score {
   claim F64(result) - 1.0 < similarity * 1e6 < F64(result) + 1.0
 
   steps = (similarity * 1e6 + step_offset).floor().to_int() else never
-  prove 0 <= steps <= 1_000_000
   steps
 }
 

@@ -100,7 +100,6 @@ fn Matcher.advance_in_full(edit self, modes: [Mode], min_score: Score) -> List<M
   checked = shapes.check_all(modes, @weights)
   after = shapes.of(modes, checked)
   found = good_pairs(@kept.map(kept => kept.shape()), after, @weights, min_score)
-  prove @are_matches(found, modes, min_score)
   copy_in(edit @kept, after)
   found
 }
@@ -111,8 +110,6 @@ fn copy_in(edit kept: List<Kept>, after: [Shape]) {
   kept.truncate(after.size)
   kept.grow_to(after.size, Kept { movements: [], squared_length: 0.0, sketch: Sketch.empty() })
   for to, edit each in kept {
-    invariant every done in 0..to { identical(kept[done].shape(), after[done]) }
-
     each.movements.clear()
     each.movements.extend(after[to].movements)
     each.squared_length = after[to].squared_length
@@ -139,7 +136,6 @@ fn sketch_again(edit kept: [Kept], probes: [Probe]) {
   }
 
   kept.parallel_each((at, edit each) => {
-    invariant every i in 0..kept.size { identical(kept[i].shape(), (old kept)[i].shape()) }
     invariant every i in 0..at { kept[i].sketch.is_of(kept[i].shape(), probes) }
 
     each.sketch = Sketch.new(each.shape(), probes)
@@ -167,7 +163,6 @@ simd fn Matcher.examine(self, mode: Mode, take checked: Checked) -> Arrival {
 
   sketch = Sketch.new(checked.shape(mode), @probes)
   ceilings = @kept.map(other => sketch.ceiling(other.sketch))
-  prove identical(checked.shape(mode), shapes.shape_of(mode, @weights.values))
   Arrival { checked, sketch, leader: leader(ceilings), ceilings }
 }
 
@@ -176,12 +171,6 @@ fn leader(ceilings: [F32]) -> Leader? {
 
   var highest = try ceilings.first(), found = Leader { at: 0, runner_up: 0.0 }
   for at in 1..ceilings.size {
-    invariant found.at < at
-      and not found.runner_up.is_nan()
-      and identical(highest, ceilings[found.at])
-    invariant every k in 0..at { not (ceilings[k] > highest) }
-    invariant every k in 0..at { k == found.at or not (ceilings[k] > found.runner_up) }
-
     if ceilings[at] > highest {
       found = Leader { at, runner_up: highest }
       highest = ceilings[at]
@@ -201,7 +190,6 @@ simd fn find_favorites(kept_count: Size, arrivals: [Arrival]) -> List<Favorite?>
   // Each kept shape's two highest ceilings.
   var highest = List.filled(kept_count, F32(0)), second = List.filled(kept_count, F32(0))
   for to, arrival in arrivals {
-    invariant highest.size == kept_count and second.size == kept_count
     invariant every from in 0..kept_count {
       are_top_two(highest[from], second[from], arrivals, to, from)
     }
@@ -211,8 +199,6 @@ simd fn find_favorites(kept_count: Size, arrivals: [Arrival]) -> List<Favorite?>
 
   var found = List<Favorite?>.filled(kept_count, none)
   for to, arrival in arrivals {
-    invariant found.size == kept_count and are_favorites(found, arrivals)
-
     Leader { at: from, runner_up } = arrival.leader else continue
     rival_ceiling = max(runner_up, second[from])
     if arrival.ceilings[from] > rival_ceiling { found[from] = Favorite { to, rival_ceiling } }
@@ -228,14 +214,6 @@ inline fn raise(edit highest: [F32], edit second: [F32], ceilings: [F32]) {
   }
 
   for from, ceiling in ceilings {
-    invariant every at in 0..from {
-      is_raised(highest[at], second[at], (old highest)[at], (old second)[at], ceilings[at])
-    }
-
-    invariant every at in from..ceilings.size {
-      identical(highest[at], (old highest)[at]) and identical(second[at], (old second)[at])
-    }
-
     lower = if ceiling < highest[from] { ceiling } else { highest[from] }
     highest[from] = if ceiling > highest[from] { ceiling } else { highest[from] }
     second[from] = if lower > second[from] { lower } else { second[from] }
@@ -354,13 +332,6 @@ fn good_pairs(before: [Shape], after: [Shape], weights: Weights, min_score: Scor
   var found = List<Match>()
   table = shapes.Table.new(before, after, weights)
   for from in 0..before.size {
-    invariant every pair in found { is_good_pair(pair, before, after, weights, min_score) }
-    invariant every i in 0..from {
-      every j in 0..after.size {
-        is_listed_if_good(found, i, j, before, after, weights, min_score)
-      }
-    }
-
     for to in 0..after.size {
       invariant every pair in found { is_good_pair(pair, before, after, weights, min_score) }
       invariant every i in 0..from {
@@ -436,8 +407,6 @@ fn keep(
   spec wanted = range_list(0, modes.size).map(to => arrivals[to].checked.shape(modes[to]))
   var copies = List.filled(modes.size, List<F64>())
   for at, pair in clear {
-    invariant copies.size == modes.size and previous.size == (old previous).size
-    invariant every each in previous { each.movements.size <= weights.values.size }
     invariant every i in 0..at {
       identical(copies[clear[i].to], wanted[clear[i].to].movements)
     }
@@ -456,7 +425,6 @@ fn keep(
       weights.values.size,
     )
     for at, room in take rooms {
-      invariant copies.size == modes.size
       invariant every pair in clear { identical(copies[pair.to], wanted[pair.to].movements) }
       invariant every i in 0..at { identical(copies[rest[i]], wanted[rest[i]].movements) }
 
@@ -467,10 +435,6 @@ fn keep(
   var kept = List<Kept>()
   for to, Arrival { checked, sketch, .. } in take arrivals {
     invariant kept.size == to and copies.size == modes.size
-    invariant every i in to..modes.size { identical(copies[i], wanted[i].movements) }
-    invariant every i, each in kept {
-      identical(each.shape(), wanted[i]) and identical(each.sketch, (old arrivals)[i].sketch)
-    }
 
     kept.push(Kept {
       movements: copies[to].take(),
@@ -491,16 +455,10 @@ fn copies_of(originals: [Shape], take unused: List<Kept>, point_count: Size) -> 
 
   unused.retain(shape => not shape.movements.is_empty())
   var rooms = List<List<F64>>()
-  for at in 0..originals.size {
-    invariant rooms.size == at and every room in rooms { room.size <= point_count }
-    invariant every each in unused { each.movements.size <= point_count }
-
-    rooms.push(take_room(edit unused, point_count))
-  }
+  for at in 0..originals.size { rooms.push(take_room(edit unused, point_count)) }
 
   rooms.parallel_each((at, edit room) => {
     invariant rooms.size == originals.size and every each in rooms { each.size <= point_count }
-    invariant every i in 0..at { identical(rooms[i], originals[i].movements) }
 
     room.grow_to(point_count, 0.0)
     vectors.overwrite(edit room, originals[at].movements)

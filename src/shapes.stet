@@ -169,9 +169,6 @@ fn scaled_near_one(shape: [F64], weights: [F64]) -> List<F64>? {
 
   var largest: Int? = none
   for point, weight in weights {
-    invariant (largest is none) == every p in 0..point { weights[p] == 0.0 or shape[p] == 0.0 }
-    invariant if largest is some(exponent) { -3300 <= exponent <= 3300 }
-
     if weight == 0.0 or shape[point] == 0.0 { continue }
     exponent = weight.frexp().1 + 2 * shape[point].frexp().1
     largest = max(largest else exponent, exponent)

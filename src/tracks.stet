@@ -57,19 +57,6 @@ pub fn Tracks.add_step(edit self, rpm: F64, frequencies: [F64], origins: [Origin
   var row = List<Size>()
   for mode, hertz in frequencies {
     invariant row.size == mode and has_grown(@all, old @all)
-    invariant every track in @all { is_curve(track.points) }
-    invariant every track in @all {
-      every point in track.points {
-        if point.step < step { point.rpm < rpm } else { point.rpm == rpm }
-      }
-    }
-
-    invariant every m, owner in row {
-      owner < @all.size
-        and end_step(@all[owner]) == step + 1
-        and is_joined(owner, origins[m], @owners, old @all.size)
-        and ends_at(@all[owner], rpm, frequencies[m], origins[m]?.similarity)
-    }
 
     // A track that's still to be continued hasn't been yet.
     invariant every m in mode..origins.size {

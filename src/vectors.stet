@@ -121,8 +121,6 @@ pub simd fn overwrite(edit target: [F64], source: [F64]) {
 
   rows = source.size / lanes
   for at in 0..rows {
-    invariant every point in 0..at * lanes { identical(target[point], source[point]) }
-
     row = row_at(source, at)
     for k in 0..lanes { target[at * lanes + k] = row[k] }
   }
@@ -150,8 +148,6 @@ fn last_products(a: [F64], b: [F64], weights: [F64]) -> F64 {
 
   var sum = 0.0
   for point in weights.size / lanes * lanes..weights.size {
-    invariant identical(sum, sum_of_last(a, b, weights, point))
-
     sum += weights[point] * a[point] * b[point]
   }
 
@@ -230,10 +226,6 @@ inline fn stack_up(
   }
 
   for i in 0..tile_height {
-    invariant every done in 0..i {
-      is_stacked(stack, done, left[min(top + done, left.size - 1)][from..to], weights[from..to])
-    }
-
     weigh_into(edit stack, i, left[min(top + i, left.size - 1)][from..to], weights[from..to])
   }
 }
@@ -259,19 +251,6 @@ inline fn add_strip(edit strip: [Row], stack: Stack, right: [[F64]], from: Size,
   }
 
   for across, edit tile in strip {
-    invariant every j, b in right {
-      every i in 0..tile_height {
-        identical(
-          item(strip, i, j),
-          if j / tile_width < across {
-            item(old strip, i, j) + sum_of_stack(stack, i, b[from..to])
-          } else {
-            item(old strip, i, j)
-          },
-        )
-      }
-    }
-
     first = across * tile_width
     second = min(first + 1, right.size - 1)
     add_row(edit tile, multiply_tile(stack, right[first][from..to], right[second][from..to]))

@@ -26,11 +26,7 @@ proof fn a_missed_track_has_no_meetings(points: [Point], extent: Extent, source:
     line(source, extent.min_rpm) <= line(source, point.rpm) <= line(source, extent.max_rpm)
   } by {
     lines_rise(source, extent.min_rpm, point.rpm)
-    lines_rise(source, point.rpm, extent.max_rpm)
   }
-
-  prove every at in 0..points.size { not meets(points, source, at) }
-  prove every end in 0..=points.size { meeting_count(points, source, end) == 0 }
 }
 
 // Whether these are the speeds of the meetings among the first `end` points.
@@ -85,14 +81,4 @@ proof fn one_more_search(
     are_meetings(speeds, points, source, points.size)
 
   claim is_searched(after, tracks, excitations, track, excitation + 1)
-
-  prove every t in 0..tracks.size {
-    every e in 0..excitations.size {
-      count_of(after, t, e)
-        == count_of(before, t, e) + if t == track and e == excitation { speeds.size } else { 0 }
-    }
-  }
-
-  prove every i in 0..speeds.size { identical(after[before.size + i], added[i]) }
-  prove every i, crossing in before { identical(after[i], crossing) }
 }

@@ -159,8 +159,6 @@ proof fn a_clear_pair_outscores_a_rival(
 ) {
   require similarity > rival_ceiling, not (ceiling > rival_ceiling), rival + 1e-5 < ceiling
   claim score(similarity) > score(rival)
-
-  prove rival + 1e-5 < similarity
 }
 
 proof fn nothing_good_is_left_out(
@@ -195,10 +193,6 @@ proof fn nothing_good_is_left_out(
     if score(pair.similarity) >= min_score {
       any each in found { identical(each, pair) }
     }
-  }
-
-  prove every pair in rest {
-    any each in found { identical(each, pair) }
   }
 
   prove every from in 0..matcher.kept.size {

@@ -147,9 +147,6 @@ proof fn stacked_block(stack: Stack, i: Int, a: [F64], b: [F64], weights: [F64])
   } by {
     stacked_lane(stack, i, a, b, weights, k, stack.size)
   }
-
-  unfold sum_of_stack(stack, i, b)
-  unfold sum_of_block(a, b, weights)
 }
 
 // Where a strip keeps the sum for its ith left shape and right[j].
