@@ -72,16 +72,22 @@ Most of that is spent reading the shapes, so AVX2 is about as fast. If no match 
 bench/study.stet is a design study of 20 sweeps, each of 100 speeds with about 100 modes of 15,000 points. The package's share of it is 0.9 s and 16 MB. A Tracker holds one copy of the latest speed's shapes, which is 12 MB there.
 
 ## What's proved
-- Every mode of a speed that was accepted is in exactly one track, and stays in it as more speeds are added. No track is empty, skips a speed or has two modes at one.
-- A speed that's refused changes nothing.
-- Of the scored pairs that the linker is given, it links none below the threshold and no mode twice. It passes over a good enough pair only if one of its modes has a link that's at least as good, so it always links one that scores above all its rivals. Scoring the pairs, choosing which to leave out, and that the tracks follow the chosen links, are only tested.
-- The search of one track for one excitation gives as many speeds as the track has points on the excitation's line and changes of side. Where those speeds lie, skipping the search for an excitation that's wholly above or below the track, and gathering the result, are only tested.
+These hold for every input to the package's calls, as long as memory doesn't run out. The claims are in campbell.stet and proved.stet.
+
+- **Tracks.** Every mode of a speed that was accepted is in exactly one track, with its speed and frequency, and stays there as more speeds are added. No track is empty, skips a speed or has two modes at one.
+- **Links.** A track never goes on through a match that's below the threshold, to six decimal places. Each point's `similarity` is what `similarities` gives for its two modes, to the last bit.
+- **No good match is passed over,** unless one of its modes has a link that's at least as good. From 256 points up, this supposes that the pair's ceiling is above its similarity, which is only tested. How ties are broken is only tested too.
+- **Similarities.** Item `[i][j]` is from 0 to 1, and is the formula for those two modes, with its sums in one fixed order however the work is shared out. How far that order's rounding takes it from a plain loop's answer is only tested, as are adding up a vector's lanes and rescaling an extreme shape.
+- **Crossings.** A track has exactly one for each point that's on an excitation's line and each change of side, and they come slowest first. Each is at that point's speed, or between the two speeds. There it's within about 1e-14 times the higher speed of where the straight lines meet, if that speed is from 1e-9 to 1e9 rpm and both points are from 1e-18 to 1e9 Hz off the line.
+- **Refusals.** Good input is accepted. A refused speed changes nothing, and its `Problem` names a fault that it has. Bad weights, thresholds, speeds, frequencies, sizes and excitations are always refused. That a shape is always refused if it isn't finite or doesn't move is only tested.
+- **Panics.** No index, size or count can cause one. The one panic that's left is checked at run time: `add` and `similarities` would stop at a similarity that isn't a number from 0 to 1. Shapes are rescaled so that this can't happen, but that's only tested.
 
 ## What's only tested
-- Similarities agree with the plain version in tests/plain.stet, also for shapes and weights scaled by 1e-300 or 1e300.
-- Flipping and rescaling change no track, and the tracks are those of a plain model, on generated sweeps that are full of ties.
-- A ceiling is above its similarity, and cutting sums short changes no link, on sweeps with twins, near twins and local movements.
-- Each crossing lies on both lines, and a fine scan of the speeds finds no other.
-- Good input is accepted, and bad input is refused.
+Most of this rests on how long sums round, which the prover can't follow.
 
-Some indexes and sizes are checked at run time, so it isn't proved that the package never panics.
+- Similarities agree with the plain version in tests/plain.stet, also for shapes and weights scaled by 1e-300 or 1e300, and with another extreme unit at each point.
+- Flipping and rescaling change no track, and the tracks are those of a plain model, on generated sweeps that are full of ties.
+- A ceiling is above its similarity, also for extreme weights, faint shapes and sketches of 300,000 points. Cutting sums short changes no link, on sweeps with twins, near twins and local movements.
+- Finite shapes of any size cause no panic. A movement that isn't finite is refused at any point, and so is a shape that doesn't move.
+- An `Excitation` has the frequency of its shaft, teeth and harmonic.
+- The order of the tracks, and of crossings that are at one speed.
