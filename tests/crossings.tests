@@ -1,11 +1,20 @@
 import campbell { Crossing, Excitation, Tracker }
 import ./samples { mode }
 
+// One track through these speeds and frequencies.
+fn track_through(points: [(F64, F64)]) -> Tracker {
+  var tracker = Tracker.new([1.0])
+  for (rpm, hertz) in points { tracker.add(rpm, [mode(hertz, [1.0])]) }
+  tracker
+}
+
 // One track, at 0, 60, 120 rpm and so on. At step n, the reference shaft turns n times a second.
 fn one_track(frequencies: [F64]) -> Tracker {
-  var tracker = Tracker.new([1.0])
-  for step, hertz in frequencies { tracker.add(60.0 * F64(step), [mode(hertz, [1.0])]) }
-  tracker
+  track_through(List.filled_by(frequencies.size, step => (60.0 * F64(step), frequencies[step])))
+}
+
+fn mesh_speeds(teeth: Int, points: [(F64, F64)]) -> List<F64> {
+  track_through(points).crossings([Excitation.gear_mesh("gear", teeth)]).map(each => each.rpm)
 }
 
 fn speeds(frequencies: [F64]) -> List<F64> {
@@ -23,6 +32,19 @@ test "a meeting right at one of the speeds is reported once" {
   expect speeds([1.0, 1.0]) == [60.0]
   expect speeds([0.0]) == [0.0]
   expect speeds([5.0, 1.0, 2.0]) == [60.0, 120.0]
+}
+
+// 99 teeth mesh at 9.57 Hz at 5.8 rpm, and at 9.405 Hz at 5.7 rpm. In floats, the first comes out
+// a little low and the second a little high.
+test "a meeting at a speed that isn't a whole number is reported once" {
+  expect mesh_speeds(99, [(5.0, 9.57), (5.8, 9.57)]) == [5.8]
+  expect mesh_speeds(99, [(5.0, 9.57), (5.8, 9.57), (6.0, 11.0)]) == [5.8]
+  expect mesh_speeds(99, [(5.0, 9.405), (5.7, 9.405), (6.0, 11.0)]) == [5.7]
+}
+
+test "a track along a line has a crossing at each of its speeds, and none between" {
+  points = [(11.6, 0.58), (11.7, 0.585), (11.8, 0.59), (11.9, 0.595)]
+  expect mesh_speeds(3, points) == [11.6, 11.7, 11.8, 11.9]
 }
 
 test "a track that stays clear has no crossings" {
