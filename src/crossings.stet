@@ -253,11 +253,13 @@ spec fn is_root(rpm: F64, rpm_a: F64, rpm_b: F64, gap_a: F64, gap_b: F64) -> Boo
 
 type Side = above | on | below | unordered
 
+// A point is on a line if their frequencies agree to one part in 1e12.
 spec fn side(point: Point, source: Excitation) -> Side {
   hertz = line(source, point.rpm)
-  if point.hertz > hertz { return :above }
-  if point.hertz < hertz { return :below }
-  if point.hertz == hertz { :on } else { :unordered }
+  (low, high) = (hertz * (1.0 - 1e-12), hertz * (1.0 + 1e-12))
+  if point.hertz > high { return :above }
+  if point.hertz < low { return :below }
+  if low <= point.hertz <= high { :on } else { :unordered }
 }
 
 spec fn are_opposite(a: Side, b: Side) -> Bool { (a, b) is (:above, :below) | (:below, :above) }

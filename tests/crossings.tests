@@ -1,4 +1,5 @@
 import campbell { Crossing, Excitation, Tracker }
+import random
 import ./samples { mode }
 
 // One track through these speeds and frequencies.
@@ -127,4 +128,29 @@ test "each crossing is on both lines, and a scan of the speeds finds no other" (
       }
     }
   }
+}
+
+// The model works in whole numbers, so it doesn't round: speeds in tenths of an rpm, a shaft's
+// ratio in hundredths, and so frequencies in 60,000ths of a hertz.
+test "the crossings are those of exact arithmetic on the caller's decimals" (seed: u64) {
+  var rng = random.new(seed)
+  (teeth, ratio, multiple) = (rng.between(1, 150), rng.between(1, 20_000), rng.between(1, 8))
+  source = Excitation.gear_mesh("gear", teeth, F64(ratio) / 100.0).harmonic(multiple)
+
+  // Each expected crossing is given as the slowest and the fastest that it may be.
+  var points = List<(F64, F64)>(), expected = List<(F64, F64)>()
+  var tenths = rng.below(2) * rng.below(2000), previous_rpm = 0.0, previous_gap = 0
+  for _ in 0..rng.between(1, 6) {
+    (rpm, line) = (F64(tenths) / 10.0, teeth * ratio * multiple * tenths)
+    gap = max([0, 0, 1, -1, rng.between(-line, line)][rng.below(5)], -line)
+    points.push((rpm, F64(line + gap) / 60_000.0))
+    if gap == 0 { expected.push((rpm, rpm)) }
+    if gap.sign() * previous_gap.sign() < 0 { expected.push((previous_rpm, rpm)) }
+    (previous_rpm, previous_gap) = (rpm, gap)
+    tenths += rng.between(1, 30)
+  }
+
+  found = track_through(points).crossings([source])
+  expect found.size == expected.size
+  for at, (slowest, fastest) in expected { expect slowest <= found[at].rpm <= fastest }
 }
