@@ -19,7 +19,7 @@
 - Between equally similar pairs, the nearer in frequency is linked, and then the one whose modes come first in their lists.
 - A match that's exactly on the threshold is good enough. A threshold of 0 links every mode that it can.
 - A track that has ended never resumes, so a mode that's missing at one speed comes back as a new track.
-- A track that meets an excitation exactly at a supplied speed has one crossing there, even if it only touches. One that runs along the line has a crossing at each of those speeds.
+- A track that meets an excitation at a supplied speed has one crossing there, even if it only touches. One that runs along the line has a crossing at each of those speeds.
 - Crossings at one speed are in order of track, and then of excitation.
 - An excitation is refused unless its order is above 0, and its frequency at the latest speed is finite.
 - Speeds and frequencies may be 0, so a 0 Hz mode at a standstill crosses every excitation there.

@@ -54,7 +54,7 @@ The similarity of shapes a and b is the weighted modal assurance criterion, `sum
 
 Every mode is compared with every mode at the next speed. The most similar pair is linked first, then the best pair that's still free, and so on down to `min_similarity`. A mode that's left over ends its track or starts a new one. Links compare similarities to six decimal places, so the rounding that comes with rescaling a shape doesn't decide a tie. It could only matter in a contest that's within a millionth, if one similarity also falls within rounding error of where the sixth place steps.
 
-Crossings are interpolated along straight lines between a track's points. **Where a track ends and another begins, nothing is searched between those two speeds.** If that happens near an excitation, solve more speeds there.
+Crossings are interpolated along straight lines between a track's points. A point is on an excitation's line if their frequencies agree to one part in 1e12, so rounding doesn't lose or double a crossing that's right at one of your speeds. **Where a track ends and another begins, nothing is searched between those two speeds.** If that happens near an excitation, solve more speeds there.
 
 ## Speed
 The dot products use SIMD (AVX2 or AVX-512 on x86-64) on all cores. A Tracker sums each pair over a sample of the points first, which puts a ceiling on its similarity. It leaves the sum there only if one of the two modes has a match that's above the ceilings of all its rivals. Every other pair is summed over all points, in 64 bits, so the links are those of summing every pair in full. `similarities` finishes every sum.
@@ -89,5 +89,6 @@ Most of this rests on how long sums round, which the prover can't follow.
 - Flipping and rescaling change no track, and the tracks are those of a plain model, on generated sweeps that are full of ties.
 - A ceiling is above its similarity, also for extreme weights, faint shapes and sketches of 300,000 points. Cutting sums short changes no link, on sweeps with twins, near twins and local movements.
 - Finite shapes of any size cause no panic. A movement that isn't finite is refused at any point, and so is a shape that doesn't move.
+- The crossings are those of exact arithmetic, for speeds, shaft ratios and frequencies that are given as decimals.
 - An `Excitation` has the frequency of its shaft, teeth and harmonic.
 - The order of the tracks, and of crossings that are at one speed.

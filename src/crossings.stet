@@ -6,6 +6,10 @@ import ./tracks { Point, Track, is_curve, stop_by }
 
 part proofs/meetings
 
+// A float can't hold a speed such as 5.8 rpm, so an excitation's frequency there is a few roundings
+// off. A point that's within this fraction of it is on its line.
+const allowance = 1e-12
+
 // Something that shakes the drivetrain `order` times in each turn of the reference shaft, which is
 // the one whose speed the sweep is given in.
 pub data Excitation { name: Text, order: F64 }
@@ -26,6 +30,10 @@ pub fn Excitation.harmonic(self, multiple: Int) -> Excitation {
 }
 
 pub fn Excitation.hertz_at(self, rpm: F64) -> F64 { @order * rpm / 60.0 }
+
+// The lowest and the highest frequency that are on the excitation's line at this speed.
+fn Excitation.low_at(self, rpm: F64) -> F64 { @hertz_at(rpm) * (1.0 - allowance) }
+fn Excitation.high_at(self, rpm: F64) -> F64 { @hertz_at(rpm) * (1.0 + allowance) }
 
 // `track` and `excitation` are places in their lists.
 pub data Crossing { track: Size, excitation: Size, rpm: F64, hertz: F64 }
@@ -113,7 +121,7 @@ fn extent_of(points: [Point]) -> Extent {
 
 // An excitation's frequency never falls as the speed rises, even by rounding, so its ends decide.
 fn Extent.is_missed_by(self, source: Excitation) -> Bool {
-  source.hertz_at(@min_rpm) > @max_hertz or source.hertz_at(@max_rpm) < @min_hertz
+  source.low_at(@min_rpm) > @max_hertz or source.high_at(@max_rpm) < @min_hertz
 }
 
 fn meeting_speeds(points: [Point], source: Excitation) -> List<F64> {
@@ -128,7 +136,7 @@ fn meeting_speeds(points: [Point], source: Excitation) -> List<F64> {
     invariant speeds.size == meeting_count(points, source, at)
       and are_meetings(speeds, points, source, at)
 
-    if point.hertz == source.hertz_at(point.rpm) {
+    if source.low_at(point.rpm) <= point.hertz <= source.high_at(point.rpm) {
       speeds.push(point.rpm)
     } else if at > 0 and crossing_between(points[at - 1], point, source) is some(rpm) {
       speeds.push(rpm)
@@ -148,12 +156,14 @@ fn crossing_between(a: Point, b: Point, source: Excitation) -> F64? {
   claim (result is not none) == are_opposite(side(a, source), side(b, source))
   claim if result is some(rpm) { is_between(rpm, a, b, source) }
 
-  (at_a, at_b) = (source.hertz_at(a.rpm), source.hertz_at(b.rpm))
-  if not ((a.hertz > at_a and b.hertz < at_b) or (a.hertz < at_a and b.hertz > at_b)) {
-    return none
-  }
+  proof a_line_is_between_its_edges(source, a.rpm)
+  proof a_line_is_between_its_edges(source, b.rpm)
 
-  root(a.rpm, b.rpm, a.hertz - at_a, b.hertz - at_b)
+  goes_under = a.hertz > source.high_at(a.rpm) and b.hertz < source.low_at(b.rpm)
+  goes_over = a.hertz < source.low_at(a.rpm) and b.hertz > source.high_at(b.rpm)
+  if not (goes_under or goes_over) { return none }
+
+  root(a.rpm, b.rpm, a.hertz - source.hertz_at(a.rpm), b.hertz - source.hertz_at(b.rpm))
 }
 
 // Where a gap that changes in a straight line between two speeds is zero.

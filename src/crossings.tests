@@ -4,8 +4,8 @@ test "an excitation that misses a track's extent meets the track nowhere" (seed:
   var rng = random.new(seed), points = List<Point>(), rpm = F64(rng.below(3))
   source = Excitation { name: "gear", order: 100.0 * rng.float() + 0.1 }
   for step in 0..8 {
-    // Most points are on the excitation's line, or as near to it as a float can be.
-    line = source.hertz_at(rpm)
+    // Most points are on the line or one of its edges, or as near as a float can be.
+    line = [source.low_at(rpm), source.hertz_at(rpm), source.high_at(rpm)][rng.below(3)]
     choices = [line, line.nextafter(0.0), line.nextafter(1e9), 10.0 * rng.float()]
     points.push(Point { step, mode: 0, rpm, hertz: choices[rng.below(4)], similarity: none })
     if extent_of(points).is_missed_by(source) { expect meeting_speeds(points, source) == [] }
