@@ -11,7 +11,7 @@
 1. Each mode that I supply is in exactly one track.
 2. Flipping or rescaling a shape never changes which track it's in.
 3. A track never goes on through a poor match, and never ends while a good enough match is free.
-4. Every similarity is within 1e-10 of what the plain formula gives.
+4. Every similarity is within 1e-10 of what the plain formula gives. Past 100,000 points that means its exact value, since a plain loop can drift further.
 5. No crossing along a track is missed, counted twice or made up.
 6. Bad data is refused with a reason, and leaves my tracks as they were.
 

@@ -50,7 +50,7 @@ demo/main.stet is a fuller program to start from: `stet build demo/main.stet -o 
 If a point moves in several directions, give each direction its own entry and weight. Bad input fails with a `Problem` that says what's wrong.
 
 ## How modes are followed
-The similarity of shapes a and b is the weighted modal assurance criterion, `sum(w*a*b)^2 / (sum(w*a*a) * sum(w*b*b))`. It runs from 0 to 1, and ignores sign and scale. **It's within 1e-10 (`tolerance`) of a plain loop's answer,** as tested on up to a million points, where the difference was under 1e-13.
+The similarity of shapes a and b is the weighted modal assurance criterion, `sum(w*a*b)^2 / (sum(w*a*a) * sum(w*b*b))`. It runs from 0 to 1, and ignores sign and scale. **It's within 1e-10 (`tolerance`) of a plain loop's answer,** for up to 100,000 points. With more, a plain loop's own rounding can pass that. In the worst case that's tested, of a million points, the loop is 2e-10 from the exact answer, and the package is within 1e-12.
 
 Every mode is compared with every mode at the next speed. The most similar pair is linked first, then the best pair that's still free, and so on down to `min_similarity`. A mode that's left over ends its track or starts a new one. Links compare similarities to six decimal places, so the rounding that comes with rescaling a shape doesn't decide a tie. It could only matter in a contest that's within a millionth, if one similarity also falls within rounding error of where the sixth place steps.
 

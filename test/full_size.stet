@@ -9,6 +9,7 @@ fn main() {
   var rng = random.new(1)
   check_similarities(edit rng, mode_count: 50, point_count: 10_001)
   check_similarities(edit rng, mode_count: 3, point_count: 1_000_000)
+  check_faint_tails()
   check_shuffled_sweep(edit rng, speed_count: 20, mode_count: 100, point_count: 10_000)
   check_close_contests(edit rng, mode_count: 100, point_count: 15_003)
 }
@@ -29,6 +30,28 @@ fn check_similarities(edit rng: Rng, mode_count: Size, point_count: Size) {
   }
 
   Console.print("{point_count} points: the largest difference is {worst}")
+}
+
+// Two shapes agree at their first point, and are opposite at all the others. There they move so
+// little that a plain loop rounds every term away, which is about the worst that it can do.
+fn check_faint_tails() {
+  faint = 1.05e-8
+  for point_count in [100_000, 1_000_000] {
+    weights = List.filled(point_count, 1.0)
+    var a = List.filled(point_count, faint), b = List.filled(point_count, -faint)
+    (a[0], b[0]) = (1.0, 1.0)
+    found = similarities([Mode { hertz: 1.0, shape: a }], [Mode { hertz: 1.0, shape: b }], weights)
+
+    tail = F64(point_count - 1) * faint * faint
+    if not found[0][0].is_near(((1.0 - tail) / (1.0 + tail)).powi(2), 1e-12) {
+      panic("a similarity is far from the exact one")
+    }
+
+    if point_count <= 100_000
+        and not found[0][0].is_near(plain.similarity(a, b, weights), tolerance) {
+      panic("a similarity is outside the tolerance")
+    }
+  }
 }
 
 // Each mode keeps its frequency, which says which one it is, however it's shuffled and scaled.
