@@ -1,11 +1,14 @@
 # Notes
 
 ## Open questions
+- **Should a crossing be reported where a track breaks?** Nothing is searched between one track's end and another's start, so a resonance there is left out with no warning. The spec asks only for the crossings of tracks. `crossings` could also return the breaks that an excitation passes through.
+- **Should modes that share a frequency be followed as a group?** A planetary stage has such pairs, and a solver may mix their shapes differently at each speed. Each shape is followed by itself, so their tracks may break. A 20 Hz pair that was mixed at random at each rpm from 6 to 16 lost its crossing with a 99-tooth mesh in 374 of 1,000 sweeps.
+- **Are six decimal places right for links?** Shapes that differ by less are told apart by frequency. With weights [1e8, 1], the shapes [1, 1] and [1, -1] aren't followed as they trade places. Rule 2 also has an exception where the sixth place steps: [1, 0] isn't linked to [1, 0.5000005968218214], but is to 15 times that. More places would shrink the first gap and make the second likelier.
+- **How near is on an excitation's line?** One part in 1e12, which covers rounding. It doesn't cover a solver's error, or frequencies that were printed to a few digits.
 - **Does comparing every shape with every shape mean finishing every sum?** Every pair gets a weighted dot product, but a Tracker stops one after a sample of the points if the rest couldn't make that pair a link. The tracks are the same either way.
 - **Are shapes real or complex?** The spec speaks of movements that can be flipped, so they're real. A solver that models gyroscopic effects or damping gives complex ones, which the caller has to make real first.
 - **What are the weights?** One for each entry of a shape, such as its mass or inertia, and the same at every speed. A full mass matrix isn't accepted.
 - **How good is good enough?** A similarity of 0.8, unless the caller gives another.
-- **Should modes that share a frequency be followed as a group?** A planetary stage has such pairs, and a solver may mix their shapes differently at each speed. Each shape is followed by itself, so their tracks may break.
 
 ## Rules that must always hold
 1. Each mode that I supply is in exactly one track.

@@ -45,16 +45,16 @@ demo/main.stet is a fuller program to start from: `stet build demo/main.stet -o 
 | `Excitation.rotation(name, shaft_ratio = 1.0)` | A shaft that turns `shaft_ratio` times as fast as the sweep's rpm. |
 | `Excitation.gear_mesh(name, teeth, shaft_ratio = 1.0)` | A gear on such a shaft. For a planetary stage with a fixed ring, give the ring's teeth and the carrier's ratio. |
 | `excitation.harmonic(n)`, `excitation.hertz_at(rpm)` | Its nth multiple, and its frequency at a speed. |
-| `similarities(before, after, weights)` | Just the matrix of similarities between two lists of modes. |
+| `similarities(before, after, weights)` | Just the matrix of similarities between two lists of modes. It ignores their frequencies. |
 
 If a point moves in several directions, give each direction its own entry and weight. Bad input fails with a `Problem` that says what's wrong.
 
 ## How modes are followed
 The similarity of shapes a and b is the weighted modal assurance criterion, `sum(w*a*b)^2 / (sum(w*a*a) * sum(w*b*b))`. It runs from 0 to 1, and ignores sign and scale. **It's within 1e-10 (`tolerance`) of a plain loop's answer,** for up to 100,000 points. With more, a plain loop's own rounding can pass that. In the worst case that's tested, of a million points, the loop is 2e-10 from the exact answer, and the package is within 1e-12.
 
-Every mode is compared with every mode at the next speed. The most similar pair is linked first, then the best pair that's still free, and so on down to `min_similarity`. A mode that's left over ends its track or starts a new one. Links compare similarities to six decimal places, so the rounding that comes with rescaling a shape doesn't decide a tie. It could only matter in a contest that's within a millionth, if one similarity also falls within rounding error of where the sixth place steps.
+Every mode is compared with every mode at the next speed. The most similar pair is linked first, then the best pair that's still free, and so on down to `min_similarity`. A mode that's left over ends its track or starts a new one. Links compare similarities to six decimal places, so the rounding that comes with rescaling a shape doesn't decide a tie. Rescaling can still change a link if a similarity is within a millionth of a rival's or of the threshold, and also within rounding error of where the sixth place steps.
 
-Crossings are interpolated along straight lines between a track's points. A point is on an excitation's line if their frequencies agree to one part in 1e12, so rounding doesn't lose or double a crossing that's right at one of your speeds. **Where a track ends and another begins, nothing is searched between those two speeds.** If that happens near an excitation, solve more speeds there.
+Crossings are interpolated along straight lines between a track's points. A point is on an excitation's line if their frequencies agree to one part in 1e12, so rounding doesn't lose or double a crossing that's right at one of your speeds. **Where a track ends and another begins, nothing is searched between those two speeds.** If that happens near an excitation, solve more speeds there. That won't help two modes that share a frequency, as a planetary stage's do, if your solver mixes their shapes differently at each speed. Their tracks break and **their crossings can go unreported.** A `min_similarity` a little under 0.5 keeps such a pair linked.
 
 ## Speed
 The dot products use SIMD (AVX2 or AVX-512 on x86-64) on all cores. A Tracker sums each pair over a sample of the points first, which puts a ceiling on its similarity. It leaves the sum there only if one of the two modes has a match that's above the ceilings of all its rivals. Every other pair is summed over all points, in 64 bits, so the links are those of summing every pair in full. `similarities` finishes every sum.
@@ -79,7 +79,7 @@ These hold for every input to the package's calls, as long as memory doesn't run
 - **No good match is passed over,** unless one of its modes has a link that's at least as good. From 256 points up, this supposes that the pair's ceiling is above its similarity, which is only tested. How ties are broken is only tested too.
 - **Similarities.** Item `[i][j]` is from 0 to 1, and is the formula for those two modes, with its sums in one fixed order however the work is shared out. How far that order's rounding takes it from a plain loop's answer is only tested, as are adding up a vector's lanes and rescaling an extreme shape.
 - **Crossings.** A track has exactly one for each point that's on an excitation's line and each change of side, and they come slowest first. Each is at that point's speed, or between the two speeds. There it's within about 1e-14 times the higher speed of where the straight lines meet, if that speed is from 1e-9 to 1e9 rpm and both points are from 1e-18 to 1e9 Hz off the line.
-- **Refusals.** Good input is accepted. A refused speed changes nothing, and its `Problem` names a fault that it has. Bad weights, thresholds, speeds, frequencies, sizes and excitations are always refused. That a shape is always refused if it isn't finite or doesn't move is only tested.
+- **Refusals.** Good input is accepted. A refused speed changes nothing, and its `Problem` names a fault that it has. A Tracker always refuses bad weights, thresholds, speeds, frequencies, sizes and excitations. That a shape is always refused if it isn't finite or doesn't move is only tested.
 - **Panics.** No index, size or count can cause one. The one panic that's left is checked at run time: `add` and `similarities` would stop at a similarity that isn't a number from 0 to 1. Shapes are rescaled so that this can't happen, but that's only tested.
 
 ## What's only tested

@@ -1,4 +1,4 @@
-import campbell { Tracker }
+import campbell { Excitation, Tracker }
 import ./samples { mode }
 
 fn frequencies(tracker: Tracker) -> List<List<F64>> {
@@ -37,6 +37,16 @@ test "a shape that turns slowly is followed until it's nothing like it was" {
   }
 
   expect tracker.tracks().size == 1
+}
+
+// The README warns of this, and gives the lower threshold as a way around it.
+test "a pair that's mixed afresh loses its crossings, unless the threshold is lowered" {
+  min_similarity = each(0.8, 0.45)
+  var tracker = Tracker.new([1.0, 1.0], min_similarity)
+  tracker.add(12.0, [mode(20.0, [1.0, 0.0]), mode(20.0, [0.0, 1.0])])
+  tracker.add(13.0, [mode(20.0, [1.0, 1.0]), mode(20.0, [1.0, -1.0])])
+  found = tracker.crossings([Excitation.gear_mesh("ring", 99)])
+  expect found.size == if min_similarity == 0.8 { 0 } else { 2 }
 }
 
 test "a mode that goes missing for one speed starts a new track" {
