@@ -45,7 +45,7 @@ demo/main.stet is a fuller program to start from: `stet build demo/main.stet -o 
 | `Excitation.rotation(name, shaft_ratio = 1.0)` | A shaft that turns `shaft_ratio` times as fast as the sweep's rpm. |
 | `Excitation.gear_mesh(name, teeth, shaft_ratio = 1.0)` | A gear on such a shaft. For a planetary stage with a fixed ring, give the ring's teeth and the carrier's ratio. |
 | `excitation.harmonic(n)`, `excitation.hertz_at(rpm)` | Its nth multiple, and its frequency at a speed. |
-| `similarities(before, after, weights)` | Just the matrix of similarities between two lists of modes. It ignores their frequencies. |
+| `similarities(before, after, weights)` | Just the matrix of similarities between two lists of modes. It ignores their frequencies. If it refuses a mode, that mode may be in either list. |
 
 If a point moves in several directions, give each direction its own entry and weight. Bad input fails with a `Problem` that says what's wrong.
 
