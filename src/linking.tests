@@ -32,4 +32,8 @@ test "a tie goes to the nearer frequency, and then to the earlier mode" {
   expect linked([[tie + noise, tie - noise]], [5.0], [4.0, 6.0]) == [(0, 0)]
 }
 
+test "nearness is that of the numbers as they're stored" {
+  expect linked([[0.9, 0.9]], [0.2], [0.1, 0.3]) == [(0, 1)]
+}
+
 expect score(0.0) == 0 and score(1.0) == 1_000_000

@@ -9,6 +9,18 @@ pub data Point { step: Size, mode: Size, rpm: F64, hertz: F64, similarity: F64? 
 // One way of vibrating, followed through consecutive speeds.
 pub data Track { points: List<Point> }
 
+pub fn first_point(track: Track) -> Point {
+  proved require track.points.size > 0
+
+  track.points[0]
+}
+
+pub fn last_point(track: Track) -> Point {
+  proved require track.points.size > 0
+
+  track.points[track.points.size - 1]
+}
+
 // The mode at the previous speed that a mode carries on from.
 pub data Origin { mode: Size, similarity: F64 }
 
