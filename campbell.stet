@@ -18,6 +18,7 @@ part src/rules
 pub type Crossing = crossings.Crossing
 pub type Excitation = crossings.Excitation
 pub type Mode = shapes.Mode
+pub type PossibleCrossing = crossings.PossibleCrossing
 pub type Problem = problem.Problem
 pub type Track = tracks.Track
 pub type TrackPoint = tracks.Point
@@ -126,6 +127,14 @@ pub fn Tracker.crossings(self, excitations: [Excitation]) -> List<Crossing> fail
   claim if succeeds { crossings.are_the_crossings(result, @tracks(), excitations) }
 
   crossings.find(@tracks(), excitations, top_rpm: @latest?.rpm else 0.0)
+}
+
+// Finds where an excitation passes between the end of one track and the beginning of another at
+// the next speed, which `crossings` doesn't search. Ends and beginnings are paired by frequency,
+// nearest first. That's a guess, and one that's left over gives no warning.
+pub fn Tracker.possible_crossings(self, excitations: [Excitation]) -> List<PossibleCrossing>
+    fails Problem {
+  crossings.find_possible(@history, excitations, top_rpm: @latest?.rpm else 0.0)
 }
 
 // Compares every shape with every shape. Item [i][j] is the weighted modal assurance criterion of

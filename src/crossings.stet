@@ -1,10 +1,11 @@
 // Finds the speeds at which a track's frequency meets one that the drivetrain produces.
 
+import ./breaks
 import ./problem { Problem }
 import ./shapes { is_quantity }
-import ./tracks { Point, Track, is_curve, stop_by }
+import ./tracks { Point, Track, Tracks, first_point, is_curve, last_point, stop_by }
 
-part proofs/meetings
+part possible_crossings, proofs/meetings
 
 // A float can't hold a speed such as 5.8 rpm, so an excitation's frequency there is a few roundings
 // off. A point that's within this fraction of it is on its line.
@@ -47,9 +48,7 @@ pub fn find(tracks: [Track], excitations: [Excitation], top_rpm: F64) -> List<Cr
   claim if fails problem { is_fault_of(problem, excitations, top_rpm) }
   claim if succeeds { are_the_crossings(result, tracks, excitations) }
 
-  if excitations.find_where(source => not is_usable(source, top_rpm)) is some(index) {
-    fail :bad_excitation(index)
-  }
+  check_excitations(excitations, top_rpm)
 
   var found = List<Crossing>()
   for track, path in tracks {
@@ -93,6 +92,12 @@ fn add_crossings(
 
   for rpm in speeds {
     found.push(Crossing { track, excitation, rpm, hertz: source.hertz_at(rpm) })
+  }
+}
+
+fn check_excitations(excitations: [Excitation], top_rpm: F64) fails Problem {
+  if excitations.find_where(source => not is_usable(source, top_rpm)) is some(index) {
+    fail :bad_excitation(index)
   }
 }
 
