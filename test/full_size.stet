@@ -1,9 +1,9 @@
 // Runs the package at real sizes, as a built program that has all the cores.
 
-import campbell { Mode, Tracker, similarities, tolerance }
+import campbell { Excitation, Mode, Tracker, similarities, tolerance }
 import random { Rng }
 import ../tests/plain
-import ../tests/samples { disturbed, random_modes, random_weights, scaled }
+import ../tests/samples { disturbed, random_modes, random_shape, random_weights, scaled }
 
 fn main() {
   var rng = random.new(1)
@@ -12,6 +12,8 @@ fn main() {
   check_faint_tails()
   check_shuffled_sweep(edit rng, speed_count: 20, mode_count: 100, point_count: 10_000)
   check_close_contests(edit rng, mode_count: 100, point_count: 15_003)
+  check_broken_sweep(edit rng, speed_count: 100, mode_count: 300)
+  check_broken_sweep(edit rng, speed_count: 2, mode_count: 2000)
 }
 
 fn check_similarities(edit rng: Rng, mode_count: Size, point_count: Size) {
@@ -90,5 +92,26 @@ fn check_close_contests(edit rng: Rng, mode_count: Size, point_count: Size) {
     }
 
     before = after
+  }
+}
+
+// Every track breaks at every speed. The frequencies stay as they are, and the excitation rises
+// past them all, so each has one possible crossing.
+fn check_broken_sweep(edit rng: Rng, speed_count: Size, mode_count: Size) {
+  point_count = 200
+  source = Excitation.gear_mesh("ring gear", teeth: 99)
+  top_hertz = source.hertz_at(F64(speed_count - 1))
+  var frequencies = List.filled_by(mode_count, _ => top_hertz * rng.float())
+  var tracker = Tracker.new(List.filled(point_count, 1.0))
+  for step in 0..speed_count {
+    rng.shuffle(edit frequencies)
+    modes = frequencies.map(hertz => Mode { hertz, shape: random_shape(edit rng, point_count) })
+    tracker.add(F64(step), modes)
+  }
+
+  found = tracker.possible_crossings([source])
+  if found.size != mode_count { panic("a possible crossing was missed or made up") }
+  for at, hertz in frequencies.sorted() {
+    if not found[at].hertz.is_near(hertz, 1e-9) { panic("a possible crossing is out of place") }
   }
 }
