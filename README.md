@@ -21,8 +21,15 @@ fn main() {
   ])
 
   for track in tracker.tracks() { Console.print("{track.points.map(point => point.hertz)}") }
-  for crossing in tracker.crossings([Excitation.gear_mesh("ring gear", teeth: 100)]) {
+
+  excitations = [Excitation.gear_mesh("ring gear", teeth: 100)]
+  for crossing in tracker.crossings(excitations) {
     Console.print("track {crossing.track} at {crossing.rpm} rpm and {crossing.hertz} Hz")
+  }
+
+  // A resonance can also fall where one track ends and another begins, though none does here.
+  for possible in tracker.possible_crossings(excitations) {
+    Console.print("possibly at {possible.rpm} rpm and {possible.hertz} Hz")
   }
 }
 ```
@@ -42,6 +49,7 @@ demo/main.stet is a fuller program to start from: `stet build demo/main.stet -o 
 | `tracker.tracks()` | The tracks. Each point has `step`, `mode`, `rpm`, `hertz` and its `similarity` to the point before. |
 | `tracker.track_numbers()` | Item `[step][mode]` is that mode's track. Everything is numbered from 0. |
 | `tracker.crossings(excitations)` | Each crossing's `track`, `excitation`, `rpm` and `hertz`, slowest first. |
+| `tracker.possible_crossings(excitations)` | Where an excitation passes through a break between tracks, slowest first. Each has `ended_track`, `began_track`, `excitation`, the supplied speeds `lower_rpm` and `higher_rpm`, and `rpm` and `hertz`. It refuses the excitations that `crossings` does. |
 | `Excitation.rotation(name, shaft_ratio = 1.0)` | A shaft that turns `shaft_ratio` times as fast as the sweep's rpm. |
 | `Excitation.gear_mesh(name, teeth, shaft_ratio = 1.0)` | A gear on such a shaft. For a planetary stage with a fixed ring, give the ring's teeth and the carrier's ratio. |
 | `excitation.harmonic(n)`, `excitation.hertz_at(rpm)` | Its nth multiple, and its frequency at a speed. |
@@ -54,7 +62,20 @@ The similarity of shapes a and b is the weighted modal assurance criterion, `sum
 
 Every mode is compared with every mode at the next speed. The most similar pair is linked first, then the best pair that's still free, and so on down to `min_similarity`. A mode that's left over ends its track or starts a new one. Links compare similarities to six decimal places, so the rounding that comes with rescaling a shape doesn't decide a tie. Rescaling can still change a link if a similarity is within a millionth of a rival's or of the threshold, and also within rounding error of where the sixth place steps.
 
-Crossings are interpolated along straight lines between a track's points. A point is on an excitation's line if their frequencies agree to one part in 1e12, so rounding doesn't lose or double a crossing that's right at one of your speeds. **Where a track ends and another begins, nothing is searched between those two speeds.** If that happens near an excitation, solve more speeds there. That won't help two modes that share a frequency, as a planetary stage's do, if your solver mixes their shapes differently at each speed. Their tracks break and **their crossings can go unreported.** A `min_similarity` a little under 0.5 keeps such a pair linked.
+Crossings are interpolated along straight lines between a track's points. A point is on an excitation's line if their frequencies agree to one part in 1e12, so rounding doesn't lose or double a crossing that's right at one of your speeds.
+
+## Breaks between tracks
+`crossings` only searches along tracks, so **an empty list from it doesn't mean that a speed is safe.** Call `possible_crossings` too, which searches where one track ends and another begins.
+
+For each two neighboring speeds, it takes the tracks that end at the lower and those that begin at the higher. It pairs the end and the beginning that are nearest in frequency, then the nearest two that are still free, until either kind runs out. A tie goes to the ending mode that's first in its list, and then to the beginning mode that's first in its. Each pair is a break, however far apart its frequencies are.
+
+A possible crossing is a break whose two points are on opposite sides of an excitation's line. Its `rpm` and `hertz` are where a straight line between them meets the excitation. A point that's on the line already has its crossing, so that break gives none for that excitation. They come in order of `rpm`, then `ended_track`, then `excitation`.
+
+It has two limits:
+- **Pairing by frequency is a guess.** The two tracks may be different modes, so the resonance may be at another speed, or not there at all. A wrong guess can also hide one, as when two modes trade sides of a line just where both tracks break.
+- **An end or a beginning that's left over gives no warning,** as when a mode is missing at one speed.
+
+If tracks break near an excitation, solve more speeds there. That won't help two modes that share a frequency, as a planetary stage's do, if your solver mixes their shapes differently at each speed. Their resonances often show only as possible crossings. A `min_similarity` a little under 0.5 keeps such a pair linked.
 
 ## Speed
 The dot products use SIMD (AVX2 or AVX-512 on x86-64) on all cores. A Tracker sums each pair over a sample of the points first, which puts a ceiling on its similarity. It leaves the sum there only if one of the two modes has a match that's above the ceilings of all its rivals. Every other pair is summed over all points, in 64 bits, so the links are those of summing every pair in full. `similarities` finishes every sum.

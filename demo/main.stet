@@ -17,6 +17,7 @@ fn main() {
     Excitation.rotation("rotor").harmonic(3),
     Excitation.rotation("generator", shaft_ratio: 97.0),
     Excitation.gear_mesh("ring gear", teeth: 99),
+    Excitation.gear_mesh("middle pinion", teeth: 24, shaft_ratio: 24.0).harmonic(5),
     Excitation.gear_mesh("fast pinion", teeth: 22, shaft_ratio: 97.0),
   ]
 
@@ -24,6 +25,15 @@ fn main() {
     name = excitations[crossing.excitation].name
     place = "{crossing.rpm.to_fixed(2)} rpm, {crossing.hertz.to_fixed(1)} Hz"
     Console.print("{name} crosses track {crossing.track} at {place}")
+  }
+
+  // A resonance can also fall where one track ends and another begins.
+  for possible in tracker.possible_crossings(excitations) {
+    name = excitations[possible.excitation].name
+    end = "track {possible.ended_track} at {possible.lower_rpm} rpm"
+    beginning = "track {possible.began_track} at {possible.higher_rpm} rpm"
+    place = "{possible.rpm.to_fixed(2)} rpm, {possible.hertz.to_fixed(1)} Hz"
+    Console.print("{name} may cross between {end} and {beginning}, near {place}")
   }
 }
 
