@@ -32,6 +32,11 @@ pub type Tracks { pub readonly all: List<Track>, pub readonly owners: List<List<
   // Speeds rise along a track, and no speed or frequency is negative, infinite or NaN.
   claim every track in @all { is_curve(track.points) }
 
+  // Speeds rise with the steps, from one track to another too.
+  claim every track in @all {
+    every point in track.points { is_in_step(point, @all) }
+  }
+
   // Each mode is in its owner's track.
   claim every step, row in @owners {
     every mode, owner in row { owner < @all.size and holds(@all[owner], step, mode) }
@@ -69,6 +74,7 @@ pub fn Tracks.add_step(edit self, rpm: F64, frequencies: [F64], origins: [Origin
   var row = List<Size>()
   for mode, hertz in frequencies {
     invariant row.size == mode and has_grown(@all, old @all)
+    invariant has_grown_only_at(@all, old @all, step, rpm)
 
     // A track that's still to be continued hasn't been yet.
     invariant every m in mode..origins.size {
@@ -112,6 +118,12 @@ pub spec fn is_curve(points: [Point]) -> Bool {
   }
 }
 
+spec fn is_in_step(point: Point, tracks: [Track]) -> Bool {
+  every track in tracks {
+    every other in track.points { (other.step < point.step) == (other.rpm < point.rpm) }
+  }
+}
+
 pub spec fn stop_by(tracks: [Track], top_rpm: F64) -> Bool {
   every track in tracks {
     every point in track.points { point.rpm <= top_rpm }
@@ -123,6 +135,17 @@ pub spec fn has_grown(tracks: [Track], earlier: [Track]) -> Bool {
   tracks.size >= earlier.size and every number, track in earlier {
     tracks[number].points.size >= track.points.size
       and every at, point in track.points { identical(tracks[number].points[at], point) }
+  }
+}
+
+spec fn has_grown_only_at(tracks: [Track], earlier: [Track], step: Int, rpm: F64) -> Bool {
+  every number, track in tracks {
+    every at, point in track.points {
+      (point.step == step and point.rpm == rpm)
+        or (number < earlier.size
+          and at < earlier[number].points.size
+          and identical(point, earlier[number].points[at]))
+    }
   }
 }
 
