@@ -6,6 +6,7 @@ pub module
 // A panic would end the caller's program, where bad data should only be refused.
 must only panic explicitly
 
+import ./src/breaks
 import ./src/crossings
 import ./src/linking { Score, score, score_of }
 import ./src/matching { Match, Matcher }
@@ -134,6 +135,15 @@ pub fn Tracker.crossings(self, excitations: [Excitation]) -> List<Crossing> fail
 // nearest first. That's a guess, and one that's left over gives no warning.
 pub fn Tracker.possible_crossings(self, excitations: [Excitation]) -> List<PossibleCrossing>
     fails Problem {
+  claim never panics
+
+  spec top_rpm = @latest?.rpm else 0.0
+  claim succeeds == every source in excitations { crossings.has_frequency(source, top_rpm) }
+  claim if fails problem { crossings.is_fault_of(problem, excitations, top_rpm) }
+  claim if succeeds {
+    crossings.are_the_possible_crossings(result, breaks.find(@history), @tracks(), excitations)
+  }
+
   crossings.find_possible(@history, excitations, top_rpm: @latest?.rpm else 0.0)
 }
 

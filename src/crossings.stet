@@ -1,6 +1,6 @@
 // Finds the speeds at which a track's frequency meets one that the drivetrain produces.
 
-import ./breaks
+import ./breaks { Break, beginning_of, end_of }
 import ./problem { Problem }
 import ./shapes { is_quantity }
 import ./tracks { Point, Track, Tracks, first_point, is_curve, last_point, stop_by }

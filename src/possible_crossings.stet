@@ -22,12 +22,26 @@ pub fn find_possible(
   excitations: [Excitation],
   top_rpm: F64,
 ) -> List<PossibleCrossing> fails Problem {
+  proved require stop_by(history.all, top_rpm)
+  claim succeeds == every source in excitations { has_frequency(source, top_rpm) }
+  claim if fails problem { is_fault_of(problem, excitations, top_rpm) }
+  claim if succeeds {
+    are_the_possible_crossings(result, breaks.find(history), history.all, excitations)
+  }
+
   check_excitations(excitations, top_rpm)
 
+  pairs = breaks.find(history)
   var found = List<PossibleCrossing>()
-  for pair in breaks.find(history) {
+  for at, pair in pairs {
+    invariant are_reported(found, pairs, history.all, excitations, at, 0)
+
     (end, beginning) = (last_point(history.all[pair.ended]), first_point(history.all[pair.began]))
     for excitation, source in excitations {
+      invariant are_reported(found, pairs, history.all, excitations, at, excitation)
+
+      proof lines_rise(source, end.rpm, top_rpm)
+      proof lines_rise(source, beginning.rpm, top_rpm)
       rpm = crossing_between(end, beginning, source) else continue
       found.push(PossibleCrossing {
         ended_track: pair.ended,
@@ -43,4 +57,74 @@ pub fn find_possible(
 
   found.sort_by(each => (each.rpm, each.ended_track, each.excitation))
   found
+}
+
+// Whether these are the breaks' possible crossings, in order, with none made up, missed or
+// repeated.
+pub spec fn are_the_possible_crossings(
+  found: [PossibleCrossing],
+  pairs: [Break],
+  tracks: [Track],
+  excitations: [Excitation],
+) -> Bool {
+  are_reported(found, pairs, tracks, excitations, pairs.size, 0)
+    and every i in 1..found.size { comes_before(found[i - 1], found[i]) }
+}
+
+// The same in any order, for the searches that come before this break and excitation.
+spec fn are_reported(
+  found: [PossibleCrossing],
+  pairs: [Break],
+  tracks: [Track],
+  excitations: [Excitation],
+  next_pair: Int,
+  next_excitation: Int,
+) -> Bool {
+  (every each in found {
+    is_well_placed(each, tracks, excitations)
+      and any pair in pairs { is_report_of(each, pair, each.excitation) }
+  })
+    and every at, pair in pairs {
+      every excitation, source in excitations {
+        is_done = at < next_pair or (at == next_pair and excitation < next_excitation)
+        report_count(found, pair, excitation)
+          == Int(is_done and passes_through(source, pair, tracks))
+      }
+    }
+}
+
+spec fn report_count(found: [PossibleCrossing], pair: Break, excitation: Int) -> Int {
+  found.count(each => is_report_of(each, pair, excitation))
+}
+
+spec fn is_report_of(found: PossibleCrossing, pair: Break, excitation: Int) -> Bool {
+  found.ended_track == pair.ended
+    and found.began_track == pair.began
+    and found.excitation == excitation
+}
+
+spec fn passes_through(source: Excitation, pair: Break, tracks: [Track]) -> Bool {
+  end_of(tracks, pair.ended) is some(end)
+    and beginning_of(tracks, pair.began) is some(beginning)
+    and are_opposite(side(end, source), side(beginning, source))
+}
+
+spec fn is_well_placed(
+  found: PossibleCrossing,
+  tracks: [Track],
+  excitations: [Excitation],
+) -> Bool {
+  end = end_of(tracks, found.ended_track) else return false
+  beginning = beginning_of(tracks, found.began_track) else return false
+  source = excitations.get(found.excitation) else return false
+  found.lower_rpm == end.rpm
+    and found.higher_rpm == beginning.rpm
+    and is_between(found.rpm, end, beginning, source)
+    and identical(found.hertz, line(source, found.rpm))
+}
+
+spec fn comes_before(a: PossibleCrossing, b: PossibleCrossing) -> Bool {
+  if a.rpm != b.rpm { return a.rpm < b.rpm }
+  if a.ended_track != b.ended_track { return a.ended_track < b.ended_track }
+  a.excitation <= b.excitation
 }
