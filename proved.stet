@@ -1,6 +1,8 @@
 // This file is only here for its proofs, which put the rules in a caller's terms.
 
-import ./campbell { Mode, Problem, Track, Tracker, similarities }
+import ./campbell { Excitation, Mode, Problem, Track, Tracker, similarities }
+import ./src/breaks
+import ./src/crossings
 import ./src/linking { score_of }
 
 pub proof fn each_mode_is_in_exactly_one_track(tracker: Tracker, step: Size, mode: Size) {
@@ -58,5 +60,49 @@ spec fn is_settled(tracker: Tracker, matrix: [List<F64>], from: Int, to: Int) ->
         and (i == from or j == to)
         and score_of(similarity) >= score_of(matrix[from][to])
     }
+  }
+}
+
+// Take two neighboring speeds with equally many modes, none of them on an excitation's line. If the
+// number below the line changes by n, there are at least n crossings and possible crossings there.
+pub proof fn changes_of_side_are_reported(
+  tracker: Tracker,
+  excitations: [Excitation],
+  excitation: Size,
+  step: Size,
+  rpms: (F64, F64),
+) {
+  require step + 1 < tracker.track_numbers().size, excitation < excitations.size
+
+  spec (before, after) = (tracker.track_numbers()[step], tracker.track_numbers()[step + 1])
+  spec (all, source) = (tracker.tracks(), excitations[excitation])
+
+  require before.size == after.size
+  require crossings.is_clear(all, before, step, rpms.0, source)
+  require crossings.is_clear(all, after, step + 1, rpms.1, source)
+
+  spec below_before = crossings.tracks_on(:below, all, before, step, source).size
+  spec below_after = crossings.tracks_on(:below, all, after, step + 1, source).size
+
+  // `possible_crossings` makes the third call itself.
+  spec history = tracker.track_history()
+  claim if tracker.crossings(excitations) returns certain
+      and tracker.possible_crossings(excitations) returns possible
+      and breaks.find(history) returns _ {
+    crossings.reported_tracks(certain, possible, excitation, rpms).size
+      >= (below_after - below_before).abs()
+  }
+
+  if tracker.crossings(excitations) returns certain
+      and tracker.possible_crossings(excitations) returns possible
+      and breaks.find(history) returns pairs {
+    crossings.a_side_only_loses_what_is_reported(
+      history, pairs, certain, possible, excitations, excitation, step, rpms, :below,
+    )
+    crossings.a_side_only_loses_what_is_reported(
+      history, pairs, certain, possible, excitations, excitation, step, rpms, :above,
+    )
+    prove below_before + crossings.tracks_on(:above, all, before, step, source).size == before.size
+    prove below_after + crossings.tracks_on(:above, all, after, step + 1, source).size == after.size
   }
 }

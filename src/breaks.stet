@@ -3,6 +3,8 @@
 
 import ./tracks { Point, Track, Tracks, first_point, is_curve, last_point }
 
+part proofs/successors
+
 // A track that ends at one speed and a track that begins at the next, by their numbers.
 pub data Break { ended: Size, began: Size }
 

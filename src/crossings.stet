@@ -3,9 +3,9 @@
 import ./breaks { Break, beginning_of, end_of }
 import ./problem { Problem }
 import ./shapes { is_quantity }
-import ./tracks { Point, Track, Tracks, first_point, is_curve, last_point, stop_by }
+import ./tracks { Point, Track, Tracks, first_point, is_curve, last_point, point_at, stop_by }
 
-part possible_crossings, proofs/meetings
+part possible_crossings, proofs/meetings, proofs/sides
 
 // A float can't hold a speed such as 5.8 rpm, so an excitation's frequency there is a few roundings
 // off. A point that's within this fraction of it is on its line.
@@ -266,7 +266,7 @@ spec fn is_root(rpm: F64, rpm_a: F64, rpm_b: F64, gap_a: F64, gap_b: F64) -> Boo
   }
 }
 
-type Side = above | on | below | unordered
+pub type Side = above | on | below | unordered
 
 // A point is on a line if their frequencies agree to one part in 1e12.
 spec fn side(point: Point, source: Excitation) -> Side {

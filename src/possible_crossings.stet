@@ -128,3 +128,47 @@ spec fn comes_before(a: PossibleCrossing, b: PossibleCrossing) -> Bool {
   if a.ended_track != b.ended_track { return a.ended_track < b.ended_track }
   a.excitation <= b.excitation
 }
+
+// Whether each of these tracks is at this speed at this step, and isn't on the excitation's line.
+pub spec fn is_clear(
+  tracks: [Track],
+  row: [Size],
+  step: Int,
+  rpm: F64,
+  source: Excitation,
+) -> Bool {
+  every track in row {
+    point_at(tracks, track, step) is some(point)
+      and point.rpm == rpm
+      and side(point, source) is :above | :below
+  }
+}
+
+pub spec fn tracks_on(
+  wanted: Side,
+  tracks: [Track],
+  row: [Size],
+  step: Int,
+  source: Excitation,
+) -> [Size] {
+  row.filter(track => side_at(tracks, track, step, source) == wanted)
+}
+
+spec fn side_at(tracks: [Track], track: Int, step: Int, source: Excitation) -> Side {
+  if point_at(tracks, track, step) is some(point) { side(point, source) } else { :unordered }
+}
+
+// A track for each of an excitation's crossings and possible crossings between two speeds.
+pub spec fn reported_tracks(
+  certain: [Crossing],
+  possible: [PossibleCrossing],
+  excitation: Int,
+  rpms: (F64, F64),
+) -> [Size] {
+  certain
+      .filter(each => each.excitation == excitation and rpms.0 <= each.rpm <= rpms.1)
+      .map(each => each.track)
+    + possible
+      .filter(each => each.excitation == excitation and rpms.0 <= each.rpm <= rpms.1)
+      .map(each => each.began_track)
+}

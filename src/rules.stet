@@ -18,6 +18,8 @@ pub spec fn Tracker.ends_with(self, rpm: F64, modes: [Mode]) -> Bool {
     }
 }
 
+internal spec fn Tracker.track_history(self) -> Tracks { @history }
+
 pub spec fn Tracker.latest_point(self, mode: Int) -> TrackPoint? {
   number = try (try @history.owners.last()).get(mode)
   (try @history.all.get(number)).points.last()

@@ -183,3 +183,25 @@ spec fn is_owned_by(point: Point, track: Int, owners: [List<Size>]) -> Bool {
     and point.mode < owners[point.step].size
     and owners[point.step][point.mode] == track
 }
+
+pub spec fn point_at(tracks: [Track], track: Int, step: Int) -> Point? {
+  points = (try tracks.get(track)).points
+  points.get(step - (try points.first()).step)
+}
+
+pub proof fn a_row_lists_the_tracks_at_its_step(history: Tracks, step: Size) {
+  require step < history.owners.size
+
+  spec row = history.owners[step]
+  claim row.all_distinct(track => track)
+  claim every track in row { track < history.all.size }
+  claim every track, path in history.all {
+    row.has(track) == (first_point(path).step <= step <= last_point(path).step)
+  }
+
+  prove every track, path in history.all {
+    if first_point(path).step <= step <= last_point(path).step {
+      row[path.points[step - path.points[0].step].mode] == track
+    }
+  }
+}

@@ -1,0 +1,68 @@
+// Why every mode that one side of a line loses is reported, as a crossing or a possible one.
+
+part of crossings
+
+pub proof fn a_side_only_loses_what_is_reported(
+  history: Tracks,
+  pairs: [Break],
+  certain: [Crossing],
+  possible: [PossibleCrossing],
+  excitations: [Excitation],
+  excitation: Size,
+  step: Size,
+  rpms: (F64, F64),
+  from: Side,
+) {
+  require step + 1 < history.owners.size, excitation < excitations.size
+  require breaks.are_the_breaks(pairs, history.all, 1, history.owners.size)
+  require are_the_crossings(certain, history.all, excitations)
+  require are_the_possible_crossings(possible, pairs, history.all, excitations)
+
+  spec (before, after) = (history.owners[step], history.owners[step + 1])
+  spec source = excitations[excitation]
+
+  require before.size == after.size
+  require is_clear(history.all, before, step, rpms.0, source),
+    is_clear(history.all, after, step + 1, rpms.1, source)
+
+  claim tracks_on(from, history.all, before, step, source).size
+    <= tracks_on(from, history.all, after, step + 1, source).size
+      + reported_tracks(certain, possible, excitation, rpms).size
+
+  breaks.each_mode_has_its_own_successor(history, pairs, step)
+  tracks.a_row_lists_the_tracks_at_its_step(history, step)
+  tracks.a_row_lists_the_tracks_at_its_step(history, step + 1)
+  reported = reported_tracks(certain, possible, excitation, rpms)
+  prove every track in before {
+    next = breaks.successor(track, after, pairs)
+    if are_opposite(
+      side_at(history.all, track, step, source),
+      side_at(history.all, next, step + 1, source),
+    ) {
+      reported.has(next)
+    }
+  } by {
+    if after.has(track) {
+      points = history.all[track].points
+      prove meets(points, source, step + 1 - points[0].step)
+      prove any each in certain {
+        each.track == track and each.excitation == excitation and rpms.0 <= each.rpm <= rpms.1
+      }
+    } else {
+      pair = Break { ended: track, began: breaks.successor(track, after, pairs) }
+      prove passes_through(source, pair, history.all)
+      prove report_count(possible, pair, excitation) == 1
+      prove any each in possible {
+        each.began_track == pair.began
+          and each.excitation == excitation
+          and rpms.0 <= each.rpm <= rpms.1
+      }
+    }
+  }
+
+  pigeonhole(
+    tracks_on(from, history.all, before, step, source),
+    track => breaks.successor(track, after, pairs),
+    tracks_on(from, history.all, after, step + 1, source) + reported,
+  )
+}
