@@ -38,10 +38,6 @@ fn ends_at(history: Tracks, step: Size) -> List<Size> {
   }
 
   row = history.owners[step]
-  prove every track, path in history.all {
-    if last_point(path).step == step { row[last_point(path).mode] == track }
-  }
-
   found = row.filter(track => last_point(history.all[track]).step == step)
   prove every track in row {
     if last_point(history.all[track]).step == step { found.has(track) }
@@ -58,10 +54,6 @@ fn beginnings_at(history: Tracks, step: Size) -> List<Size> {
   }
 
   row = history.owners[step]
-  prove every track, path in history.all {
-    if first_point(path).step == step { row[first_point(path).mode] == track }
-  }
-
   found = row.filter(track => first_point(history.all[track]).step == step)
   prove every track in row {
     if first_point(history.all[track]).step == step { found.has(track) }

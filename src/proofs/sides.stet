@@ -30,9 +30,9 @@ pub proof fn a_side_only_loses_what_is_reported(
       + reported_tracks(certain, possible, excitation, rpms).size
 
   breaks.each_mode_has_its_own_successor(history, pairs, step)
-  tracks.a_row_lists_the_tracks_at_its_step(history, step)
-  tracks.a_row_lists_the_tracks_at_its_step(history, step + 1)
   reported = reported_tracks(certain, possible, excitation, rpms)
+
+  // A mode and its successor can only be on opposite sides if that's reported.
   prove every track in before {
     next = breaks.successor(track, after, pairs)
     if are_opposite(
@@ -45,12 +45,8 @@ pub proof fn a_side_only_loses_what_is_reported(
     if after.has(track) {
       points = history.all[track].points
       prove meets(points, source, step + 1 - points[0].step)
-      prove any each in certain {
-        each.track == track and each.excitation == excitation and rpms.0 <= each.rpm <= rpms.1
-      }
     } else {
       pair = Break { ended: track, began: breaks.successor(track, after, pairs) }
-      prove passes_through(source, pair, history.all)
       prove report_count(possible, pair, excitation) == 1
       prove any each in possible {
         each.began_track == pair.began

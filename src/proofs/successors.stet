@@ -51,7 +51,6 @@ pub proof fn each_mode_has_its_own_successor(history: Tracks, pairs: [Break], st
 
   tracks.a_row_lists_the_tracks_at_its_step(history, step)
   tracks.a_row_lists_the_tracks_at_its_step(history, step + 1)
-  prove are_joined(before, after, pairs)
   equal_rows_are_one_to_one(before, after, pairs)
 }
 
