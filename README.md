@@ -92,6 +92,8 @@ Most of that is spent reading the shapes, so AVX2 is about as fast. If no match 
 
 bench/study.stet is a design study of 20 sweeps, each of 100 speeds with about 100 modes of 15,000 points. The package's share of it is 0.9 s and 16 MB. A Tracker holds one copy of the latest speed's shapes, which is 12 MB there.
 
+Breaks are only worked out when you call `possible_crossings`, which sorts every pair of an end and a beginning at each speed. If every track breaks, that takes about 5 ms a speed for 300 modes, and 0.5 s and 350 MB for 2,000.
+
 ## What's proved
 These hold for every input to the package's calls, as long as memory doesn't run out. The claims are in campbell.stet and proved.stet.
 
@@ -100,6 +102,8 @@ These hold for every input to the package's calls, as long as memory doesn't run
 - **No good match is passed over,** unless one of its modes has a link that's at least as good. From 256 points up, this supposes that the pair's ceiling is above its similarity, which is only tested. How ties are broken is only tested too.
 - **Similarities.** Item `[i][j]` is from 0 to 1, and is the formula for those two modes, with its sums in one fixed order however the work is shared out. How far that order's rounding takes it from a plain loop's answer is only tested, as are adding up a vector's lanes and rescaling an extreme shape.
 - **Crossings.** A track has exactly one for each point that's on an excitation's line and each change of side, and they come slowest first. Each is at that point's speed, or between the two speeds. There it's within about 1e-14 times the higher speed of where the straight lines meet, if that speed is from 1e-9 to 1e9 rpm and both points are from 1e-18 to 1e9 Hz off the line.
+- **Possible crossings.** Ends and beginnings are paired as described above, ties included. Each break has exactly one for each excitation that passes through it, and there are no others. They come in the stated order, with their break's two speeds, and are placed as accurately as a crossing is.
+- **A change of sides is reported.** Take two neighboring speeds with equally many modes, none of them on an excitation's line. If the number below the line changes by n, there are at least n crossings and possible crossings there in all.
 - **Refusals.** Good input is accepted. A refused speed changes nothing, and its `Problem` names a fault that it has. A Tracker always refuses bad weights, thresholds, speeds, frequencies, sizes and excitations. That a shape is always refused if it isn't finite or doesn't move is only tested.
 - **Panics.** No index, size or count can cause one. The one panic that's left is checked at run time: `add` and `similarities` would stop at a similarity that isn't a number from 0 to 1. Shapes are rescaled so that this can't happen, but that's only tested.
 
@@ -111,5 +115,6 @@ Most of this rests on how long sums round, which the prover can't follow.
 - A ceiling is above its similarity, also for extreme weights, faint shapes and sketches of 300,000 points. Cutting sums short changes no link, on sweeps with twins, near twins and local movements.
 - Finite shapes of any size cause no panic. A movement that isn't finite is refused at any point, and so is a shape that doesn't move.
 - The crossings are those of exact arithmetic, for speeds, shaft ratios and frequencies that are given as decimals.
+- Both resonances of a planetary pair are reported, as crossings or possible ones, when its shapes are mixed at random at each speed.
 - An `Excitation` has the frequency of its shaft, teeth and harmonic.
 - The order of the tracks, and of crossings that are at one speed.
