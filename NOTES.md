@@ -5,18 +5,21 @@ None.
 
 ## Rules that must always hold
 1. Each mode that I supply is in exactly one track.
-2. Flipping or rescaling a shape never changes which track it's in, except where a similarity is within rounding of a step in its sixth decimal place. For example, [1, 0] isn't linked to [1, 0.5000005968218214], but is to 15 times that.
-3. A track never goes on through a poor match, and never ends while a good enough match is free.
+2. Flipping or rescaling a shape never changes which track it's in, except within rounding of a cutoff: a step in the sixth decimal place of a similarity or a share, or the 0.9999 above which a shape is left out of a span. For example, [1, 0] isn't linked to [1, 0.5000005968218214], but is to 15 times that.
+3. A track never goes on through a poor match, and never ends while a good enough match is free. A match is good enough if its similarity reaches the threshold or, with a spread, if its share does.
 4. Every similarity is within 1e-10 of what the plain formula gives. Past 100,000 points that means its exact value, since a plain loop can drift further.
 5. No crossing along a track is missed, counted twice or made up.
 6. Bad data is refused with a reason, and leaves my tracks as they were.
 7. Every break that an excitation passes through is reported as a possible crossing exactly once, and nothing else is.
 8. Take two neighboring speeds with equally many modes, none of them on an excitation's line. If the number below the line changes by n, I get at least n crossings and possible crossings there in all.
+9. A spread only adds links. Every link that I get without one, I get with one, with the same similarity.
+10. At a threshold of 0.01 or more, however my solver mixes a group's shapes, none of its tracks ends if the next speed has a group of the same size and span, with no shape left out, in which no other mode of either speed has any share.
+11. Every share is within 1e-10 of its exact value, except where a group's shapes are nearly mixes of each other.
 
 ## Other rules
 - Shapes are real. If a solver gives complex ones, the caller has to make them real first.
-- Each shape is followed by itself, also where modes share a frequency.
-- Nearness in frequency is the difference of the numbers as they're stored, for links and breaks alike. So 0.3 Hz is nearer to 0.2 than 0.1 is.
+- Without a spread, each shape is followed by itself, also where modes share a frequency. With one, even of 0, the modes that this leaves free are then linked by their shares in each other's groups.
+- Nearness in frequency is the difference of the numbers as they're stored, for links, breaks and groups alike. So 0.3 Hz is nearer to 0.2 than 0.1 is, and a spread of 0.3 just fails to group 0.7 Hz with 1.
 - Between equally similar pairs, the nearer in frequency is linked, and then the one whose modes come first in their lists.
 - A match that's exactly on the threshold is good enough. A threshold of 0 links every mode that it can.
 - A track that has ended never resumes, so a mode that's missing at one speed comes back as a new track.
