@@ -8,6 +8,7 @@ must only panic explicitly
 
 import ./src/breaks
 import ./src/crossings
+import ./src/groups { Grouping }
 import ./src/linking { Score, score, score_of }
 import ./src/matching { Match, Matcher }
 import ./src/problem
@@ -18,6 +19,7 @@ part src/rules
 
 pub type Crossing = crossings.Crossing
 pub type Excitation = crossings.Excitation
+pub type Group = groups.Group
 pub type Mode = shapes.Mode
 pub type PossibleCrossing = crossings.PossibleCrossing
 pub type Problem = problem.Problem
@@ -29,7 +31,14 @@ pub const tolerance = 1e-10
 
 // Builds tracks from one speed at a time. It keeps only the latest speed's shapes, so a sweep
 // doesn't have to fit in memory.
-pub type Tracker { matcher: Matcher, min_score: Score, latest: Step?, history: Tracks }
+pub type Tracker {
+  matcher: Matcher,
+  min_score: Score,
+  spread: F64?,
+  latest: Step?,
+  history: Tracks,
+  found_groups: List<Group>,
+}
   claim @history.last_mode_count() == if @latest is some(step) { step.frequencies.size } else { 0 }
   claim @matcher.count() == @history.last_mode_count()
   claim if @latest is some(step) {
@@ -38,23 +47,34 @@ pub type Tracker { matcher: Matcher, min_score: Score, latest: Step?, history: T
     @history.all.is_empty()
   }
 
-type Step { rpm: F64, frequencies: List<F64> }
+type Step { rpm: F64, frequencies: List<F64>, grouping: Grouping }
+  claim @grouping.numbers.size == @frequencies.size
 
 // Takes a weight for each point, as `similarities` does. A track ends where its best free match is
 // less similar than `min_similarity`.
-pub fn Tracker.new(weights: [F64], min_similarity: F64 = 0.8) -> Tracker fails Problem {
+//
+// With a `spread`, from 0 to 1, modes that are neighbors in frequency are in one group if they
+// differ by at most that fraction of the higher.
+pub fn Tracker.new(weights: [F64], min_similarity: F64 = 0.8, spread: F64? = none) -> Tracker
+    fails Problem {
   claim never panics
-  claim succeeds == (0.0 <= min_similarity <= 1.0 and shapes.are_good_weights(weights))
+  claim succeeds
+    == (0.0 <= min_similarity <= 1.0
+      and is_good_spread(spread)
+      and shapes.are_good_weights(weights))
   claim if succeeds {
     result.track_numbers().is_empty() and result.is_set_to(weights, min_similarity)
   }
 
   if not (0.0 <= min_similarity <= 1.0) { fail :bad_threshold }
+  if spread is some(fraction) and not (0.0 <= fraction <= 1.0) { fail :bad_spread }
   Tracker {
     matcher: Matcher.new(Weights.new(weights)),
     min_score: score(min_similarity),
+    spread,
     latest: none,
     history: Tracks.new(),
+    found_groups: [],
   }
 }
 
@@ -95,14 +115,16 @@ pub fn Tracker.add(edit self, rpm: F64, modes: [Mode]) fails Problem {
   }
 
   matches = @matcher.advance(modes, @min_score)
-  step = Step { rpm, frequencies: modes.map(mode => mode.hertz) }
+  step = Step.new(rpm, modes, @spread)
   origins = if @latest is some(previous) {
     find_origins(previous, step, matches, @min_score)
   } else {
     List<Origin?>.filled(modes.size, none)
   }
 
+  number = @history.owners.size
   @history.add_step(rpm, step.frequencies, origins)
+  @found_groups.append(step.grouping.list(number, rpm, @history.owners[number]))
   @latest = step
 
   // The tracks now have the links in `origins`, and no others.
@@ -116,6 +138,9 @@ pub fn Tracker.tracks(self) -> [Track] { @history.all }
 // Item [step][mode] is the place in `tracks` of that mode's track. Steps count the speeds that
 // were added, from 0.
 pub fn Tracker.track_numbers(self) -> [List<Size>] { @history.owners }
+
+// The groups of two or more modes, by speed and then by frequency. There are none without a spread.
+pub fn Tracker.groups(self) -> [Group] { @found_groups }
 
 // Finds where the tracks so far meet the excitations, slowest first. A track's frequency is taken
 // to change in a straight line from one speed to the next, and isn't extended past its ends.
@@ -165,6 +190,17 @@ pub fn similarities(before: [Mode], after: [Mode], weights: [F64]) -> List<List<
   }
 
   shapes.compare(before, after, Weights.new(weights))
+}
+
+fn Step.new(rpm: F64, modes: [Mode], spread: F64?) -> Step {
+  frequencies = modes.map(mode => mode.hertz)
+  grouping = if spread is some(fraction) {
+    Grouping.new(frequencies, fraction)
+  } else {
+    Grouping.apart(modes.size)
+  }
+
+  Step { rpm, frequencies, grouping }
 }
 
 // Says which of the previous step's modes, if any, each of the next step's carries on from.

@@ -3,6 +3,7 @@ pub type Problem =
   | bad_weight(point: Size)
   | no_weight
   | bad_threshold
+  | bad_spread
   | bad_speed
   | speed_not_rising(rpm: F64, previous_rpm: F64)
   | bad_frequency(mode: Size)
@@ -17,6 +18,7 @@ pub Problem is Shown {
       :bad_weight(point) => "the weight of point {point} is negative or isn't finite"
       :no_weight => "no point has a weight above zero"
       :bad_threshold => "min_similarity isn't between 0 and 1"
+      :bad_spread => "the spread isn't between 0 and 1"
       :bad_speed => "the speed is negative or isn't finite"
       :speed_not_rising(rpm, previous_rpm) => "{rpm} rpm isn't above the previous {previous_rpm}"
       :bad_frequency(mode) => "the frequency of mode {mode} is negative or isn't finite"

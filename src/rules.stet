@@ -6,6 +6,10 @@ pub spec fn Tracker.is_set_to(self, weights: [F64], min_similarity: F64) -> Bool
   identical(@matcher.weight_list(), weights) and @min_score == score_of(min_similarity)
 }
 
+pub spec fn is_good_spread(spread: F64?) -> Bool {
+  if spread is some(fraction) { 0.0 <= fraction <= 1.0 }
+}
+
 // Whether these are the latest speed and its modes, with each frequency at the end of its track.
 pub spec fn Tracker.ends_with(self, rpm: F64, modes: [Mode]) -> Bool {
   @matcher.holds(modes)
