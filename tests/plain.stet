@@ -14,6 +14,37 @@ pub fn similarity(a: [F64], b: [F64], weights: [F64]) -> F64 {
   ab * ab / (aa * bb)
 }
 
+// A shape's highest similarity to anything in a group's span.
+pub fn share(shape: [F64], group: [List<F64>], weights: [F64]) -> F64 {
+  var kept = List<List<F64>>()
+  for each in group {
+    if share_in_all(each, kept, weights) <= 0.9999 { kept.push(each) }
+  }
+
+  share_in_all(shape, kept, weights)
+}
+
+// Elimination on the matrix of dot products leaves the shape's squared distance from the others'
+// span in its last corner.
+fn share_in_all(shape: [F64], others: [List<F64>], weights: [F64]) -> F64 {
+  all = others + [copy shape]
+  var dots = all.map(a => all.map(b => dot(a, b, weights)))
+  for pivot in 0..others.size {
+    for row in pivot + 1..all.size {
+      factor = dots[row][pivot] / dots[pivot][pivot]
+      for column in 0..all.size { dots[row][column] -= factor * dots[pivot][column] }
+    }
+  }
+
+  1.0 - dots[others.size][others.size] / dot(shape, shape, weights)
+}
+
+fn dot(a: [F64], b: [F64], weights: [F64]) -> F64 {
+  var sum = 0.0
+  for point, weight in weights { sum += weight * a[point] * b[point] }
+  sum
+}
+
 // Scores every pair in full, and links them best first. Item j is the place in `before` of the mode
 // that after[j] carries on from.
 pub fn origins(before: [Mode], after: [Mode], weights: [F64], min_similarity: F64) -> List<Int?> {

@@ -26,6 +26,17 @@ pub fn disturbed(edit rng: Rng, original: Mode, amount: F64) -> Mode {
   Mode { hertz: original.hertz, shape }
 }
 
+// A random mix of some modes' shapes, at the first one's frequency.
+pub fn mixed(edit rng: Rng, modes: [Mode]) -> Mode {
+  var shape = List.filled(modes[0].shape.size, 0.0)
+  for part in modes {
+    amount = rng.normal()
+    for point, movement in part.shape { shape[point] += amount * movement }
+  }
+
+  Mode { hertz: modes[0].hertz, shape }
+}
+
 pub fn scaled(original: Mode, factor: F64) -> Mode {
   Mode { hertz: original.hertz, shape: original.shape.map(movement => movement * factor) }
 }
