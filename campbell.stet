@@ -8,11 +8,12 @@ must only panic explicitly
 
 import ./src/breaks
 import ./src/crossings
+import ./src/group_links { Side }
 import ./src/groups { Grouping }
 import ./src/linking { Score, score, score_of }
-import ./src/matching { Match, Matcher }
+import ./src/matching { Match, Matcher, Snapshot }
 import ./src/problem
-import ./src/shapes { Weights }
+import ./src/shapes { Shape, Weights }
 import ./src/tracks { Origin, Tracks }
 
 part src/rules
@@ -54,7 +55,8 @@ type Step { rpm: F64, frequencies: List<F64>, grouping: Grouping }
 // less similar than `min_similarity`.
 //
 // With a `spread`, from 0 to 1, modes that are neighbors in frequency are in one group if they
-// differ by at most that fraction of the higher.
+// differ by at most that fraction of the higher. Two modes that are left free are then linked too,
+// if either one is similar enough to some mix of the shapes in the other's group.
 pub fn Tracker.new(weights: [F64], min_similarity: F64 = 0.8, spread: F64? = none) -> Tracker
     fails Problem {
   claim never panics
@@ -114,12 +116,21 @@ pub fn Tracker.add(edit self, rpm: F64, modes: [Mode]) fails Problem {
     fail :bad_frequency(index)
   }
 
-  matches = @matcher.advance(modes, @min_score)
+  // Where neither speed has a group, every share is just a similarity, and can't add a link.
   step = Step.new(rpm, modes, @spread)
-  origins = if @latest is some(previous) {
+  has_groups = step.grouping.joins_any() or (@latest is some(last) and last.grouping.joins_any())
+  snapshot: Snapshot? = if has_groups { @matcher.snapshot() } else { none }
+
+  matches = @matcher.advance(modes, @min_score)
+  var origins = if @latest is some(previous) {
     find_origins(previous, step, matches, @min_score)
   } else {
     List<Origin?>.filled(modes.size, none)
+  }
+
+  if @latest is some(previous) and snapshot is some(copied) {
+    (before, after) = (previous.side(copied.shapes()), step.side(@matcher.shapes()))
+    group_links.add(edit origins, before, after, @matcher.weights, @min_score)
   }
 
   number = @history.owners.size
@@ -201,6 +212,10 @@ fn Step.new(rpm: F64, modes: [Mode], spread: F64?) -> Step {
   }
 
   Step { rpm, frequencies, grouping }
+}
+
+fn Step.side(self, take mode_shapes: List<Shape>) -> Side {
+  Side { frequencies: @frequencies, grouping: @grouping, shapes: mode_shapes }
 }
 
 // Says which of the previous step's modes, if any, each of the next step's carries on from.

@@ -26,6 +26,23 @@ pub fn Grouping.apart(mode_count: Size) -> Grouping {
 // Whether any group has two or more modes.
 pub fn Grouping.joins_any(self) -> Bool { @count < @numbers.size }
 
+// The modes of every group that has a chosen one, in order.
+pub fn Grouping.grouped_with(self, is_chosen: [Bool]) -> List<Size> {
+  proved require is_chosen.size == @numbers.size
+
+  var has_chosen = List.filled(@count, false)
+  for mode, number in @numbers {
+    if is_chosen[mode] { has_chosen[number] = true }
+  }
+
+  var found = List<Size>()
+  for mode, number in @numbers {
+    if has_chosen[number] { found.push(mode) }
+  }
+
+  found
+}
+
 // Lists the groups of two or more, given each mode's track.
 pub fn Grouping.list(self, step: Size, rpm: F64, owners: [Size]) -> List<Group> {
   proved require owners.size == @numbers.size

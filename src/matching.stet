@@ -23,7 +23,12 @@ const min_sketched_size = 256
 pub data Match { from: Size, to: Size, similarity: Similarity }
 
 // Holds the latest speed's shapes.
-pub type Matcher { weights: Weights, spacing: Spacing, probes: List<Probe>, kept: List<Kept> }
+pub type Matcher {
+  pub readonly weights: Weights,
+  spacing: Spacing,
+  probes: List<Probe>,
+  kept: List<Kept>,
+}
   claim sketches.are_within(@probes, @weights.values.size)
   claim are_ready(@kept, @weights)
 
@@ -31,6 +36,9 @@ pub type Matcher { weights: Weights, spacing: Spacing, probes: List<Probe>, kept
   claim @probes.is_empty() or every kept in @kept { kept.sketch.is_of(kept.shape(), @probes) }
 
 type Kept { movements: List<F64>, squared_length: F64, sketch: Sketch }
+
+pub type Snapshot { movements: List<List<F64>>, squared_lengths: List<F64> }
+  claim @movements.size == @squared_lengths.size
 
 // A shape at the next speed, with a ceiling for its similarity to each kept one.
 type Arrival { checked: Checked, sketch: Sketch, ceilings: List<F32>, leader: Leader? }
@@ -85,6 +93,22 @@ pub fn Matcher.advance(edit self, modes: [Mode], min_score: Score) -> List<Match
   missed = modes.size - all_but(rest.map(pair => pair.to), modes.size).size
   @respace(Tally { shapes: modes.size, with_room, missed })
   clear.filter(pair => score(pair.similarity) >= min_score) + rest
+}
+
+pub fn Matcher.shapes(self) -> List<Shape> { @kept.map(kept => kept.shape()) }
+
+// Copies the kept shapes, which `advance` overwrites.
+pub fn Matcher.snapshot(self) -> Snapshot {
+  Snapshot {
+    movements: copies_of(@shapes(), [], @weights.values.size),
+    squared_lengths: @kept.map(kept => kept.squared_length),
+  }
+}
+
+pub fn Snapshot.shapes(self) -> List<Shape> {
+  List.filled_by(@movements.size, at => {
+    Shape { movements: @movements[at], squared_length: @squared_lengths[at] }
+  })
 }
 
 fn Matcher.advance_in_full(edit self, modes: [Mode], min_score: Score) -> List<Match>

@@ -4,7 +4,15 @@ import ./shapes { is_quantity }
 
 // One mode at one speed. `step` is the speed's place in the sweep, and `mode` is the mode's place
 // in that speed's list, both from 0. `similarity` is to the track's previous point, if it has one.
-pub data Point { step: Size, mode: Size, rpm: F64, hertz: F64, similarity: F64? }
+// Only a point that was linked by its share in a group has a `share`.
+pub data Point {
+  step: Size,
+  mode: Size,
+  rpm: F64,
+  hertz: F64,
+  similarity: F64?,
+  share: F64? = none,
+}
 
 // One way of vibrating, followed through consecutive speeds.
 pub data Track { points: List<Point> }
@@ -22,7 +30,7 @@ pub fn last_point(track: Track) -> Point {
 }
 
 // The mode at the previous speed that a mode carries on from.
-pub data Origin { mode: Size, similarity: F64 }
+pub data Origin { mode: Size, similarity: F64, share: F64? = none }
 
 // owners[step][mode] is the number of that mode's track.
 pub type Tracks { pub readonly all: List<Track>, pub readonly owners: List<List<Size>> }
@@ -81,7 +89,8 @@ pub fn Tracks.add_step(edit self, rpm: F64, frequencies: [F64], origins: [Origin
       if origins[m] is some(origin) { end_step(@all[@owners[step - 1][origin.mode]]) == step }
     }
 
-    point = Point { step, mode, rpm, hertz, similarity: origins[mode]?.similarity }
+    (similarity, share) = (origins[mode]?.similarity, origins[mode]?.share)
+    point = Point { step, mode, rpm, hertz, similarity, share }
     if origins[mode] is some(origin) {
       owner = @owners[step - 1][origin.mode]
       @all[owner].points.push(point)

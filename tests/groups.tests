@@ -1,4 +1,4 @@
-import campbell { Group, Mode, Tracker }
+import campbell { Excitation, Group, Mode, TrackPoint, Tracker }
 import ./samples { mode }
 
 const a = [1.0, 0.0, 0.0, 0.0]
@@ -46,4 +46,123 @@ test "groups are listed by speed and then by frequency, with their tracks in ris
     Group { step: 2, rpm: 7.0, tracks: [1, 2] },
     Group { step: 2, rpm: 7.0, tracks: [0, 3] },
   ]
+}
+
+// Follows speeds of 6 rpm, 7 rpm and so on.
+fn follow(steps: [List<Mode>], weights: [F64] = even) -> Tracker {
+  var tracker = Tracker.new(weights, spread: 0.001)
+  for step, modes in steps { tracker.add(6.0 + F64(step), modes) }
+  tracker
+}
+
+fn is_linked_by(point: TrackPoint, similarity: F64, share: F64) -> Bool {
+  point.similarity is some(own)
+    and own.is_near(similarity, 1e-14)
+    and point.share is some(shared)
+    and shared.is_near(share, 1e-14)
+}
+
+test "a mixed pair keeps its tracks, and has a crossing on each, but only with a spread" {
+  ring = [Excitation.gear_mesh("ring", 96)]
+  var tracker = Tracker.new(even, spread: 0.001), without = Tracker.new(even)
+  before = [mode(20.0, a), mode(20.0, b)]
+  after = [mode(20.0, [1.0, 1.0, 0.0, 0.0]), mode(20.0, [1.0, -1.0, 0.0, 0.0])]
+  for (rpm, modes) in [(12.0, before), (13.0, after)] {
+    tracker.add(rpm, modes)
+    without.add(rpm, modes)
+  }
+
+  expect tracker.track_numbers() == [[0, 1], [0, 1]]
+  expect tracker.tracks().all(track => is_linked_by(track.points[1], similarity: 0.5, share: 1.0))
+  expect tracker.groups()
+    == [Group { step: 0, rpm: 12.0, tracks: [0, 1] }, Group { step: 1, rpm: 13.0, tracks: [0, 1] }]
+  expect tracker.crossings(ring).map(each => (each.track, each.rpm, each.hertz))
+    == [(0, 12.5, 20.0), (1, 12.5, 20.0)]
+  expect tracker.possible_crossings(ring) == []
+  expect without.tracks().size == 4 and without.groups() == []
+}
+
+test "a share is weighted, and a group's shapes needn't be at right angles" {
+  outside = each(1.0, 2.0)
+  tracker = follow(
+    [[mode(20.0, a), mode(20.0, [1.0, 1.0, 0.0, 0.0])], [mode(21.0, [1.0, -2.0, outside, 0.0])]],
+    weights: [1.0, 2.0, 1.0, 1.0],
+  )
+
+  expect tracker.track_numbers()[1][0] == if outside == 1.0 { 1 } else { 2 }
+  if outside == 1.0 {
+    expect is_linked_by(tracker.tracks()[1].points[1], similarity: 0.3, share: 0.9)
+  }
+}
+
+test "a mode that joins a group by its own shape has no share" {
+  tracker = follow([
+    [mode(20.0, a), mode(20.0, b), mode(19.0, c)],
+    [mode(20.0, c), mode(20.0, [3.0, 4.0, 0.0, 0.0]), mode(20.0, [4.0, -3.0, 0.0, 0.0])],
+  ])
+
+  expect tracker.track_numbers() == [[0, 1, 2], [2, 1, 0]]
+  expect is_linked_by(tracker.tracks()[each(0, 1)].points[1], similarity: 0.64, share: 1.0)
+  expect tracker.tracks()[2].points[1].similarity == 1.0
+  expect tracker.tracks()[2].points.all(point => point.share is none)
+  expect tracker.groups()
+    == [Group { step: 0, rpm: 6.0, tracks: [0, 1] }, Group { step: 1, rpm: 7.0, tracks: [0, 1, 2] }]
+}
+
+test "two modes are followed into a group and out again" {
+  tracker = follow([
+    [mode(19.0, a), mode(21.0, b)],
+    [mode(20.0, [3.0, 4.0, 0.0, 0.0]), mode(20.0, [4.0, -3.0, 0.0, 0.0])],
+    [mode(19.0, b), mode(21.0, a)],
+  ])
+
+  expect tracker.track_numbers() == [[0, 1], [1, 0], [1, 0]]
+  expect is_linked_by(tracker.tracks()[each(0, 1)].points[each(1, 2)], similarity: 0.64, share: 1.0)
+  expect tracker.groups() == [Group { step: 1, rpm: 7.0, tracks: [0, 1] }]
+}
+
+test "a group's track still breaks if its mode is replaced" {
+  ring = [Excitation.gear_mesh("ring", 100)]
+  var tracker = Tracker.new(even, spread: 0.001)
+  tracker.add(6.0, [mode(20.0, a), mode(20.0, b)])
+  tracker.add(18.0, [mode(20.0, a), mode(20.0, c)])
+
+  expect tracker.track_numbers() == [[0, 1], [0, 2]]
+  expect tracker.crossings(ring).map(each => (each.track, each.rpm, each.hertz))
+    == [(0, 12.0, 20.0)]
+  expect tracker.possible_crossings(ring)
+      .map(each => (each.ended_track, each.began_track, each.rpm, each.hertz))
+    == [(1, 2, 12.0, 20.0)]
+}
+
+test "a share on the threshold is good enough, and a tie goes to the nearer frequency" {
+  pair: List<Mode> = [mode(20.0, a), mode(20.01, b)]
+  tracker = follow([pair, [mode(21.0, [2.0, 2.0, 1.0, 1.0])]])
+  expect tracker.track_numbers() == [[0, 1], [1]]
+  expect is_linked_by(tracker.tracks()[1].points[1], similarity: 0.4, share: 0.8)
+
+  expect follow([pair, [mode(21.0, [2.0, 2.0, 1.0, 1.000001])]]).track_numbers()[1] == [1]
+  expect follow([pair, [mode(21.0, [2.0, 2.0, 1.0, 1.00001])]]).track_numbers()[1] == [2]
+}
+
+test "a near twin is left out of the span, but stays in the group" {
+  sideways = each(0.001, 0.1)
+  tracker = follow([[mode(20.0, a), mode(20.0, [1.0, sideways, 0.0, 0.0])], [mode(20.0, b)]])
+
+  expect tracker.groups() == [Group { step: 0, rpm: 6.0, tracks: [0, 1] }]
+  expect tracker.track_numbers()[1][0] == if sideways == 0.1 { 1 } else { 2 }
+  if sideways == 0.1 {
+    expect is_linked_by(tracker.tracks()[1].points[1], similarity: 1.0 / 101.0, share: 1.0)
+  }
+}
+
+test "a refused speed changes no group and no span" {
+  (left, right) = (mode(20.0, [1.0, 1.0, 0.0, 0.0]), mode(20.0, [1.0, -1.0, 0.0, 0.0]))
+  var tracker = follow([[mode(20.0, a), mode(20.0, b)]])
+  expect tracker.add(7.0, [mode(9.0, c), mode(9.0, d), mode(9.0, [0.0; 4])]) fails :no_movement(2)
+  expect tracker.add(6.0, [mode(9.0, c), mode(9.0, d)]) fails :speed_not_rising(_, _)
+
+  tracker.add(7.0, [left, right])
+  expected = follow([[mode(20.0, a), mode(20.0, b)], [left, right]])
+  expect tracker.tracks() == expected.tracks() and tracker.groups() == expected.groups()
 }
