@@ -66,4 +66,64 @@ pub fn origins(before: [Mode], after: [Mode], weights: [F64], min_similarity: F6
   found
 }
 
+// The same with a spread: after those links, the pairs that are still free are linked by share.
+pub fn origins_with_spread(
+  before: [Mode],
+  after: [Mode],
+  weights: [F64],
+  min_similarity: F64,
+  spread: F64,
+) -> List<Int?> {
+  var pairs = List<(F64, F64, Int, Int)>()
+  for from, a in before {
+    for to, b in after {
+      score = millionths(similarity(a.shape, b.shape, weights))
+      pairs.push((-score, (a.hertz - b.hertz).abs(), from, to))
+    }
+  }
+
+  var found = origins(before, after, weights, min_similarity)
+  for (_, _, from, to) in pairs.sorted_by(pair => pair) {
+    if found[to] is not none or found.has(from) { continue }
+
+    shared = pair_share(before, from, after, to, weights, spread)
+    if millionths(shared) >= millionths(min_similarity) { found[to] = from }
+  }
+
+  found
+}
+
+pub fn pair_share(
+  before: [Mode],
+  from: Int,
+  after: [Mode],
+  to: Int,
+  weights: [F64],
+  spread: F64,
+) -> F64 {
+  max(
+    share(before[from].shape, shapes_grouped_with(after, to, spread), weights),
+    share(after[to].shape, shapes_grouped_with(before, from, spread), weights),
+  )
+}
+
+fn shapes_grouped_with(modes: [Mode], mode: Int, spread: F64) -> List<List<F64>> {
+  all = groups(modes, spread)
+  group = all.first_where(each => each.has(mode)) else panic("a mode is in no group")
+  group.map(member => modes[member].shape)
+}
+
+// Every group, in order of frequency, with its modes in the order supplied.
+pub fn groups(modes: [Mode], spread: F64) -> List<List<Int>> {
+  var found = List<List<Int>>(), lower = 0.0
+  for mode in List.filled_by(modes.size, at => at).sorted_by(at => modes[at].hertz) {
+    higher = modes[mode].hertz
+    if found.is_empty() or not (higher - lower <= spread * higher) { found.push([]) }
+    found[found.size - 1].push(mode)
+    lower = higher
+  }
+
+  found.map(group => group.sorted())
+}
+
 fn millionths(value: F64) -> F64 { (value * 1e6 + 0.381966011250105).floor() }
