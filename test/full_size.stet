@@ -3,7 +3,9 @@
 import campbell { Excitation, Mode, Tracker, similarities, tolerance }
 import random { Rng }
 import ../tests/plain
-import ../tests/samples { disturbed, random_modes, random_shape, random_weights, scaled }
+import ../tests/samples {
+  disturbed, mixed, paired_modes, random_modes, random_shape, random_weights, scaled, turn_pairs,
+}
 
 fn main() {
   var rng = random.new(1)
@@ -14,6 +16,9 @@ fn main() {
   check_close_contests(edit rng, mode_count: 100, point_count: 15_003)
   check_broken_sweep(edit rng, speed_count: 100, mode_count: 300)
   check_broken_sweep(edit rng, speed_count: 2, mode_count: 2000)
+  check_mixed_pairs(edit rng, speed_count: 11, mode_count: 100, point_count: 15_000)
+  check_one_group(edit rng, mode_count: 100, point_count: 15_000)
+  check_one_group(edit rng, mode_count: 2000, point_count: 200)
 }
 
 fn check_similarities(edit rng: Rng, mode_count: Size, point_count: Size) {
@@ -113,5 +118,46 @@ fn check_broken_sweep(edit rng: Rng, speed_count: Size, mode_count: Size) {
   if found.size != mode_count { panic("a possible crossing was missed or made up") }
   for at, hertz in frequencies.sorted() {
     if not found[at].hertz.is_near(hertz, 1e-9) { panic("a possible crossing is out of place") }
+  }
+}
+
+// Two thirds of the modes are in pairs, which are mixed anew at each speed.
+fn check_mixed_pairs(edit rng: Rng, speed_count: Size, mode_count: Size, point_count: Size) {
+  (weights, pair_count, spread) = (random_weights(edit rng, point_count), mode_count / 3, 0.001)
+  var tracker = Tracker.new(weights, spread: spread)
+  var before = paired_modes(edit rng, mode_count, pair_count, point_count)
+  tracker.add(0.0, before)
+  for step in 1..speed_count {
+    angles = List.filled_by(pair_count, _ => 10.0 * rng.float())
+    after = turn_pairs(before, angles).map(mode => disturbed(edit rng, mode, 0.2))
+    tracker.add(F64(step), after.map(mode => scaled(mode, 1e6 * rng.normal())))
+    if tracker.tracks().size != mode_count { panic("a track was broken") }
+
+    for track in tracker.tracks() {
+      (from, to) = (track.points[step - 1], track.points[step])
+      if from.hertz != to.hertz { panic("a track left its pair") }
+
+      share = to.share else continue
+      expected = plain.pair_share(before, from.mode, after, to.mode, weights, spread)
+      if not share.is_near(expected, tolerance) { panic("a share is outside the tolerance") }
+    }
+
+    before = after
+  }
+
+  if tracker.groups().size != speed_count * pair_count { panic("a group was missed or made up") }
+}
+
+// The widest spread puts every mode in one group, and all their shapes are mixed.
+fn check_one_group(edit rng: Rng, mode_count: Size, point_count: Size) {
+  var tracker = Tracker.new(List.filled(point_count, 1.0), spread: 1.0)
+  modes = random_modes(edit rng, mode_count, point_count)
+  tracker.add(0.0, modes)
+  tracker.add(1.0, List.filled_by(mode_count, _ => mixed(edit rng, modes.first_items(point_count))))
+  if tracker.tracks().size != mode_count { panic("a track was broken") }
+
+  for track in tracker.tracks() {
+    share = track.points[1].share else panic("a link has no share")
+    if not share.is_near(1.0, tolerance) { panic("a share is outside the tolerance") }
   }
 }

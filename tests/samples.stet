@@ -60,3 +60,27 @@ pub fn extreme_mode(edit rng: Rng, point_count: Size) -> Mode {
   shape = extreme_values(edit rng, point_count).map(size => size.copysign(rng.float() - 0.5))
   Mode { hertz: extreme_size(edit rng), shape }
 }
+
+// Random modes, of which the first few are in pairs that share a frequency. Each other frequency is
+// at least 1% from the next.
+pub fn paired_modes(edit rng: Rng, count: Size, pair_count: Size, point_count: Size) -> List<Mode> {
+  List.filled_by(count, at => {
+    level = if at < 2 * pair_count { at / 2 } else { at }
+    Mode { hertz: F64(1.01).pow(F64(level)), shape: random_shape(edit rng, point_count) }
+  })
+}
+
+// Mixes each of those pairs anew, by turning it through its angle.
+pub fn turn_pairs(originals: [Mode], angles: [F64]) -> List<Mode> {
+  var modes = copy originals
+  for pair, angle in angles {
+    (x, y) = (angle.cos(), angle.sin())
+    for point in 0..modes[2 * pair].shape.size {
+      (a, b) = (modes[2 * pair].shape[point], modes[2 * pair + 1].shape[point])
+      modes[2 * pair].shape[point] = x * a + y * b
+      modes[2 * pair + 1].shape[point] = x * b - y * a
+    }
+  }
+
+  modes
+}
