@@ -9,9 +9,14 @@ fn main() {
   // Each point's inertia. The rotor's end is the heavier.
   inertias = List.filled_by(point_count, point => 2.0 - position(point))
 
-  var tracker = Tracker.new(inertias)
+  // Modes that are within 0.1% of each other's frequency are followed as a group.
+  var tracker = Tracker.new(inertias, spread: 0.001)
   for rpm in 6..=16 { tracker.add(F64(rpm), solve(F64(rpm))) }
   for number, track in tracker.tracks() { Console.print("track {number}: {describe(track)}") }
+
+  for group in tracker.groups() {
+    Console.print("tracks {group.tracks} share a frequency at {group.rpm} rpm")
+  }
 
   excitations = [
     Excitation.rotation("rotor").harmonic(3),
@@ -38,15 +43,21 @@ fn main() {
 }
 
 // Stands in for a finite-element solver. Like one, it lists modes by frequency, and gives their
-// shapes an arbitrary scale and sign.
+// shapes an arbitrary scale and sign, and mixes those that share a frequency anew each time.
 fn solve(rpm: F64) -> List<Mode> {
   scale = (5.0 * rpm).cos()
+  (sideways, upward) = (wave(6, 420.0 + rpm, scale), wave(8, 420.0 + rpm, scale))
+  angle = rpm * rpm
   modes = [
     wave(1, 14.0 + 0.1 * rpm, scale),
     wave(2, 240.0 + 6.0 * rpm, scale),
     wave(3, 335.0 - 3.0 * rpm, scale),
 
-    // Only four modes are kept, and at 13 rpm another takes the fourth place.
+    // The planetary stage sways at one frequency in any direction.
+    mix(sideways, upward, angle),
+    mix(sideways, upward, angle + pi / 2.0),
+
+    // Only six modes are kept, and at 13 rpm another takes the sixth place.
     if rpm < 13.0 { wave(4, 550.0 + 4.0 * rpm, scale) } else { wave(5, 600.0, scale) },
   ]
 
@@ -59,10 +70,18 @@ fn wave(nodes: Int, hertz: F64, scale: F64) -> Mode {
   Mode { hertz, shape }
 }
 
+fn mix(a: Mode, b: Mode, angle: F64) -> Mode {
+  shape = List.filled_by(point_count, at => angle.cos() * a.shape[at] + angle.sin() * b.shape[at])
+  Mode { hertz: a.hertz, shape }
+}
+
 fn position(point: Int) -> F64 { F64(point) / F64(point_count - 1) }
 
 fn describe(track: Track) -> Text {
-  "{describe_point(track.points[0])} to {describe_point(track.points[track.points.size - 1])}"
+  (first, last) = (track.points[0], track.points[track.points.size - 1])
+  ends = "{describe_point(first)} to {describe_point(last)}"
+  shared = track.points.count(point => point.share is not none)
+  if shared == 0 { ends } else { "{ends}, with {shared} links by share" }
 }
 
 fn describe_point(point: TrackPoint) -> Text {

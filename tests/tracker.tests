@@ -39,8 +39,8 @@ test "a shape that turns slowly is followed until it's nothing like it was" {
   expect tracker.tracks().size == 1
 }
 
-// The README warns of this, and gives the lower threshold as a way around it.
-test "a pair that's mixed afresh loses its crossings, unless the threshold is lowered" {
+// The README warns of this, and says to give a spread.
+test "without a spread, a mixed pair loses its crossings, unless the threshold is lowered" {
   min_similarity = each(0.8, 0.45)
   var tracker = Tracker.new([1.0, 1.0], min_similarity)
   tracker.add(12.0, [mode(20.0, [1.0, 0.0]), mode(20.0, [0.0, 1.0])])
