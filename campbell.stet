@@ -48,6 +48,11 @@ pub type Tracker {
     @history.all.is_empty()
   }
 
+  // Without a spread, nothing is grouped.
+  claim if @spread is none {
+    @found_groups.is_empty() and if @latest is some(step) { not step.grouping.joins_any() }
+  }
+
 type Step { rpm: F64, frequencies: List<F64>, grouping: Grouping }
   claim @grouping.numbers.size == @frequencies.size
 
@@ -65,7 +70,7 @@ pub fn Tracker.new(weights: [F64], min_similarity: F64 = 0.8, spread: F64? = non
       and is_good_spread(spread)
       and shapes.are_good_weights(weights))
   claim if succeeds {
-    result.track_numbers().is_empty() and result.is_set_to(weights, min_similarity)
+    result.track_numbers().is_empty() and result.is_set_to(weights, min_similarity, spread)
   }
 
   if not (0.0 <= min_similarity <= 1.0) { fail :bad_threshold }
@@ -99,6 +104,7 @@ pub fn Tracker.add(edit self, rpm: F64, modes: [Mode]) fails Problem {
   }
 
   claim @min_score == old @min_score
+    and identical(@spread, old @spread)
     and identical(@matcher.weight_list(), (old @matcher).weight_list())
 
   // A track never goes on through a poor match, and never ends while a good enough one is free.
@@ -128,11 +134,13 @@ pub fn Tracker.add(edit self, rpm: F64, modes: [Mode]) fails Problem {
     List<Origin?>.filled(modes.size, none)
   }
 
+  spec first = origins
   if @latest is some(previous) and snapshot is some(copied) {
     (before, after) = (previous.side(copied.shapes()), step.side(@matcher.shapes()))
     group_links.add(edit origins, before, after, @matcher.weights, @min_score)
   }
 
+  prove (old self).only_adds(origins, first, modes)
   number = @history.owners.size
   @history.add_step(rpm, step.frequencies, origins)
   @found_groups.append(step.grouping.list(number, rpm, @history.owners[number]))
@@ -140,7 +148,7 @@ pub fn Tracker.add(edit self, rpm: F64, modes: [Mode]) fails Problem {
 
   // The tracks now have the links in `origins`, and no others.
   prove @follows(origins)
-  proof the_best_links_are_made(old self, self, modes, matches, origins)
+  proof the_best_links_are_made(old self, self, modes, matches, first, origins)
 }
 
 // The tracks so far, in order of the speed and then the mode that each began with.

@@ -22,11 +22,12 @@ pub fn links_follow_the_full_matrix(
   take tracker: Tracker,
   weights: [F64],
   min_similarity: F64,
+  spread: F64?,
   rpms: (F64, F64),
   before: [Mode],
   after: [Mode],
 ) -> ProofOnly<Bool> fails Problem {
-  proved require tracker.is_set_to(weights, min_similarity)
+  proved require tracker.is_set_to(weights, min_similarity, spread)
   claim if succeeds { result }
 
   matrix = similarities(before, after, weights)
@@ -40,7 +41,12 @@ pub fn links_follow_the_full_matrix(
       every to, similarity in row {
         is_good = score_of(similarity) >= score_of(min_similarity)
         (if tracker.links(from, to) {
-          is_good and identical(tracker.latest_point(to)?.similarity, some(similarity))
+          identical(tracker.latest_point(to)?.similarity, some(similarity))
+            and if tracker.latest_point(to)?.share is some(share) {
+              spread is not none and score_of(share) >= score_of(min_similarity)
+            } else {
+              is_good
+            }
         })
           and if is_good and earlier.is_under_ceiling(from, after[to]) {
             is_settled(tracker, matrix, from, to)

@@ -29,14 +29,24 @@ pub fn Grouping.joins_any(self) -> Bool { @count < @numbers.size }
 // The modes of every group that has a chosen one, in order.
 pub fn Grouping.grouped_with(self, is_chosen: [Bool]) -> List<Size> {
   proved require is_chosen.size == @numbers.size
+  claim are_rising_below(result, @numbers.size)
+  claim every mode, number in @numbers {
+    result.has(mode) == any other, each in @numbers { each == number and is_chosen[other] }
+  }
 
   var has_chosen = List.filled(@count, false)
   for mode, number in @numbers {
+    invariant every group, is_marked in has_chosen {
+      is_marked == any other in 0..mode { @numbers[other] == group and is_chosen[other] }
+    }
+
     if is_chosen[mode] { has_chosen[number] = true }
   }
 
   var found = List<Size>()
   for mode, number in @numbers {
+    invariant every other in 0..mode { found.has(other) == has_chosen[@numbers[other]] }
+
     if has_chosen[number] { found.push(mode) }
   }
 
@@ -53,6 +63,12 @@ pub fn Grouping.list(self, step: Size, rpm: F64, owners: [Size]) -> List<Group> 
   for mode, number in @numbers { members[number].push(owners[mode]) }
   members.retain(tracks => tracks.size >= 2)
   members.map(tracks => Group { step, rpm, tracks: tracks.sorted() })
+}
+
+pub spec fn are_rising_below(modes: [Size], count: Int) -> Bool {
+  every i, mode in modes {
+    mode < count and every j in 0..i { modes[j] < mode }
+  }
 }
 
 // The lowest frequency of each group but the first.

@@ -95,10 +95,16 @@ pub fn Matcher.advance(edit self, modes: [Mode], min_score: Score) -> List<Match
   clear.filter(pair => score(pair.similarity) >= min_score) + rest
 }
 
-pub fn Matcher.shapes(self) -> List<Shape> { @kept.map(kept => kept.shape()) }
+pub fn Matcher.shapes(self) -> List<Shape> {
+  claim @keeps(result)
+
+  @kept.map(kept => kept.shape())
+}
 
 // Copies the kept shapes, which `advance` overwrites.
 pub fn Matcher.snapshot(self) -> Snapshot {
+  claim @keeps(result.shapes())
+
   Snapshot {
     movements: copies_of(@shapes(), [], @weights.values.size),
     squared_lengths: @kept.map(kept => kept.squared_length),
@@ -502,6 +508,10 @@ fn take_room(edit unused: List<Kept>, point_count: Size) -> List<F64> {
 pub spec fn Matcher.weight_list(self) -> [F64] { @weights.values }
 
 pub spec fn Matcher.count(self) -> Int { @kept.size }
+
+pub spec fn Matcher.keeps(self, list: [Shape]) -> Bool {
+  list.size == @kept.size and every at, shape in list { identical(shape, @kept[at].shape()) }
+}
 
 // Whether the kept shapes are those of these modes, each under its own mode's number.
 pub spec fn Matcher.holds(self, modes: [Mode]) -> Bool {

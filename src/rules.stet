@@ -2,8 +2,10 @@
 
 part of campbell
 
-pub spec fn Tracker.is_set_to(self, weights: [F64], min_similarity: F64) -> Bool {
-  identical(@matcher.weight_list(), weights) and @min_score == score_of(min_similarity)
+pub spec fn Tracker.is_set_to(self, weights: [F64], min_similarity: F64, spread: F64?) -> Bool {
+  identical(@matcher.weight_list(), weights)
+    and @min_score == score_of(min_similarity)
+    and identical(@spread, spread)
 }
 
 pub spec fn is_good_spread(spread: F64?) -> Bool {
@@ -53,11 +55,20 @@ spec fn Tracker.has_only_good_links(self, before: Tracker, modes: [Mode]) -> Boo
   every from in 0..before.matcher.count() {
     every to, mode in modes {
       if @links(from, to) {
-        before.score(from, mode) >= before.min_score
+        before.is_good_link(from, mode, @latest_point(to)?.share)
           and @latest_point(to)?.similarity is some(reported)
           and identical(reported, before.matcher.similarity(from, mode))
       }
     }
+  }
+}
+
+// A link is good enough by its own similarity or, with a spread, by the share that it reports.
+spec fn Tracker.is_good_link(self, from: Int, mode: Mode, share: F64?) -> Bool {
+  if share is some(reported) {
+    @spread is not none and score_of(reported) >= @min_score
+  } else {
+    @score(from, mode) >= @min_score
   }
 }
 
@@ -108,7 +119,7 @@ spec fn Tracker.is_fault_of(self, problem: Problem, rpm: F64, modes: [Mode]) -> 
 spec fn are_drawn_from(origins: [Origin?], matches: [Match]) -> Bool {
   every to, found in origins {
     if found is some(origin) {
-      any pair in matches {
+      origin.share is none and any pair in matches {
         pair.from == origin.mode and pair.to == to and identical(pair.similarity, origin.similarity)
       }
     }
@@ -127,10 +138,23 @@ spec fn is_settled(origins: [Origin?], from: Int, to: Int, least_score: Int) -> 
 spec fn Tracker.follows(self, origins: [Origin?]) -> Bool {
   every to, found in origins {
     identical(@latest_point(to)?.similarity, found?.similarity)
+      and identical(@latest_point(to)?.share, found?.share)
       and (if found is some(origin) { @links(origin.mode, to) })
       and every from: Size {
         if @links(from, to) { found?.mode == from }
       }
+  }
+}
+
+// Whether `all` has the links in `first`, and no others but ones with good enough shares.
+spec fn Tracker.only_adds(self, all: [Origin?], first: [Origin?], modes: [Mode]) -> Bool {
+  all.size == first.size and all.size == modes.size and every to, found in all {
+    identical(found, first[to])
+      or (first[to] is none
+        and found is some(origin)
+        and origin.share is not none
+        and @is_good_link(origin.mode, modes[to], origin.share)
+        and identical(origin.similarity, @matcher.similarity(origin.mode, modes[to])))
   }
 }
 
@@ -140,8 +164,9 @@ proof fn the_best_links_are_made(
   modes: [Mode],
   matches: [Match],
   origins: [Origin?],
+  all: [Origin?],
 ) {
-  require origins.size == modes.size, after.follows(origins)
+  require origins.size == modes.size, before.only_adds(all, origins, modes), after.follows(all)
   require before.matcher.are_matches(matches, modes, before.min_score),
     are_drawn_from(origins, matches)
   require every pair in matches {

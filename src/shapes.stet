@@ -127,6 +127,21 @@ pub fn compare(before: [Mode], after: [Mode], weights: Weights) -> List<List<F64
   List.filled_by(before.size, i => List.filled_by(after.size, j => F64(table.at(i, j))))
 }
 
+// The same, for shapes that have been checked.
+pub fn similarities(before: [Shape], after: [Shape], weights: Weights) -> List<List<Similarity>> {
+  proved require every shape in before { is_ready(shape, weights) }
+  proved require every shape in after { is_ready(shape, weights) }
+  claim never panics except [not_a_number]
+  claim result.size == before.size and every i, row in result {
+    row.size == after.size and every j, value in row {
+      identical(value, formula(before[i].movements, after[j].movements, weights.values))
+    }
+  }
+
+  table = Table.new(before, after, weights)
+  List.filled_by(before.size, i => List.filled_by(after.size, j => table.at(i, j)))
+}
+
 // Rounding can take parallel shapes just over 1.
 inline fn normalized(dot: F64, a: Shape, b: Shape) -> Similarity? {
   Similarity.of(min(dot * dot / (a.squared_length * b.squared_length), 1.0))

@@ -8,7 +8,7 @@
 // as many digits where a group's shapes are alike, which can end a track at a high threshold.
 
 import parallel
-import ./shapes { Shape, Similarity, Weights }
+import ./shapes { Shape, Similarity, Weights, similarities }
 import ./vectors
 
 // A shape is left out of a span if its share in the shapes before it is above this.
@@ -20,33 +20,59 @@ pub data Member { group: Size, shape: Shape }
 // How alike two modes are. Their `share` is the greater of each one's share in the other's group.
 pub data Likeness { similarity: Similarity, share: Similarity }
 
+type Matrix = List<List<Similarity>>
+
 // A further axis of the group whose first member is at `first`.
 type Axis { first: Size, movements: List<F64>, squared_length: F64 }
+
+// The spans of some groups. firsts[i] is the place of the first member of member i's group.
+type Spans { firsts: List<Size>, axes: List<Axis> }
+  claim every first in @firsts { first < @firsts.size }
+  claim every axis in @axes { axis.first < @firsts.size }
 
 // Item [i][j] is for before[i] and after[j]. Each list has whole groups, in the order supplied.
 pub fn compare(before: [Member], after: [Member], weights: Weights) -> List<List<Likeness>> {
   proved require are_ready(before, weights), are_ready(after, weights)
+  claim never panics except [shapes.not_a_number]
+  claim result.size == before.size and every i, row in result {
+    row.size == after.size and every j, pair in row {
+      identical(
+        pair.similarity,
+        shapes.formula(before[i].shape.movements, after[j].shape.movements, weights.values),
+      )
+    }
+  }
 
   (left, right) = (before.map(member => member.shape), after.map(member => member.shape))
-  table = shapes.Table.new(left, right, weights)
-  rows = List.filled_by(before.size, i => List.filled_by(after.size, j => table.at(i, j)))
-  columns = List.filled_by(after.size, j => rows.map(row => row[j]))
+  (earlier, later) = (Spans.new(before, weights), Spans.new(after, weights))
+  rows = similarities(left, right, weights)
+  columns = transposed(rows, after.size)
+  in_before = earlier.shares(rows, similarities(earlier.shapes(), right, weights), after.size)
+  in_after = later.shares(columns, similarities(later.shapes(), left, weights), before.size)
+  combine(rows, in_before, in_after)
+}
 
-  in_before = shares_in(before, right, rows, weights)
-  in_after = shares_in(after, left, columns, weights)
-  List.filled_by(before.size, i => List.filled_by(after.size, j => {
+fn combine(rows: Matrix, in_before: Matrix, in_after: Matrix) -> List<List<Likeness>> {
+  proved require has_size(rows, rows.size, in_after.size)
+  proved require has_size(in_before, rows.size, in_after.size),
+    has_size(in_after, in_after.size, rows.size)
+
+  List.filled_by(rows.size, i => List.filled_by(in_after.size, j => {
     Likeness { similarity: rows[i][j], share: max(in_before[i][j], in_after[j][i]) }
   }))
 }
 
-// Item [i][j] is the share of others[j] in the group of members[i]. `sums` starts as their
-// similarities.
-fn shares_in(
-  members: [Member],
-  others: [Shape],
-  take sums: List<List<Similarity>>,
-  weights: Weights,
-) -> List<List<Similarity>> {
+fn transposed(rows: Matrix, width: Size) -> Matrix {
+  proved require has_size(rows, rows.size, width)
+  claim has_size(result, width, rows.size)
+
+  List.filled_by(width, j => rows.map(row => row[j]))
+}
+
+fn Spans.new(members: [Member], weights: Weights) -> Spans {
+  proved require are_ready(members, weights)
+  claim result.firsts.size == members.size and are_axes(result.axes, members.size, weights)
+
   firsts = members.map(member => first_of(member.group, members))
   found = parallel.filled_by(members.size, at => {
     if firsts[at] == at { further_axes(members, at, weights) } else { List<Axis>() }
@@ -54,23 +80,39 @@ fn shares_in(
 
   var axes = List<Axis>()
   for each in take found { axes.append(each) }
-
-  directions = axes.map(axis => axis.shape())
-  table = shapes.Table.new(directions, others, weights)
-  for at, axis in axes {
-    // Rounding can take a share just over 1.
-    for j, edit sum in sums[axis.first] { sum = min(sum + table.at(at, j), 1.0) }
-  }
-
-  firsts.map(first => sums[first])
+  Spans { firsts, axes }
 }
 
+// Item [i][j] is the share of some shape j in member i's group, given its similarities to the
+// members and to the further axes.
+fn Spans.shares(self, to_members: Matrix, to_axes: Matrix, width: Size) -> Matrix {
+  proved require has_size(to_members, @firsts.size, width), has_size(to_axes, @axes.size, width)
+  claim has_size(result, @firsts.size, width)
+
+  var sums = copy to_members
+  for at, axis in @axes {
+    // Rounding can take a share just over 1.
+    for j in 0..width {
+      sums[axis.first][j] = min(sums[axis.first][j] + to_axes[at][j], 1.0)
+    }
+  }
+
+  @firsts.map(first => sums[first])
+}
+
+fn Spans.shapes(self) -> List<Shape> { @axes.map(axis => axis.shape()) }
+
 fn first_of(group: Size, members: [Member]) -> Size {
+  proved require any member in members { member.group == group }
+
   members.find_where(member => member.group == group) else never
 }
 
 // This is the Gram-Schmidt process.
 simd fn further_axes(members: [Member], first: Size, weights: Weights) -> List<Axis> {
+  proved require first < members.size, are_ready(members, weights)
+  claim are_axes(result, members.size, weights)
+
   var axes = List<Axis>()
   for Member { group, shape } in members[first + 1..] {
     if group != members[first].group { continue }
@@ -90,6 +132,10 @@ simd fn further_axes(members: [Member], first: Size, weights: Weights) -> List<A
 
 // Leaves only what's at right angles to the axes so far.
 inline fn Axis.straighten(edit self, first: Shape, further: [Axis], weights: Weights) {
+  proved require @movements.size == weights.values.size, shapes.is_ready(first, weights)
+  proved require every axis in further { shapes.is_ready(axis.shape(), weights) }
+  claim shapes.is_ready(@shape(), weights)
+
   take_away(edit @movements, first, weights.values)
   for axis in further { take_away(edit @movements, axis.shape(), weights.values) }
   @squared_length = vectors.dot_product(@movements, @movements, weights.values)
@@ -113,4 +159,14 @@ fn Axis.shape(self) -> Shape {
 
 pub spec fn are_ready(members: [Member], weights: Weights) -> Bool {
   every member in members { shapes.is_ready(member.shape, weights) }
+}
+
+spec fn are_axes(axes: [Axis], member_count: Int, weights: Weights) -> Bool {
+  every axis in axes {
+    axis.first < member_count and shapes.is_ready(axis.shape(), weights)
+  }
+}
+
+spec fn has_size(matrix: [List<Similarity>], height: Int, width: Int) -> Bool {
+  matrix.size == height and every row in matrix { row.size == width }
 }

@@ -73,7 +73,7 @@ pub fn Tracks.add_step(edit self, rpm: F64, frequencies: [F64], origins: [Origin
   // Each mode ends its origin's track, or else a new one, and no earlier point changes.
   claim every mode, owner in @owners[@owners.size - 1] {
     is_joined(owner, origins[mode], old @owners, old @all.size)
-      and ends_at(@all[owner], rpm, frequencies[mode], origins[mode]?.similarity)
+      and ends_at(@all[owner], rpm, frequencies[mode], origins[mode])
   }
 
   claim has_grown(@all, old @all) and stop_by(@all, rpm)
@@ -158,11 +158,12 @@ spec fn has_grown_only_at(tracks: [Track], earlier: [Track], step: Int, rpm: F64
   }
 }
 
-pub spec fn ends_at(track: Track, rpm: F64, hertz: F64, similarity: F64?) -> Bool {
+pub spec fn ends_at(track: Track, rpm: F64, hertz: F64, origin: Origin?) -> Bool {
   track.points.last() is some(point)
     and identical(point.rpm, rpm)
     and identical(point.hertz, hertz)
-    and identical(point.similarity, similarity)
+    and identical(point.similarity, origin?.similarity)
+    and identical(point.share, origin?.share)
 }
 
 spec fn is_joined(owner: Int, origin: Origin?, owners: [List<Size>], track_count: Int) -> Bool {
