@@ -112,6 +112,12 @@ pub fn Tracker.add(edit self, rpm: F64, modes: [Mode]) fails Problem {
     @has_only_good_links(old self, modes) and @has_the_best_links(old self, modes)
   }
 
+  // The links that have no share don't depend on the spread.
+  claim if succeeds { identical(frequencies_at(@latest), frequencies_of(modes)) }
+  claim if succeeds and (old self).first_round(modes) returns (matcher, own) {
+    identical(@matcher, matcher) and @has_own_links(own)
+  }
+
   // Nothing is refused without a fault, which the problem names.
   claim if fails problem { (old self).is_fault_of(problem, rpm, modes) }
   claim if succeeds { (old self).can_follow(rpm, modes) }
@@ -128,11 +134,7 @@ pub fn Tracker.add(edit self, rpm: F64, modes: [Mode]) fails Problem {
   snapshot: Snapshot? = if has_groups { @matcher.snapshot() } else { none }
 
   matches = @matcher.advance(modes, @min_score)
-  var origins = if @latest is some(previous) {
-    find_origins(previous, step, matches, @min_score)
-  } else {
-    List<Origin?>.filled(modes.size, none)
-  }
+  var origins = find_origins(frequencies_at(@latest), step.frequencies, matches, @min_score)
 
   spec first = origins
   if @latest is some(previous) and snapshot is some(copied) {
@@ -211,8 +213,14 @@ pub fn similarities(before: [Mode], after: [Mode], weights: [F64]) -> List<List<
   shapes.compare(before, after, Weights.new(weights))
 }
 
+fn frequencies_at(latest: Step?) -> [F64] {
+  if latest is some(step) { step.frequencies } else { [] }
+}
+
+fn frequencies_of(modes: [Mode]) -> List<F64> { modes.map(mode => mode.hertz) }
+
 fn Step.new(rpm: F64, modes: [Mode], spread: F64?) -> Step {
-  frequencies = modes.map(mode => mode.hertz)
+  frequencies = frequencies_of(modes)
   grouping = if spread is some(fraction) {
     Grouping.new(frequencies, fraction)
   } else {
@@ -227,10 +235,15 @@ fn Step.side(self, take mode_shapes: List<Shape>) -> Side {
 }
 
 // Says which of the previous step's modes, if any, each of the next step's carries on from.
-fn find_origins(previous: Step, next: Step, matches: [Match], min_score: Score) -> List<Origin?> {
-  proved require matching.are_in_range(matches, previous.frequencies.size, next.frequencies.size)
-  claim result.size == next.frequencies.size
-  claim tracks.are_distinct_modes(result, previous.frequencies.size)
+fn find_origins(
+  hertz_before: [F64],
+  hertz_after: [F64],
+  matches: [Match],
+  min_score: Score,
+) -> List<Origin?> {
+  proved require matching.are_in_range(matches, hertz_before.size, hertz_after.size)
+  claim result.size == hertz_after.size
+  claim tracks.are_distinct_modes(result, hertz_before.size)
   claim are_drawn_from(result, matches)
   claim every pair in matches {
     if score(pair.similarity) >= min_score {
@@ -238,10 +251,10 @@ fn find_origins(previous: Step, next: Step, matches: [Match], min_score: Score) 
     }
   }
 
-  pairs = linking.scored_pairs(matches, previous.frequencies, next.frequencies)
+  pairs = linking.scored_pairs(matches, hertz_before, hertz_after)
   links = linking.choose(pairs, min_score)
 
-  var origins = List<Origin?>.filled(next.frequencies.size, none)
+  var origins = List<Origin?>.filled(hertz_after.size, none)
   for at, link in links {
     invariant every to, found in origins {
       if found is some(origin) {

@@ -69,6 +69,43 @@ spec fn is_settled(tracker: Tracker, matrix: [List<F64>], from: Int, to: Int) ->
   }
 }
 
+// Two Trackers that differ only in their spreads start in step. The next function shows that they
+// stay so, which covers a whole sweep.
+pub fn trackers_start_in_step(weights: [F64], min_similarity: F64, spread: F64) -> ProofOnly<Bool>
+    fails Problem {
+  claim if succeeds { result }
+
+  without = Tracker.new(weights, min_similarity)
+  tracker = Tracker.new(weights, min_similarity, spread)
+  proof_only(tracker.is_in_step_with(without) and not without.has_spread())
+}
+
+pub fn a_spread_only_adds_links(
+  take tracker: Tracker,
+  take without: Tracker,
+  rpm: F64,
+  modes: [Mode],
+) -> ProofOnly<Bool> fails Problem {
+  proved require tracker.is_in_step_with(without), not without.has_spread()
+  claim if succeeds { result }
+
+  // Each `add` begins with the same steps as this.
+  _ = without.first_round(modes)
+  without.add(rpm, modes)
+  tracker.add(rpm, modes)
+  spec has_every_link = every from: Size {
+    every to in 0..modes.size {
+      if without.links(from, to) {
+        tracker.links(from, to)
+          and identical(tracker.latest_point(to)?.similarity, without.latest_point(to)?.similarity)
+          and tracker.latest_point(to)?.share is none
+      }
+    }
+  }
+
+  proof_only(has_every_link and tracker.is_in_step_with(without) and not without.has_spread())
+}
+
 // Take two neighboring speeds with equally many modes, none of them on an excitation's line. If the
 // number below the line changes by n, there are at least n crossings and possible crossings there.
 pub proof fn changes_of_side_are_reported(

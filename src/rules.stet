@@ -24,6 +24,42 @@ pub spec fn Tracker.ends_with(self, rpm: F64, modes: [Mode]) -> Bool {
     }
 }
 
+// Whether two Trackers have the same weights, threshold and latest speed, whatever their spreads.
+internal spec fn Tracker.is_in_step_with(self, other: Tracker) -> Bool {
+  identical(@matcher, other.matcher)
+    and @min_score == other.min_score
+    and identical(frequencies_at(@latest), frequencies_at(other.latest))
+}
+
+// The Matcher and the links that adding these modes would give, before any link by share. It
+// doesn't read the spread. It's only here for claims, which can't make an edit themselves.
+internal fn Tracker.first_round(self, modes: [Mode]) -> (Matcher, List<Origin?>) fails Problem {
+  first_round_of(@matcher, frequencies_at(@latest), modes, @min_score)
+}
+
+fn first_round_of(
+  take matcher: Matcher,
+  hertz_before: [F64],
+  modes: [Mode],
+  min_score: Score,
+) -> (Matcher, List<Origin?>) fails Problem {
+  proved require hertz_before.size == matcher.count()
+
+  matches = matcher.advance(modes, min_score)
+  (matcher, find_origins(hertz_before, frequencies_of(modes), matches, min_score))
+}
+
+// Whether the latest speed's links that have no share are just these.
+spec fn Tracker.has_own_links(self, origins: [Origin?]) -> Bool {
+  origins.size == @matcher.count() and every to, found in origins {
+    every from: Size {
+      (@links(from, to) and @latest_point(to)?.share is none) == (found?.mode == from)
+    }
+  }
+}
+
+internal spec fn Tracker.has_spread(self) -> Bool { @spread is not none }
+
 internal spec fn Tracker.track_history(self) -> Tracks { @history }
 
 pub spec fn Tracker.latest_point(self, mode: Int) -> TrackPoint? {
