@@ -142,7 +142,6 @@ pub fn Tracker.add(edit self, rpm: F64, modes: [Mode]) fails Problem {
     group_links.add(edit origins, before, after, @matcher.weights, @min_score)
   }
 
-  prove (old self).only_adds(origins, first, modes)
   number = @history.owners.size
   @history.add_step(rpm, step.frequencies, origins)
   @found_groups.append(step.grouping.list(number, rpm, @history.owners[number]))

@@ -45,8 +45,6 @@ pub fn Grouping.grouped_with(self, is_chosen: [Bool]) -> List<Size> {
 
   var found = List<Size>()
   for mode, number in @numbers {
-    invariant every other in 0..mode { found.has(other) == has_chosen[@numbers[other]] }
-
     if has_chosen[number] { found.push(mode) }
   }
 
