@@ -1,7 +1,7 @@
 # Notes
 
 ## Open questions
-None.
+- Should rule 10 have rule 11's exception? It can fail where, at both speeds, a group is a long chain in which each shape is nearly a mix of those before it, since 64-bit sums then lose the span. With every shape's share in the earlier ones at about 0.9998, trials lost no track in groups of up to 8. Groups of 9 lost some at a threshold of 1, and groups of 10 at 0.8. Wider sums would only move that limit, so it's left, and README.md gives it.
 
 ## Rules that must always hold
 1. Each mode that I supply is in exactly one track.

@@ -39,15 +39,16 @@ fn main() {
 track 0 at 9 rpm and 15 Hz
 track 1 at 12 rpm and 20 Hz
 ```
-demo/main.stet is a fuller program to start from: `stet build demo/main.stet -o tmp/demo && tmp/demo`.
+demo/main.stet is a fuller program to start from, which also follows a mixed pair: `stet build demo/main.stet -o tmp/demo && tmp/demo`.
 
 ## Calls
 | Call | What it does |
 |-|-|
-| `Tracker.new(weights, min_similarity = 0.8)` | Starts a sweep. A weight of 0 leaves its point out. |
+| `Tracker.new(weights, min_similarity = 0.8, spread = none)` | Starts a sweep. A weight of 0 leaves its point out. A `spread`, from 0 to 1, has modes that share a frequency followed as a group. |
 | `tracker.add(rpm, modes)` | Adds the next higher speed, with any number of modes in any order. |
-| `tracker.tracks()` | The tracks. Each point has `step`, `mode`, `rpm`, `hertz` and its `similarity` to the point before. |
+| `tracker.tracks()` | The tracks. Each point has `step`, `mode`, `rpm`, `hertz` and its `similarity` to the point before. One that was linked by its share in a group also has that `share`. |
 | `tracker.track_numbers()` | Item `[step][mode]` is that mode's track. Everything is numbered from 0. |
+| `tracker.groups()` | The groups of two or more modes, by speed and then by frequency. Each has `step`, `rpm` and its `tracks`, in rising order. There are none without a spread. |
 | `tracker.crossings(excitations)` | Each crossing's `track`, `excitation`, `rpm` and `hertz`, slowest first. |
 | `tracker.possible_crossings(excitations)` | Where an excitation passes through a break between tracks, slowest first. Each has `ended_track`, `began_track`, `excitation`, the supplied speeds `lower_rpm` and `higher_rpm`, and `rpm` and `hertz`. It refuses the excitations that `crossings` does. |
 | `Excitation.rotation(name, shaft_ratio = 1.0)` | A shaft that turns `shaft_ratio` times as fast as the sweep's rpm. |
@@ -60,9 +61,26 @@ If a point moves in several directions, give each direction its own entry and we
 ## How modes are followed
 The similarity of shapes a and b is the weighted modal assurance criterion, `sum(w*a*b)^2 / (sum(w*a*a) * sum(w*b*b))`. It runs from 0 to 1, and ignores sign and scale. **It's within 1e-10 (`tolerance`) of a plain loop's answer,** for up to 100,000 points. With more, a plain loop's own rounding can pass that. In the worst case that's tested, of a million points, the loop is 2e-10 from the exact answer, and the package is within 1e-12.
 
-Every mode is compared with every mode at the next speed. The most similar pair is linked first, then the best pair that's still free, and so on down to `min_similarity`. A mode that's left over ends its track or starts a new one. Links compare similarities to six decimal places, so the rounding that comes with rescaling a shape doesn't decide a tie. Rescaling can still change a link if a similarity is within a millionth of a rival's or of the threshold, and also within rounding error of where the sixth place steps.
+Every mode is compared with every mode at the next speed. The most similar pair is linked first, then the best pair that's still free, and so on down to `min_similarity`. A mode that's left over ends its track or starts a new one, unless a spread links it by its share. Links compare similarities to six decimal places, so the rounding that comes with rescaling a shape doesn't decide a tie. Rescaling can still change a link if a similarity is within a millionth of a rival's or of the threshold, and also within rounding error of where the sixth place steps.
 
 Crossings are interpolated along straight lines between a track's points. A point is on an excitation's line if their frequencies agree to one part in 1e12, so rounding doesn't lose or double a crossing that's right at one of your speeds.
+
+## Modes that share a frequency
+A planetary stage has modes that share a frequency, and a solver mixes their shapes anew at each speed. Without a spread each shape is followed by itself, so their tracks come back in pieces. `Tracker.new(weights, spread: 0.001)` follows them as a group.
+
+- **Groups.** Put one speed's modes in order of frequency. Two neighbors are in one group if they differ by at most the spread times the higher, so groups can chain. Any other mode is a group of one.
+- **Span.** A group's span is every mix of its shapes, which needn't be at right angles or of one size. They're taken in the order supplied, and one is left out if its share in those already kept is above 0.9999. Its mode stays in the group.
+- **Share.** A shape's share in a group is its highest similarity to anything in that span. Two modes at neighboring speeds each have a share in the other's group, and the greater is the pair's.
+- **Links.** The links above are made first, so a spread only adds to them. Then the pairs that are still free are taken in the same order, by the similarity of their own shapes. Each is linked if its share reaches `min_similarity`, to six decimal places. The two groups may differ in size, so a mode can join a group or split from it.
+
+A point that's linked this way has a `share`, and its `similarity` is under the threshold. Its link counts like any other for crossings and breaks, so a pair that crosses a line has a crossing on each track.
+
+**Choosing a spread.** Take modes that you know should share a frequency, and see how far apart your solver puts them, as a fraction of the higher. Choose a few times that, but well under the gaps between unrelated modes. 0.001 is a fair start, and 0 groups only equal frequencies. Then check that `groups()` lists what you expect.
+
+It has three limits:
+- **Too wide a spread can link unrelated modes.** The more shapes a group has, the more lies in its span. At 1, all of a speed's modes are one group.
+- **Which track takes which mode is a guess** as a group splits, and within it. It goes by the similarity of shapes that the solver mixed as it liked, so a track can leave a group as another mode than it entered.
+- **Shares lose accuracy where a group's shapes are nearly mixes of each other.** Elsewhere a share is within 1e-10 of its exact value. A shape that's only just kept magnifies errors, your solver's too, up to a hundred times, and a chain of such shapes multiplies that. A chain of nine at both speeds can end a track at a threshold of 1, and one of ten at 0.8. Flipping or rescaling can decide whether a shape is kept, if its share is within rounding of 0.9999.
 
 ## Breaks between tracks
 `crossings` only searches along tracks, so **an empty list from it doesn't mean that a speed is safe.** Call `possible_crossings` too, which searches where one track ends and another begins.
@@ -75,7 +93,7 @@ It has two limits:
 - **Pairing by frequency is a guess.** The two tracks may be different modes, so the resonance may be at another speed, or not there at all. A wrong guess can also hide one, as when two modes trade sides of a line just where both tracks break.
 - **An end or a beginning that's left over gives no warning,** as when a mode is missing at one speed.
 
-If tracks break near an excitation, solve more speeds there. That won't help two modes that share a frequency, as a planetary stage's do, if your solver mixes their shapes differently at each speed. Their resonances often show only as possible crossings. A `min_similarity` a little under 0.5 keeps such a pair linked.
+If tracks break near an excitation, solve more speeds there. That won't help two modes that share a frequency, as a planetary stage's do, if your solver mixes their shapes differently at each speed. Give the tracker a spread, or their resonances will often show only as possible crossings.
 
 ## Speed
 The dot products use SIMD (AVX2 or AVX-512 on x86-64) on all cores. A Tracker sums each pair over a sample of the points first, which puts a ceiling on its similarity. It leaves the sum there only if one of the two modes has a match that's above the ceilings of all its rivals. Every other pair is summed over all points, in 64 bits, so the links are those of summing every pair in full. `similarities` finishes every sum.
@@ -92,19 +110,22 @@ Most of that is spent reading the shapes, so AVX2 is about as fast. If no match 
 
 bench/study.stet is a design study of 20 sweeps, each of 100 speeds with about 100 modes of 15,000 points. The package's share of it is 0.9 s and 16 MB. A Tracker holds one copy of the latest speed's shapes, which is 12 MB there.
 
+A spread only costs time at or just after a speed that has a group. There `add` holds a second copy of the earlier speed's shapes until it returns. bench/groups.stet adds 100 modes of 15,000 points, two thirds of them in mixed pairs. That takes 1 to 1.7 times as long as `similarities` if they're mixed at random, and twice as long if every pair needs its shares. If no mode matches any other, so that every track breaks, it's 2.9 to 3.1 times. A group's time grows with the square of its size, on one core: with all those modes in one group, a speed takes 0.13 s.
+
 Breaks are only worked out when you call `possible_crossings`, which sorts every pair of an end and a beginning at each speed. If every track breaks, that takes about 5 ms a speed for 300 modes, and 0.5 s and 350 MB for 2,000.
 
 ## What's proved
 These hold for every input to the package's calls, as long as memory doesn't run out. The claims are in campbell.stet and proved.stet.
 
 - **Tracks.** Every mode of a speed that was accepted is in exactly one track, with its speed and frequency, and stays there as more speeds are added. No track is empty, skips a speed or has two modes at one.
-- **Links.** A track never goes on through a match that's below the threshold, to six decimal places. Each point's `similarity` is what `similarities` gives for its two modes, to the last bit.
-- **No good match is passed over,** unless one of its modes has a link that's at least as good. From 256 points up, this supposes that the pair's ceiling is above its similarity, which is only tested. How ties are broken is only tested too.
+- **Links.** A track never goes on through a poor match: either its point's `similarity` reaches the threshold, to six decimal places, or the tracker has a spread and the point has a `share` that does. That this share is the right number is only tested. Each point's `similarity` is what `similarities` gives for its two modes, to the last bit.
+- **No pair that's similar enough is passed over,** unless one of its modes has a link that's at least as good. From 256 points up, this supposes that the pair's ceiling is above its similarity, which is only tested. How ties are broken is only tested too.
+- **A spread only adds links.** Every link that a sweep has without one, it has with one, with the same similarity and no share. Without a spread there are no groups.
 - **Similarities.** Item `[i][j]` is from 0 to 1, and is the formula for those two modes, with its sums in one fixed order however the work is shared out. How far that order's rounding takes it from a plain loop's answer is only tested, as are adding up a vector's lanes and rescaling an extreme shape.
 - **Crossings.** A track has exactly one for each point that's on an excitation's line and each change of side, and they come slowest first. Each is at that point's speed, or between the two speeds. There it's within about 1e-14 times the higher speed of where the straight lines meet, if that speed is from 1e-9 to 1e9 rpm and both points are from 1e-18 to 1e9 Hz off the line.
 - **Possible crossings.** Ends and beginnings are paired as described above, ties included. Each break has exactly one for each excitation that passes through it, and there are no others. They come in the stated order, with their break's two speeds, and are placed as accurately as a crossing is.
 - **A change of sides is reported.** Take two neighboring speeds with equally many modes, none of them on an excitation's line. If the number below the line changes by n, there are at least n crossings and possible crossings there in all.
-- **Refusals.** Good input is accepted. A refused speed changes nothing, and its `Problem` names a fault that it has. A Tracker always refuses bad weights, thresholds, speeds, frequencies, sizes and excitations. That a shape is always refused if it isn't finite or doesn't move is only tested.
+- **Refusals.** Good input is accepted. A refused speed changes nothing, and its `Problem` names a fault that it has. A Tracker always refuses bad weights, thresholds, spreads, speeds, frequencies, sizes and excitations. That a shape is always refused if it isn't finite or doesn't move is only tested.
 - **Panics.** No index, size or count can cause one. The one panic that's left is checked at run time: `add` and `similarities` would stop at a similarity that isn't a number from 0 to 1. Shapes are rescaled so that this can't happen, but that's only tested.
 
 ## What's only tested
@@ -112,6 +133,8 @@ Most of this rests on how long sums round, which the prover can't follow.
 
 - Similarities agree with the plain version in tests/plain.stet, also for shapes and weights scaled by 1e-300 or 1e300, and with another extreme unit at each point.
 - Flipping and rescaling change no track, and the tracks are those of a plain model, on generated sweeps that are full of ties.
+- With a spread, the groups, the links by share and their shares are those of a plain model, and flipping and rescaling still change no track.
+- No track of a group ends while its span stays the same and no other mode has a share in it. That's tested on groups of up to seven, also with shapes that are only just kept, at thresholds of 0.01, 0.8 and 1.
 - A ceiling is above its similarity, also for extreme weights, faint shapes and sketches of 300,000 points. Cutting sums short changes no link, on sweeps with twins, near twins and local movements.
 - Finite shapes of any size cause no panic. A movement that isn't finite is refused at any point, and so is a shape that doesn't move.
 - The crossings are those of exact arithmetic, for speeds, shaft ratios and frequencies that are given as decimals.
