@@ -1,7 +1,8 @@
 # Notes
 
 ## Open questions
-- Should rule 10 have rule 11's exception? It can fail where, at both speeds, a group is a long chain in which each shape is nearly a mix of those before it, since 64-bit sums then lose the span. With every shape's share in the earlier ones at about 0.9998, trials lost no track in groups of up to 8. Groups of 9 lost some at a threshold of 1, and groups of 10 at 0.8. Wider sums would only move that limit, so it's left, and README.md gives it.
+- Should a break that an excitation passes through twice be reported twice? A negative offset makes a line fall to 0 Hz and rise again, so it can pass through a break whose points are both below it. Rule 7 says once, so only the slower meeting is given, and the faster resonance has no entry of its own.
+- Is it all right that a pattern which lists all of an excitation's fields, as in `Excitation { name, order } = source`, now needs a `..`? Programs that give no offset should build as they are, but Stet asks that of any record that gains a field. Those that make excitations or read their fields need no change.
 
 ## Rules that must always hold
 1. Each mode that I supply is in exactly one track.
@@ -13,8 +14,10 @@
 7. Every break that an excitation passes through is reported as a possible crossing exactly once, and nothing else is.
 8. Take two neighboring speeds with equally many modes, none of them on an excitation's line. If the number below the line changes by n, I get at least n crossings and possible crossings there in all.
 9. A spread only adds links. Every link that I get without one, I get with one, with the same similarity.
-10. At a threshold of 0.01 or more, however my solver mixes a group's shapes, none of its tracks ends if the next speed has a group of the same size and span, with no shape left out, in which no other mode of either speed has any share.
+10. At a threshold of 0.01 or more, however my solver mixes a group's shapes, none of its tracks ends if the next speed has a group of the same size and span, with no shape left out, in which no other mode of either speed has any share, except where a group's shapes are nearly mixes of each other.
 11. Every share is within 1e-10 of its exact value, except where a group's shapes are nearly mixes of each other.
+12. An excitation with no offset, or an offset of 0, gives exactly the answers that it did before there were offsets.
+13. Every crossing and possible crossing has its excitation's frequency at its speed, and that's never negative.
 
 ## Other rules
 - Shapes are real. If a solver gives complex ones, the caller has to make them real first.
@@ -25,6 +28,10 @@
 - A track that has ended never resumes, so a mode that's missing at one speed comes back as a new track.
 - A track that meets an excitation at a supplied speed has one crossing there, even if it only touches. One that runs along the line has a crossing at each of those speeds.
 - Crossings at one speed are in order of track, and then of excitation.
-- An excitation is refused unless its order is above 0, and its frequency at the latest speed is finite.
-- Speeds and frequencies may be 0, so a 0 Hz mode at a standstill crosses every excitation there.
+- An excitation's frequency is its order times the rpm over 60, plus its offset, with the sign dropped. By rule 12, `hertz_at` keeps the sign if the offset is 0, which only shows at a negative speed or order.
+- With an offset, a point is on a line if it's within 1e-12 times the line's frequency plus 1e-12 times the offset's size.
+- A track can cross a line twice between two speeds, once as the line falls and once as it rises. A track at 0 Hz has one crossing, where the line turns.
+- A break with a point on a line still has a possible crossing if the line turns and passes through it at another speed.
+- An excitation is refused unless its order is above 0, and its offset and its frequency at the latest speed are finite.
+- Speeds and frequencies may be 0, so a 0 Hz mode at a standstill crosses every excitation that has no offset there.
 - A shape is refused if it doesn't move at any point that has weight, or if any of its movements isn't finite, even at a point with no weight.
