@@ -12,8 +12,8 @@ part possible_crossings, proofs/meetings, proofs/sides
 const allowance = 1e-12
 
 // Something that shakes the drivetrain `order` times in each turn of the reference shaft, which is
-// the one whose speed the sweep is given in.
-pub data Excitation { name: Text, order: F64 }
+// the one whose speed the sweep is given in, plus `offset` times a second.
+pub data Excitation { name: Text, order: F64, offset: F64 = 0.0 }
 
 // A shaft that turns `shaft_ratio` times for each turn of the reference shaft, in either direction.
 pub fn Excitation.rotation(name: Str, shaft_ratio: F64 = 1.0) -> Excitation {
@@ -26,15 +26,37 @@ pub fn Excitation.gear_mesh(name: Str, teeth: Int, shaft_ratio: F64 = 1.0) -> Ex
   Excitation { name, order: F64(teeth) * shaft_ratio.abs() }
 }
 
-pub fn Excitation.harmonic(self, multiple: Int) -> Excitation {
-  Excitation { name: "{@name} x{multiple}", order: @order * F64(multiple) }
+// Adds to the offset, as for a sideband or a generator's slip. `hertz` may be negative.
+pub fn Excitation.offset_by(self, hertz: F64) -> Excitation {
+  Excitation { ..self, offset: @offset + hertz }
 }
 
-pub fn Excitation.hertz_at(self, rpm: F64) -> F64 { @order * rpm / 60.0 }
+pub fn Excitation.harmonic(self, multiple: Int) -> Excitation {
+  factor = F64(multiple)
+  Excitation { name: "{@name} x{multiple}", order: @order * factor, offset: @offset * factor }
+}
 
-// The lowest and the highest frequency that are on the excitation's line at this speed.
-fn Excitation.low_at(self, rpm: F64) -> F64 { @hertz_at(rpm) * (1.0 - allowance) }
-fn Excitation.high_at(self, rpm: F64) -> F64 { @hertz_at(rpm) * (1.0 + allowance) }
+// The order times the rpm over 60, plus the offset, without that sum's sign. With no offset it's in
+// plain proportion, even to a negative speed or order, which no search accepts.
+pub fn Excitation.hertz_at(self, rpm: F64) -> F64 {
+  if @offset == 0.0 { @order * rpm / 60.0 } else { @leg_at(:rising, rpm).abs() }
+}
+
+// With a negative offset, an excitation's line is a V: it falls to 0 Hz, turns, and rises. Each leg
+// is searched as a straight line of its own. Past the turn that's negative, so no track meets it.
+type Leg = falling | rising
+
+fn Excitation.leg_at(self, leg: Leg, rpm: F64) -> F64 {
+  sum = @order * rpm / 60.0 + @offset
+  if leg == :rising { sum } else { -sum }
+}
+
+// An offset can cancel the rest of a frequency but not its rounding, so it has an allowance too.
+fn Excitation.slack(self) -> F64 { @offset.abs() * allowance }
+
+// The lowest and the highest frequency that are on the excitation's line, where that's at `hertz`.
+fn Excitation.low_edge(self, hertz: F64) -> F64 { hertz * (1.0 - allowance) - @slack() }
+fn Excitation.high_edge(self, hertz: F64) -> F64 { hertz * (1.0 + allowance) + @slack() }
 
 // `track` and `excitation` are places in their lists.
 pub data Crossing { track: Size, excitation: Size, rpm: F64, hertz: F64 }
@@ -101,6 +123,7 @@ fn check_excitations(excitations: [Excitation], top_rpm: F64) fails Problem {
   }
 }
 
+// An offset that isn't finite gives no finite frequency at any speed.
 fn is_usable(source: Excitation, top_rpm: F64) -> Bool {
   source.order > 0.0 and source.hertz_at(top_rpm).is_finite()
 }
@@ -124,9 +147,12 @@ fn extent_of(points: [Point]) -> Extent {
   Extent { min_rpm: points[0].rpm, max_rpm: points[points.size - 1].rpm, min_hertz, max_hertz }
 }
 
-// An excitation's frequency never falls as the speed rises, even by rounding, so its ends decide.
+// Without an offset, a frequency never falls as the speed rises, even by rounding, so its ends
+// decide. Allowing for offsets here would slow down the excitations that have none.
 fn Extent.is_missed_by(self, source: Excitation) -> Bool {
-  source.low_at(@min_rpm) > @max_hertz or source.high_at(@max_rpm) < @min_hertz
+  if source.offset != 0.0 { return false }
+  source.hertz_at(@min_rpm) * (1.0 - allowance) > @max_hertz
+    or source.hertz_at(@max_rpm) * (1.0 + allowance) < @min_hertz
 }
 
 fn meeting_speeds(points: [Point], source: Excitation) -> List<F64> {
@@ -136,39 +162,54 @@ fn meeting_speeds(points: [Point], source: Excitation) -> List<F64> {
   claim result.size == meeting_count(points, source, points.size)
   claim are_meetings(result, points, source, points.size)
 
-  var speeds = List<F64>()
+  var speeds = List<F64>(), was_above = false, was_below = false
   for at, point in points {
     invariant speeds.size == meeting_count(points, source, at)
       and are_meetings(speeds, points, source, at)
 
-    if source.low_at(point.rpm) <= point.hertz <= source.high_at(point.rpm) {
-      speeds.push(point.rpm)
-    } else if at > 0 and crossing_between(points[at - 1], point, source) is some(rpm) {
-      speeds.push(rpm)
+    hertz = source.leg_at(:rising, point.rpm).abs()
+    is_above = point.hertz > source.high_edge(hertz)
+    is_below = point.hertz < source.low_edge(hertz)
+
+    // Only a line that turns can be crossed without a change of side.
+    if (was_above and is_above) or (was_below and is_below and source.offset >= 0.0) { continue }
+    (was_above, was_below) = (is_above, is_below)
+
+    if at > 0 {
+      (falling, rising) = crossings_between(points[at - 1], point, source)
+      if falling is some(rpm) { speeds.push(rpm) }
+      if rising is some(rpm) { speeds.push(rpm) }
     }
+
+    if not (is_above or is_below) { speeds.push(point.rpm) }
   }
 
   speeds
 }
 
-// Where the straight line from a to b passes from one side of the excitation to the other.
-fn crossing_between(a: Point, b: Point, source: Excitation) -> F64? {
-  proved require 0.0 <= a.rpm < b.rpm, b.rpm.is_finite(), a.hertz.is_finite(), b.hertz.is_finite()
-  proved require a.hertz >= 0.0,
-    b.hertz >= 0.0,
-    is_quantity(line(source, a.rpm)),
-    is_quantity(line(source, b.rpm))
-  claim (result is not none) == are_opposite(side(a, source), side(b, source))
-  claim if result is some(rpm) { is_between(rpm, a, b, source) }
+// Where the straight line from a to b crosses the falling leg, and where it crosses the rising one.
+inline fn crossings_between(a: Point, b: Point, source: Excitation) -> (F64?, F64?) {
+  rising = leg_crossing(a, b, source, :rising)
+  if source.offset >= 0.0 { return (none, rising) }
 
-  proof a_line_is_between_its_edges(source, a.rpm)
-  proof a_line_is_between_its_edges(source, b.rpm)
+  // At 0 Hz, both legs are met in one place.
+  falling = leg_crossing(a, b, source, :falling)
+  is_at_zero = a.hertz <= source.slack() and b.hertz <= source.slack()
+  (falling, if falling is not none and is_at_zero { none } else { rising })
+}
 
-  goes_under = a.hertz > source.high_at(a.rpm) and b.hertz < source.low_at(b.rpm)
-  goes_over = a.hertz < source.low_at(a.rpm) and b.hertz > source.high_at(b.rpm)
+// Where the straight line from a to b passes from one side of a leg to the other.
+inline fn leg_crossing(a: Point, b: Point, source: Excitation, leg: Leg) -> F64? {
+  (at_a, at_b) = (source.leg_at(leg, a.rpm), source.leg_at(leg, b.rpm))
+
+  // This settles most pairs without working out the edges.
+  if (a.hertz < at_a) == (b.hertz < at_b) { return none }
+
+  goes_under = a.hertz > source.high_edge(at_a) and b.hertz < source.low_edge(at_b)
+  goes_over = a.hertz < source.low_edge(at_a) and b.hertz > source.high_edge(at_b)
   if not (goes_under or goes_over) { return none }
 
-  root(a.rpm, b.rpm, a.hertz - source.hertz_at(a.rpm), b.hertz - source.hertz_at(b.rpm))
+  root(a.rpm, b.rpm, a.hertz - at_a, b.hertz - at_b)
 }
 
 // Where a gap that changes in a straight line between two speeds is zero.

@@ -2,10 +2,12 @@ import random
 
 test "an excitation that misses a track's extent meets the track nowhere" (seed: u64) {
   var rng = random.new(seed), points = List<Point>(), rpm = F64(rng.below(3))
-  source = Excitation { name: "gear", order: 100.0 * rng.float() + 0.1 }
+  offset = each(0.0, 5.0, -5.0) * rng.float()
+  source = Excitation { name: "gear", order: 100.0 * rng.float() + 0.1, offset }
   for step in 0..8 {
     // Most points are on the line or one of its edges, or as near as a float can be.
-    line = [source.low_at(rpm), source.hertz_at(rpm), source.high_at(rpm)][rng.below(3)]
+    hertz = source.hertz_at(rpm)
+    line = [source.low_edge(hertz).abs(), hertz, source.high_edge(hertz)][rng.below(3)]
     choices = [line, line.nextafter(0.0), line.nextafter(1e9), 10.0 * rng.float()]
     points.push(Point { step, mode: 0, rpm, hertz: choices[rng.below(4)], similarity: none })
     if extent_of(points).is_missed_by(source) { expect meeting_speeds(points, source) == [] }

@@ -3,8 +3,8 @@
 part of crossings
 
 // A place where a resonance may lie between two tracks. One ended at `lower_rpm`, and the other
-// began at `higher_rpm`, on the other side of the excitation's line. A straight line between those
-// two points meets the excitation at `rpm` and `hertz`.
+// began at `higher_rpm`. The excitation passes through a straight line between those two points at
+// `rpm` and `hertz`. If it does so twice, this is the slower place.
 pub data PossibleCrossing {
   ended_track: Size,
   began_track: Size,
@@ -42,7 +42,10 @@ pub fn find_possible(
 
       proof lines_rise(source, end.rpm, top_rpm)
       proof lines_rise(source, beginning.rpm, top_rpm)
-      rpm = crossing_between(end, beginning, source) else continue
+
+      // A break is reported once, even if both legs pass through it.
+      (falling, rising) = crossings_between(end, beginning, source)
+      rpm = (falling else rising) else continue
       found.push(PossibleCrossing {
         ended_track: pair.ended,
         began_track: pair.began,

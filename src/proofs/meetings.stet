@@ -7,19 +7,6 @@ proof fn lines_rise(source: Excitation, slower: F64, faster: F64) {
   claim 0.0 <= line(source, slower) <= line(source, faster)
 }
 
-proof fn a_line_is_between_its_edges(source: Excitation, rpm: F64) {
-  require is_quantity(line(source, rpm))
-  claim source.low_at(rpm) <= line(source, rpm) <= source.high_at(rpm)
-}
-
-proof fn edges_rise(source: Excitation, slower: F64, faster: F64) {
-  require 0.0 <= slower <= faster, has_frequency(source, faster)
-  claim source.low_at(slower) <= source.low_at(faster)
-  claim source.high_at(slower) <= source.high_at(faster)
-
-  lines_rise(source, slower, faster)
-}
-
 spec fn Extent.holds(self, points: [Point]) -> Bool {
   points.size > 0
     and identical(@min_rpm, points[0].rpm)
@@ -34,17 +21,6 @@ proof fn a_missed_track_has_no_meetings(points: [Point], extent: Extent, source:
   require every point in points { is_quantity(line(source, point.rpm)) }
   claim every at in 0..points.size { not meets(points, source, at) }
   claim meeting_count(points, source, points.size) == 0
-
-  prove every point in points {
-    source.low_at(extent.min_rpm)
-      <= source.low_at(point.rpm)
-      <= source.high_at(point.rpm)
-      <= source.high_at(extent.max_rpm)
-  } by {
-    edges_rise(source, extent.min_rpm, point.rpm)
-    edges_rise(source, point.rpm, extent.max_rpm)
-    a_line_is_between_its_edges(source, point.rpm)
-  }
 }
 
 // Whether these are the speeds of the meetings among the first `end` points.

@@ -1,0 +1,142 @@
+import campbell { Excitation, Mode, Tracker }
+import ./samples { mode }
+
+fn a(hertz: F64) -> Mode { mode(hertz, [1.0, 0.0]) }
+fn b(hertz: F64) -> Mode { mode(hertz, [0.0, 1.0]) }
+
+fn mesh() -> Excitation { Excitation.gear_mesh("mesh", teeth: 100) }
+
+fn slip() -> Excitation {
+  Excitation.rotation("slip", shaft_ratio: 250.0).offset_by(-50.0)
+}
+
+// It falls by 25 Hz for each rpm, turns at 12 rpm, and rises as fast.
+fn ripple() -> Excitation { slip().harmonic(6) }
+
+fn follow(steps: [(F64, List<Mode>)]) -> Tracker {
+  var tracker = Tracker.new([1.0, 1.0])
+  for (rpm, modes) in steps { tracker.add(rpm, modes) }
+  tracker
+}
+
+fn rounded(value: F64) -> F64 { (value * 1e9).round() / 1e9 }
+fn place(rpm: F64, hertz: F64) -> Text { "{rounded(rpm)} rpm, {rounded(hertz)} Hz" }
+
+// The crossings of one track through these speeds and frequencies.
+fn along(source: Excitation, points: [(F64, F64)]) -> List<Text> {
+  var tracker = Tracker.new([1.0, 1.0])
+  for (rpm, hertz) in points { tracker.add(rpm, [a(hertz)]) }
+  tracker.crossings([source]).map(each => place(each.rpm, each.hertz))
+}
+
+// The ripple's possible crossings of one break.
+fn across(end: (F64, F64), beginning: (F64, F64)) -> List<Text> {
+  tracker = follow([(end.0, [a(end.1)]), (beginning.0, [b(beginning.1)])])
+  tracker.possible_crossings([ripple()]).map(each => place(each.rpm, each.hertz))
+}
+
+test "a slip's frequency has no sign, and a harmonic multiplies its offset" {
+  expect [0.0, 6.0, 15.0].map(rpm => slip().hertz_at(rpm)) == [50.0, 25.0, 12.5]
+  expect [6.0, 15.0].map(rpm => ripple().hertz_at(rpm)) == [150.0, 75.0]
+}
+
+test "offsets add up, and leave the name alone" {
+  sideband = mesh().offset_by(5.0).offset_by(-2.0)
+  expect sideband.name == "mesh" and sideband.hertz_at(12.0) == 23.0
+  expect sideband.harmonic(2).hertz_at(12.0) == 46.0
+  expect mesh().harmonic(2).offset_by(3.0).hertz_at(12.0) == 43.0
+}
+
+test "with an offset of 0, a frequency keeps its sign" {
+  source = each(mesh(), mesh().offset_by(0.0), mesh().offset_by(5.0).offset_by(-5.0))
+  expect source == mesh()
+  expect source.hertz_at(-6.0) == -10.0 and source.harmonic(-1).hertz_at(6.0) == -10.0
+}
+
+test "a mesh and its sidebands are crossed in order of speed" {
+  tracker = follow([(6.0, [a(20.0)]), (18.0, [a(20.0)])])
+  found = tracker.crossings([-5.0, 0.0, 5.0].map(hertz => mesh().offset_by(hertz)))
+  expect found.map(each => "{each.excitation}: {place(each.rpm, each.hertz)}")
+    == ["2: 9 rpm, 20 Hz", "1: 12 rpm, 20 Hz", "0: 15 rpm, 20 Hz"]
+}
+
+test "a line is crossed as it falls, and as it rises" {
+  expect along(ripple(), [(6.0, 90.0), (10.0, 110.0)]) == ["8 rpm, 100 Hz"]
+  expect along(ripple(), [(13.0, 75.0), (17.0, 75.0)]) == ["15 rpm, 75 Hz"]
+}
+
+test "a falling line that's met at one of the speeds is reported once" {
+  modes: List<Mode> = [a(100.0), b(40.0)]
+  found = follow([(6.0, modes), (8.0, modes), (10.0, modes)]).crossings([ripple()])
+  expect found.map(each => "{each.track}: {place(each.rpm, each.hertz)}") == ["0: 8 rpm, 100 Hz"]
+}
+
+test "a falling line can pass through a break" {
+  tracker = follow([(6.0, [a(90.0)]), (10.0, [b(110.0)])])
+  expect tracker.crossings([ripple()]) == []
+  expect tracker.possible_crossings([ripple()]).map(each => {
+    "{each.ended_track} to {each.began_track}: {place(each.rpm, each.hertz)}"
+  }) == ["0 to 1: 8 rpm, 100 Hz"]
+}
+
+test "an offset has to be finite, and doesn't make up for a bad order" {
+  bad = each(
+    mesh().offset_by(F64.infinity()),
+    mesh().offset_by(-F64.infinity()),
+    mesh().offset_by(F64.nan()),
+    Excitation.rotation("still", shaft_ratio: 0.0).offset_by(100.0),
+    slip().harmonic(-1),
+  )
+
+  for tracker in [follow([]), follow([(6.0, [a(20.0)]), (18.0, [b(20.0)])])] {
+    expect tracker.crossings([mesh(), bad]) fails :bad_excitation(1)
+    expect tracker.possible_crossings([mesh(), bad]) fails :bad_excitation(1)
+  }
+}
+
+test "an offset that takes the frequency past the largest float is refused" {
+  (tracker, bad) = (follow([(1e305, [a(20.0)])]), mesh().offset_by(F64.max_value()))
+  expect tracker.crossings([mesh(), bad]) fails :bad_excitation(1)
+  expect tracker.possible_crossings([mesh(), bad]) fails :bad_excitation(1)
+}
+
+test "a line that turns between two speeds is crossed where it really is" {
+  expect along(ripple(), [(6.0, 75.0), (18.0, 75.0)]) == ["9 rpm, 75 Hz", "15 rpm, 75 Hz"]
+  expect along(ripple(), [(6.0, 75.0), (13.0, 75.0)]) == ["9 rpm, 75 Hz"]
+  expect along(ripple(), [(11.0, 75.0), (18.0, 75.0)]) == ["15 rpm, 75 Hz"]
+  expect along(ripple(), [(11.0, 75.0), (13.0, 75.0)]) == []
+}
+
+test "a point on one leg doesn't hide a crossing of the other" {
+  points = [(each(6.0, 9.0), 75.0), (each(15.0, 18.0), 75.0)]
+  expect along(ripple(), points) == ["9 rpm, 75 Hz", "15 rpm, 75 Hz"]
+}
+
+test "a track at 0 Hz has one crossing where the line turns, and one just above it has two" {
+  expect along(ripple(), [(6.1, 0.0), (17.3, each(0.0, 1e-20))]) == ["12 rpm, 0 Hz"]
+  expect along(ripple(), [(6.0, 0.0), (12.0, 0.0), (18.0, 0.0)]) == ["12 rpm, 0 Hz"]
+  expect along(ripple(), [(6.0, 1e-8), (18.0, 1e-8)]).size == 2
+}
+
+// 99 teeth mesh at 9.57 Hz at 5.8 rpm, which comes out a little low in floats.
+test "rounding doesn't lose or double a meeting where the offset cancels the rest" {
+  hertz = each(0.0, 0.0001)
+  source = Excitation.gear_mesh("gear", 99).offset_by(-9.57 - hertz)
+  expect along(source, [(5.0, hertz), (5.8, hertz)]) == [place(5.8, hertz)]
+  expect along(source, [(5.0, hertz), (5.8, hertz), (6.0, 1.0)]) == [place(5.8, hertz)]
+}
+
+test "a break that a turning line passes through is reported once" {
+  expect across((6.0, 75.0), (13.0, 75.0)) == ["9 rpm, 75 Hz"]
+  expect across((11.0, 75.0), (18.0, 75.0)) == ["15 rpm, 75 Hz"]
+  expect across((6.0, 75.0), (18.0, 75.0)) == ["9 rpm, 75 Hz"]
+  expect across((6.0, 0.0), (18.0, 0.0)) == ["12 rpm, 0 Hz"]
+  expect across((11.0, 75.0), (13.0, 75.0)) == []
+}
+
+test "a break with a point on one leg is reported only if the other passes through it" {
+  expect across((9.0, 75.0), (18.0, 75.0)) == ["15 rpm, 75 Hz"]
+  expect across((6.0, 75.0), (15.0, 75.0)) == ["9 rpm, 75 Hz"]
+  expect across((9.0, 75.0), (each(13.0, 15.0), 75.0)) == []
+  expect across((12.0, 0.0), (18.0, 75.0)) == []
+}
