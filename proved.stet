@@ -140,10 +140,28 @@ pub proof fn changes_of_side_are_reported(
       and tracker.possible_crossings(excitations) returns possible
       and breaks.find(history) returns pairs {
     crossings.a_side_only_loses_what_is_reported(
-      history, pairs, certain, possible, excitations, excitation, step, rpms, :below,
+      history,
+      pairs,
+      certain,
+      possible,
+      excitations,
+      excitation,
+      step,
+      rpms,
+      tracker.top_rpm(),
+      :below,
     )
     crossings.a_side_only_loses_what_is_reported(
-      history, pairs, certain, possible, excitations, excitation, step, rpms, :above,
+      history,
+      pairs,
+      certain,
+      possible,
+      excitations,
+      excitation,
+      step,
+      rpms,
+      tracker.top_rpm(),
+      :above,
     )
     prove below_before + crossings.tracks_on(:above, all, before, step, source).size == before.size
     prove below_after + crossings.tracks_on(:above, all, after, step + 1, source).size == after.size

@@ -80,8 +80,8 @@ pub fn find(tracks: [Track], excitations: [Excitation], top_rpm: F64) -> List<Cr
     for excitation, source in excitations {
       invariant is_searched(found, tracks, excitations, track, excitation)
 
-      prove every point in path.points { is_quantity(line(source, point.rpm)) } by {
-        lines_rise(source, point.rpm, top_rpm)
+      prove every point in path.points { has_frequency(source, point.rpm) } by {
+        slower_speeds_have_frequencies(source, point.rpm, top_rpm)
       }
 
       if extent.is_missed_by(source) {
@@ -156,16 +156,21 @@ fn Extent.is_missed_by(self, source: Excitation) -> Bool {
 }
 
 fn meeting_speeds(points: [Point], source: Excitation) -> List<F64> {
-  proved require is_curve(points), every point in points { is_quantity(line(source, point.rpm)) }
+  proved require is_curve(points), every point in points { has_frequency(source, point.rpm) }
 
-  // There's one for each point that's on the excitation's line, and one for each change of side.
+  // There's one for each point that's on the excitation's line, and one for each crossing of a leg.
   claim result.size == meeting_count(points, source, points.size)
   claim are_meetings(result, points, source, points.size)
 
   var speeds = List<F64>(), was_above = false, was_below = false
   for at, point in points {
     invariant speeds.size == meeting_count(points, source, at)
-      and are_meetings(speeds, points, source, at)
+    invariant are_meetings(speeds, points, source, at)
+    invariant was_above == (at > 0 and side(points[at - 1], source) == :above)
+    invariant was_below == (at > 0 and side(points[at - 1], source) == :below)
+
+    proof sides_follow_the_legs(point, source)
+    proof if at > 0 { sides_decide_crossings(points[at - 1], point, source) }
 
     hertz = source.leg_at(:rising, point.rpm).abs()
     is_above = point.hertz > source.high_edge(hertz)
@@ -177,11 +182,16 @@ fn meeting_speeds(points: [Point], source: Excitation) -> List<F64> {
 
     if at > 0 {
       (falling, rising) = crossings_between(points[at - 1], point, source)
+      prove if falling is some(rpm) { is_meeting(rpm, points, source, at, :across(:falling)) }
+      prove if rising is some(rpm) { is_meeting(rpm, points, source, at, :across(:rising)) }
       if falling is some(rpm) { speeds.push(rpm) }
       if rising is some(rpm) { speeds.push(rpm) }
     }
 
-    if not (is_above or is_below) { speeds.push(point.rpm) }
+    if not (is_above or is_below) {
+      prove is_meeting(point.rpm, points, source, at, :at_point)
+      speeds.push(point.rpm)
+    }
   }
 
   speeds
@@ -189,6 +199,15 @@ fn meeting_speeds(points: [Point], source: Excitation) -> List<F64> {
 
 // Where the straight line from a to b crosses the falling leg, and where it crosses the rising one.
 inline fn crossings_between(a: Point, b: Point, source: Excitation) -> (F64?, F64?) {
+  proved require is_comparable(a, source), is_comparable(b, source), a.rpm < b.rpm
+  claim (result.0 is not none) == crosses(a, b, source, :falling)
+  claim (result.1 is not none) == crosses(a, b, source, :rising)
+  claim if result.0 is some(rpm) { is_between(rpm, a, b, source, :falling) }
+  claim if result.1 is some(rpm) { is_between(rpm, a, b, source, :rising) }
+
+  proof sides_follow_the_legs(a, source)
+  proof sides_follow_the_legs(b, source)
+
   rising = leg_crossing(a, b, source, :rising)
   if source.offset >= 0.0 { return (none, rising) }
 
@@ -200,7 +219,13 @@ inline fn crossings_between(a: Point, b: Point, source: Excitation) -> (F64?, F6
 
 // Where the straight line from a to b passes from one side of a leg to the other.
 inline fn leg_crossing(a: Point, b: Point, source: Excitation, leg: Leg) -> F64? {
+  proved require is_comparable(a, source), is_comparable(b, source), a.rpm < b.rpm
+  claim (result is not none) == changes_side(a, b, source, leg)
+  claim if result is some(rpm) { is_between(rpm, a, b, source, leg) }
+
   (at_a, at_b) = (source.leg_at(leg, a.rpm), source.leg_at(leg, b.rpm))
+  proof a_leg_is_between_its_edges(a, source, leg)
+  proof a_leg_is_between_its_edges(b, source, leg)
 
   // This settles most pairs without working out the edges.
   if (a.hertz < at_a) == (b.hertz < at_b) { return none }
@@ -214,7 +239,7 @@ inline fn leg_crossing(a: Point, b: Point, source: Excitation, leg: Leg) -> F64?
 
 // Where a gap that changes in a straight line between two speeds is zero.
 fn root(rpm_a: F64, rpm_b: F64, gap_a: F64, gap_b: F64) -> F64 {
-  proved require 0.0 <= rpm_a < rpm_b, rpm_b.is_finite(), gap_a.is_finite(), gap_b.is_finite()
+  proved require 0.0 <= rpm_a < rpm_b, rpm_b.is_finite(), gap_a.is_finite() or gap_b.is_finite()
   proved require (gap_a > 0.0 and gap_b < 0.0) or (gap_a < 0.0 and gap_b > 0.0)
   claim rpm_a <= result <= rpm_b
   claim is_root(result, rpm_a, rpm_b, gap_a, gap_b)
@@ -244,8 +269,9 @@ pub spec fn are_the_crossings(
 spec fn is_real(crossing: Crossing, tracks: [Track], excitations: [Excitation]) -> Bool {
   path = tracks.get(crossing.track) else return false
   source = excitations.get(crossing.excitation) else return false
-  identical(crossing.hertz, line(source, crossing.rpm))
-    and any at in 0..path.points.size { is_meeting(crossing.rpm, path.points, source, at) }
+  identical(crossing.hertz, line(source, crossing.rpm)) and any at in 0..path.points.size {
+    any way: Way { is_meeting(crossing.rpm, path.points, source, at, way) }
+  }
 }
 
 spec fn has_every_meeting(
@@ -257,11 +283,13 @@ spec fn has_every_meeting(
 ) -> Bool {
   count_of(found, track, excitation) == meeting_count(points, source, points.size)
     and every at in 0..points.size {
-      if meets(points, source, at) {
-        any crossing in found {
-          crossing.track == track
-            and crossing.excitation == excitation
-            and is_meeting(crossing.rpm, points, source, at)
+      every way: Way {
+        if meets(points, source, at, way) {
+          any crossing in found {
+            crossing.track == track
+              and crossing.excitation == excitation
+              and is_meeting(crossing.rpm, points, source, at, way)
+          }
         }
       }
     }
@@ -274,29 +302,49 @@ spec fn count_of(found: [Crossing], track: Int, excitation: Int) -> Int {
 // How often the first `end` points touch or cross the excitation's line.
 spec fn meeting_count(points: [Point], source: Excitation, end: Int) -> Int {
   if not (0 < end <= points.size) { return 0 }
-  meeting_count(points, source, end - 1) + Int(meets(points, source, end - 1))
+  meeting_count(points, source, end - 1)
+    + Int(meets(points, source, end - 1, :across(:falling)))
+    + Int(meets(points, source, end - 1, :across(:rising)))
+    + Int(meets(points, source, end - 1, :at_point))
 }
 
-// Whether this point is on the line, or on the other side from the point before.
-spec fn meets(points: [Point], source: Excitation, at: Int) -> Bool {
+type Way = at_point | across(Leg)
+
+// Whether this point is on the line, or across a leg from the point before.
+spec fn meets(points: [Point], source: Excitation, at: Int, way: Way) -> Bool {
   if not (0 <= at < points.size) { return false }
-  last = side(points[at], source)
-  last == :on or (at > 0 and are_opposite(side(points[at - 1], source), last))
+  match way {
+    :at_point => side(points[at], source) == :on
+    :across(leg) => at > 0 and crosses(points[at - 1], points[at], source, leg)
+  }
 }
 
 // Whether that happens at this speed.
-spec fn is_meeting(rpm: F64, points: [Point], source: Excitation, at: Int) -> Bool {
+spec fn is_meeting(rpm: F64, points: [Point], source: Excitation, at: Int, way: Way) -> Bool {
   claim if result { not rpm.is_nan() }
 
-  if not meets(points, source, at) { return false }
-  if side(points[at], source) == :on { return rpm == points[at].rpm }
-  is_between(rpm, points[at - 1], points[at], source)
+  if not meets(points, source, at, way) { return false }
+  match way {
+    :at_point => rpm == points[at].rpm
+    :across(leg) => is_between(rpm, points[at - 1], points[at], source, leg)
+  }
+}
+
+// A track at 0 Hz meets both legs where they join, which counts only for the falling one.
+spec fn crosses(a: Point, b: Point, source: Excitation, leg: Leg) -> Bool {
+  is_at_zero = a.hertz <= source.offset.abs() * 1e-12 and b.hertz <= source.offset.abs() * 1e-12
+  changes_side(a, b, source, leg)
+    and not (leg == :rising and is_at_zero and changes_side(a, b, source, :falling))
+}
+
+spec fn changes_side(a: Point, b: Point, source: Excitation, leg: Leg) -> Bool {
+  are_opposite(leg_side(a, source, leg), leg_side(b, source, leg))
 }
 
 // The speed is between a's and b's, and for any drivetrain's numbers, the straight line from a to b
-// meets the excitation's within 1e-14 of b's speed from there.
-spec fn is_between(rpm: F64, a: Point, b: Point, source: Excitation) -> Bool {
-  (gap_a, gap_b) = (a.hertz - line(source, a.rpm), b.hertz - line(source, b.rpm))
+// meets the leg within 1e-14 of b's speed from there.
+spec fn is_between(rpm: F64, a: Point, b: Point, source: Excitation, leg: Leg) -> Bool {
+  (gap_a, gap_b) = (a.hertz - leg_line(source, leg, a.rpm), b.hertz - leg_line(source, leg, b.rpm))
   a.rpm <= rpm <= b.rpm and is_root(rpm, a.rpm, b.rpm, gap_a, gap_b)
 }
 
@@ -309,10 +357,19 @@ spec fn is_root(rpm: F64, rpm_a: F64, rpm_b: F64, gap_a: F64, gap_b: F64) -> Boo
 
 pub type Side = above | on | below | unordered
 
-// A point is on a line if their frequencies agree to one part in 1e12.
 spec fn side(point: Point, source: Excitation) -> Side {
-  hertz = line(source, point.rpm)
-  (low, high) = (hertz * (1.0 - 1e-12), hertz * (1.0 + 1e-12))
+  side_of(point, leg_line(source, :rising, point.rpm).abs(), source.offset)
+}
+
+spec fn leg_side(point: Point, source: Excitation, leg: Leg) -> Side {
+  side_of(point, leg_line(source, leg, point.rpm), source.offset)
+}
+
+// A point is on a line if their frequencies agree to one part in 1e12, of the line's and of its
+// offset together.
+spec fn side_of(point: Point, hertz: F64, offset: F64) -> Side {
+  slack = offset.abs() * 1e-12
+  (low, high) = (hertz * (1.0 - 1e-12) - slack, hertz * (1.0 + 1e-12) + slack)
   if point.hertz > high { return :above }
   if point.hertz < low { return :below }
   if low <= point.hertz <= high { :on } else { :unordered }
@@ -320,10 +377,24 @@ spec fn side(point: Point, source: Excitation) -> Side {
 
 spec fn are_opposite(a: Side, b: Side) -> Bool { (a, b) is (:above, :below) | (:below, :above) }
 
-spec fn line(source: Excitation, rpm: F64) -> F64 { source.order * rpm / 60.0 }
+spec fn line(source: Excitation, rpm: F64) -> F64 {
+  if source.offset == 0.0 { return source.order * rpm / 60.0 }
+  (source.order * rpm / 60.0 + source.offset).abs()
+}
+
+spec fn leg_line(source: Excitation, leg: Leg, rpm: F64) -> F64 {
+  match leg {
+    :falling => -(source.order * rpm / 60.0 + source.offset)
+    :rising => source.order * rpm / 60.0 + source.offset
+  }
+}
+
+spec fn is_comparable(point: Point, source: Excitation) -> Bool {
+  is_quantity(point.rpm) and is_quantity(point.hertz) and has_frequency(source, point.rpm)
+}
 
 pub spec fn has_frequency(source: Excitation, top_rpm: F64) -> Bool {
-  source.order > 0.0 and line(source, top_rpm).is_finite()
+  source.order > 0.0 and source.offset.is_finite() and line(source, top_rpm).is_finite()
 }
 
 pub spec fn is_fault_of(problem: Problem, excitations: [Excitation], top_rpm: F64) -> Bool {

@@ -40,8 +40,8 @@ pub fn find_possible(
     for excitation, source in excitations {
       invariant are_reported(found, pairs, history.all, excitations, at, excitation)
 
-      proof lines_rise(source, end.rpm, top_rpm)
-      proof lines_rise(source, beginning.rpm, top_rpm)
+      proof slower_speeds_have_frequencies(source, end.rpm, top_rpm)
+      proof slower_speeds_have_frequencies(source, beginning.rpm, top_rpm)
 
       // A break is reported once, even if both legs pass through it.
       (falling, rising) = crossings_between(end, beginning, source)
@@ -109,7 +109,7 @@ spec fn is_report_of(found: PossibleCrossing, pair: Break, excitation: Int) -> B
 spec fn passes_through(source: Excitation, pair: Break, tracks: [Track]) -> Bool {
   end_of(tracks, pair.ended) is some(end)
     and beginning_of(tracks, pair.began) is some(beginning)
-    and are_opposite(side(end, source), side(beginning, source))
+    and (crosses(end, beginning, source, :falling) or crosses(end, beginning, source, :rising))
 }
 
 spec fn is_well_placed(
@@ -120,9 +120,10 @@ spec fn is_well_placed(
   end = end_of(tracks, found.ended_track) else return false
   beginning = beginning_of(tracks, found.began_track) else return false
   source = excitations.get(found.excitation) else return false
+  first_leg: Leg = if crosses(end, beginning, source, :falling) { :falling } else { :rising }
   found.lower_rpm == end.rpm
     and found.higher_rpm == beginning.rpm
-    and is_between(found.rpm, end, beginning, source)
+    and is_between(found.rpm, end, beginning, source, first_leg)
     and identical(found.hertz, line(source, found.rpm))
 }
 

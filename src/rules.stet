@@ -60,6 +60,8 @@ spec fn Tracker.has_own_links(self, origins: [Origin?]) -> Bool {
 
 internal spec fn Tracker.has_spread(self) -> Bool { @spread is not none }
 
+internal spec fn Tracker.top_rpm(self) -> F64 { @latest?.rpm else 0.0 }
+
 internal spec fn Tracker.track_history(self) -> Tracks { @history }
 
 pub spec fn Tracker.latest_point(self, mode: Int) -> TrackPoint? {

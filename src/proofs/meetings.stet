@@ -2,9 +2,83 @@
 
 part of crossings
 
-proof fn lines_rise(source: Excitation, slower: F64, faster: F64) {
+proof fn proportions_rise(order: F64, slower: F64, faster: F64) {
+  require 0.0 <= slower <= faster, order > 0.0, (order * faster / 60.0).is_finite()
+  claim 0.0 <= order * slower / 60.0 <= order * faster / 60.0
+}
+
+proof fn slower_speeds_have_frequencies(source: Excitation, slower: F64, faster: F64) {
   require 0.0 <= slower <= faster, has_frequency(source, faster)
-  claim 0.0 <= line(source, slower) <= line(source, faster)
+  claim has_frequency(source, slower) and line(source, slower) >= 0.0
+
+  proportions_rise(source.order, slower, faster)
+  prove source.offset <= leg_line(source, :rising, slower) <= leg_line(source, :rising, faster)
+}
+
+proof fn a_leg_is_between_its_edges(point: Point, source: Excitation, leg: Leg) {
+  require is_comparable(point, source)
+
+  spec hertz = leg_line(source, leg, point.rpm)
+  claim hertz.is_finite()
+  claim if point.hertz > source.high_edge(hertz) { point.hertz > hertz }
+  claim if point.hertz < source.low_edge(hertz) { point.hertz < hertz }
+
+  prove is_quantity(source.slack())
+  prove if hertz >= 0.0 { source.low_edge(hertz) <= hertz <= source.high_edge(hertz) }
+  prove if hertz < 0.0 { source.low_edge(hertz) <= 0.0 }
+}
+
+// A point is above a line if it's above both legs, and below it if it's below either.
+proof fn sides_follow_the_legs(point: Point, source: Excitation) {
+  require is_comparable(point, source)
+
+  spec (falling, rising) = (leg_side(point, source, :falling), leg_side(point, source, :rising))
+  spec hertz = leg_line(source, :rising, point.rpm).abs()
+  claim source.low_edge(hertz) <= source.high_edge(hertz)
+  claim (side(point, source) == :above) == (falling == :above and rising == :above)
+  claim (side(point, source) == :below) == (falling == :below or rising == :below)
+  claim if source.offset >= 0.0 { falling != :below and rising == side(point, source) }
+
+  proportions_rise(source.order, point.rpm, point.rpm)
+  prove is_quantity(source.slack()) and is_quantity(hertz)
+  prove source.low_edge(hertz) <= hertz <= source.high_edge(hertz)
+  prove source.low_edge(-hertz) <= 0.0
+  prove source.high_edge(-hertz) <= source.slack() <= source.high_edge(hertz)
+}
+
+// A change of side is always a crossing. The only other kind is a turn between two points that
+// aren't above the line, so without a negative offset there's none.
+proof fn sides_decide_crossings(a: Point, b: Point, source: Excitation) {
+  require is_comparable(a, source), is_comparable(b, source)
+
+  spec (falling, rising) = (crosses(a, b, source, :falling), crosses(a, b, source, :rising))
+  spec is_opposite = are_opposite(side(a, source), side(b, source))
+  claim if is_opposite { falling or rising }
+  claim if side(a, source) == :above and side(b, source) == :above { not falling and not rising }
+  claim if source.offset >= 0.0 { not falling and rising == is_opposite }
+
+  sides_follow_the_legs(a, source)
+  sides_follow_the_legs(b, source)
+}
+
+proof fn edges_rise(source: Excitation, slower: F64, faster: F64) {
+  require 0.0 <= slower <= faster, has_frequency(source, faster), source.offset == 0.0
+  claim line(source, slower) * (1.0 - allowance) <= line(source, faster) * (1.0 - allowance)
+  claim line(source, slower) * (1.0 + allowance) <= line(source, faster) * (1.0 + allowance)
+
+  proportions_rise(source.order, slower, faster)
+}
+
+// With an offset of 0, a point's side is what it was before there were offsets.
+proof fn no_offset_leaves_sides_alone(point: Point, source: Excitation) {
+  require is_comparable(point, source), source.offset == 0.0
+
+  spec hertz = source.order * point.rpm / 60.0
+  claim (side(point, source) == :above) == (point.hertz > hertz * (1.0 + 1e-12))
+  claim (side(point, source) == :below) == (point.hertz < hertz * (1.0 - 1e-12))
+
+  proportions_rise(source.order, point.rpm, point.rpm)
+  sides_follow_the_legs(point, source)
 }
 
 spec fn Extent.holds(self, points: [Point]) -> Bool {
@@ -18,19 +92,42 @@ spec fn Extent.holds(self, points: [Point]) -> Bool {
 
 proof fn a_missed_track_has_no_meetings(points: [Point], extent: Extent, source: Excitation) {
   require is_curve(points), extent.holds(points), extent.is_missed_by(source), source.order > 0.0
-  require every point in points { is_quantity(line(source, point.rpm)) }
-  claim every at in 0..points.size { not meets(points, source, at) }
+  require every point in points { has_frequency(source, point.rpm) }
+  claim every at in 0..points.size {
+    every way: Way { not meets(points, source, at, way) }
+  }
+
   claim meeting_count(points, source, points.size) == 0
+
+  spec is_under = line(source, extent.min_rpm) * (1.0 - allowance) > extent.max_hertz
+  prove every point in points {
+    side(point, source) == if is_under { :below } else { :above }
+  } by {
+    edges_rise(source, extent.min_rpm, point.rpm)
+    edges_rise(source, point.rpm, extent.max_rpm)
+    no_offset_leaves_sides_alone(point, source)
+  }
+
+  prove every at in 1..points.size {
+    not crosses(points[at - 1], points[at], source, :falling)
+      and not crosses(points[at - 1], points[at], source, :rising)
+  } by {
+    sides_decide_crossings(points[at - 1], points[at], source)
+  }
 }
 
 // Whether these are the speeds of the meetings among the first `end` points.
 spec fn are_meetings(speeds: [F64], points: [Point], source: Excitation, end: Int) -> Bool {
   (every rpm in speeds {
-    any at in 0..end { is_meeting(rpm, points, source, at) }
+    any at in 0..end {
+      any way: Way { is_meeting(rpm, points, source, at, way) }
+    }
   })
     and every at in 0..end {
-      if meets(points, source, at) {
-        any rpm in speeds { is_meeting(rpm, points, source, at) }
+      every way: Way {
+        if meets(points, source, at, way) {
+          any rpm in speeds { is_meeting(rpm, points, source, at, way) }
+        }
       }
     }
 }

@@ -11,6 +11,7 @@ pub proof fn a_side_only_loses_what_is_reported(
   excitation: Size,
   step: Size,
   rpms: (F64, F64),
+  top_rpm: F64,
   from: Side,
 ) {
   require step + 1 < history.owners.size, excitation < excitations.size
@@ -21,7 +22,7 @@ pub proof fn a_side_only_loses_what_is_reported(
   spec (before, after) = (history.owners[step], history.owners[step + 1])
   spec source = excitations[excitation]
 
-  require before.size == after.size
+  require before.size == after.size, stop_by(history.all, top_rpm), has_frequency(source, top_rpm)
   require is_clear(history.all, before, step, rpms.0, source),
     is_clear(history.all, after, step + 1, rpms.1, source)
 
@@ -31,6 +32,12 @@ pub proof fn a_side_only_loses_what_is_reported(
 
   breaks.each_mode_has_its_own_successor(history, pairs, step)
   reported = reported_tracks(certain, possible, excitation, rpms)
+
+  prove every track in history.all {
+    every point in track.points { is_comparable(point, source) }
+  } by {
+    slower_speeds_have_frequencies(source, point.rpm, top_rpm)
+  }
 
   // A mode and its successor can only be on opposite sides if that's reported.
   prove every track in before {
@@ -44,9 +51,17 @@ pub proof fn a_side_only_loses_what_is_reported(
   } by {
     if after.has(track) {
       points = history.all[track].points
-      prove meets(points, source, step + 1 - points[0].step)
+      at = step + 1 - points[0].step
+      sides_decide_crossings(points[at - 1], points[at], source)
+      prove meets(points, source, at, :across(:falling))
+        or meets(points, source, at, :across(:rising))
     } else {
       pair = Break { ended: track, began: breaks.successor(track, after, pairs) }
+      sides_decide_crossings(
+        last_point(history.all[track]),
+        first_point(history.all[pair.began]),
+        source,
+      )
       prove report_count(possible, pair, excitation) == 1
       prove any each in possible {
         each.began_track == pair.began
