@@ -106,6 +106,43 @@ pub fn a_spread_only_adds_links(
   proof_only(has_every_link and tracker.is_in_step_with(without) and not without.has_spread())
 }
 
+// Every crossing has its excitation's frequency at its speed, and that's never negative.
+pub proof fn crossings_have_their_frequencies(tracker: Tracker, excitations: [Excitation]) {
+  claim if tracker.crossings(excitations) returns found {
+    every each in found {
+      is_frequency(each.hertz, excitations[each.excitation], each.rpm)
+    }
+  }
+}
+
+pub proof fn possible_crossings_have_their_frequencies(
+  tracker: Tracker,
+  excitations: [Excitation],
+) {
+  claim if tracker.possible_crossings(excitations) returns found {
+    every each in found {
+      is_frequency(each.hertz, excitations[each.excitation], each.rpm)
+    }
+  }
+
+  if tracker.possible_crossings(excitations) returns found {
+    prove every each in found { each.rpm >= 0.0 and each.rpm <= tracker.top_rpm() }
+    prove every each in found { each.hertz >= 0.0 } by {
+      crossings.slower_speeds_have_frequencies(
+        excitations[each.excitation],
+        each.rpm,
+        tracker.top_rpm(),
+      )
+    }
+  }
+}
+
+spec fn is_frequency(hertz: F64, source: Excitation, rpm: F64) -> Bool {
+  hertz >= 0.0
+    and hertz == source.hertz_at(rpm)
+    and hertz == (source.order * rpm / 60.0 + source.offset).abs()
+}
+
 // Take two neighboring speeds with equally many modes, none of them on an excitation's line. If the
 // number below the line changes by n, there are at least n crossings and possible crossings there.
 pub proof fn changes_of_side_are_reported(

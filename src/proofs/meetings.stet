@@ -7,7 +7,7 @@ proof fn proportions_rise(order: F64, slower: F64, faster: F64) {
   claim 0.0 <= order * slower / 60.0 <= order * faster / 60.0
 }
 
-proof fn slower_speeds_have_frequencies(source: Excitation, slower: F64, faster: F64) {
+pub proof fn slower_speeds_have_frequencies(source: Excitation, slower: F64, faster: F64) {
   require 0.0 <= slower <= faster, has_frequency(source, faster)
   claim has_frequency(source, slower) and line(source, slower) >= 0.0
 
@@ -46,8 +46,7 @@ proof fn sides_follow_the_legs(point: Point, source: Excitation) {
   prove source.high_edge(-hertz) <= source.slack() <= source.high_edge(hertz)
 }
 
-// A change of side is always a crossing. The only other kind is a turn between two points that
-// aren't above the line, so without a negative offset there's none.
+// A change of side is always a crossing, and without a negative offset, nothing else is.
 proof fn sides_decide_crossings(a: Point, b: Point, source: Excitation) {
   require is_comparable(a, source), is_comparable(b, source)
 
@@ -59,6 +58,31 @@ proof fn sides_decide_crossings(a: Point, b: Point, source: Excitation) {
 
   sides_follow_the_legs(a, source)
   sides_follow_the_legs(b, source)
+}
+
+// A line can't dip under a track unseen between two speeds, though both points are below it.
+pub proof fn a_dip_is_crossed(a: Point, b: Point, source: Excitation) {
+  require is_comparable(a, source), is_comparable(b, source)
+  require side(a, source) == :below, side(b, source) == :below
+  require leg_line(source, :rising, a.rpm) < 0.0 < leg_line(source, :rising, b.rpm)
+  claim crosses(a, b, source, :falling)
+  claim crosses(a, b, source, :rising) == (a.hertz > source.slack() or b.hertz > source.slack())
+
+  below_one_leg_is_above_the_other(a, source, :rising)
+  below_one_leg_is_above_the_other(b, source, :falling)
+}
+
+proof fn below_one_leg_is_above_the_other(point: Point, source: Excitation, other: Leg) {
+  spec hertz = leg_line(source, other, point.rpm)
+
+  require is_comparable(point, source), side(point, source) == :below, hertz < 0.0
+
+  claim leg_side(point, source, other) == :above
+
+  prove is_quantity(source.slack())
+  prove source.slack() < -hertz * (1.0 - allowance) <= -hertz
+  prove hertz * (1.0 + allowance) <= hertz < -source.slack()
+  prove source.high_edge(hertz) < 0.0
 }
 
 proof fn edges_rise(source: Excitation, slower: F64, faster: F64) {
