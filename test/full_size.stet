@@ -16,6 +16,8 @@ fn main() {
   check_close_contests(edit rng, mode_count: 100, point_count: 15_003)
   check_broken_sweep(edit rng, speed_count: 100, mode_count: 300)
   check_broken_sweep(edit rng, speed_count: 2, mode_count: 2000)
+  check_slips(edit rng, speed_count: 2, mode_count: 2000)
+  check_slips(edit rng, speed_count: 100, mode_count: 300)
   check_mixed_pairs(edit rng, speed_count: 11, mode_count: 100, point_count: 15_000)
   check_one_group(edit rng, mode_count: 100, point_count: 15_000)
   check_one_group(edit rng, mode_count: 2000, point_count: 200)
@@ -118,6 +120,36 @@ fn check_broken_sweep(edit rng: Rng, speed_count: Size, mode_count: Size) {
   if found.size != mode_count { panic("a possible crossing was missed or made up") }
   for at, hertz in frequencies.sorted() {
     if not found[at].hertz.is_near(hertz, 1e-9) { panic("a possible crossing is out of place") }
+  }
+}
+
+// Each of a slip's harmonics falls past every mode, turns at 12 rpm, and rises past them all again.
+// Half of the modes keep their shapes, and the others' tracks break at every speed.
+fn check_slips(edit rng: Rng, speed_count: Size, mode_count: Size) {
+  (point_count, half, rpm_step) = (200, mode_count / 2, 24.0 / F64(speed_count - 1))
+  var tracker = Tracker.new(List.filled(point_count, 1.0))
+  var modes = List.filled_by(mode_count, _ => {
+    Mode { hertz: 50.0 * rng.float(), shape: random_shape(edit rng, point_count) }
+  })
+
+  for step in 0..speed_count {
+    for at in 0..half { modes[at].shape = random_shape(edit rng, point_count) }
+    tracker.add(rpm_step * F64(step), modes)
+  }
+
+  slip = Excitation.rotation("slip", shaft_ratio: 250.0).offset_by(-50.0)
+  sources = List.filled_by(100, at => slip.harmonic(at + 1))
+  if tracker.crossings(sources).size != 2 * half * sources.size {
+    panic("a crossing was missed or made up")
+  }
+
+  // The turn is halfway between two speeds. A mode that's met twice there has one report.
+  expected = sources.sum(source => {
+    2 * half - modes[..half].count(mode => mode.hertz < source.hertz_at(12.0 + rpm_step / 2.0))
+  })
+
+  if tracker.possible_crossings(sources).size != expected {
+    panic("a possible crossing was missed or made up")
   }
 }
 
