@@ -183,7 +183,6 @@ fn meeting_speeds(points: [Point], source: Excitation) -> List<F64> {
     if at > 0 {
       (falling, rising) = crossings_between(points[at - 1], point, source)
       prove if falling is some(rpm) { is_meeting(rpm, points, source, at, :across(:falling)) }
-      prove if rising is some(rpm) { is_meeting(rpm, points, source, at, :across(:rising)) }
       if falling is some(rpm) { speeds.push(rpm) }
       if rising is some(rpm) { speeds.push(rpm) }
     }

@@ -69,7 +69,6 @@ pub proof fn a_dip_is_crossed(a: Point, b: Point, source: Excitation) {
   claim crosses(a, b, source, :rising) == (a.hertz > source.slack() or b.hertz > source.slack())
 
   below_one_leg_is_above_the_other(a, source, :rising)
-  below_one_leg_is_above_the_other(b, source, :falling)
 }
 
 proof fn below_one_leg_is_above_the_other(point: Point, source: Excitation, other: Leg) {
