@@ -53,7 +53,9 @@ demo/main.stet is a fuller program to start from, which also follows a mixed pai
 | `tracker.possible_crossings(excitations)` | Where an excitation passes through a break between tracks, slowest first. Each has `ended_track`, `began_track`, `excitation`, the supplied speeds `lower_rpm` and `higher_rpm`, and `rpm` and `hertz`. It refuses the excitations that `crossings` does. |
 | `Excitation.rotation(name, shaft_ratio = 1.0)` | A shaft that turns `shaft_ratio` times as fast as the sweep's rpm. |
 | `Excitation.gear_mesh(name, teeth, shaft_ratio = 1.0)` | A gear on such a shaft. For a planetary stage with a fixed ring, give the ring's teeth and the carrier's ratio. |
-| `excitation.harmonic(n)`, `excitation.hertz_at(rpm)` | Its nth multiple, and its frequency at a speed. |
+| `excitation.offset_by(hertz)` | The same excitation, with its name, and with `hertz` added to its `offset`. That may be negative. |
+| `excitation.harmonic(n)` | Its nth multiple, which has n times its order and n times its offset. |
+| `excitation.hertz_at(rpm)` | Its frequency at a speed: its order times the rpm over 60, plus its offset, without the sum's sign. |
 | `similarities(before, after, weights)` | Just the matrix of similarities between two lists of modes. It ignores their frequencies. If it refuses a mode, that mode may be in either list. |
 
 If a point moves in several directions, give each direction its own entry and weight. Bad input fails with a `Problem` that says what's wrong.
@@ -64,6 +66,25 @@ The similarity of shapes a and b is the weighted modal assurance criterion, `sum
 Every mode is compared with every mode at the next speed. The most similar pair is linked first, then the best pair that's still free, and so on down to `min_similarity`. A mode that's left over ends its track or starts a new one, unless a spread links it by its share. Links compare similarities to six decimal places, so the rounding that comes with rescaling a shape doesn't decide a tie. Rescaling can still change a link if a similarity is within a millionth of a rival's or of the threshold, and also within rounding error of where the sixth place steps.
 
 Crossings are interpolated along straight lines between a track's points. A point is on an excitation's line if their frequencies agree to one part in 1e12, so rounding doesn't lose or double a crossing that's right at one of your speeds.
+
+## Sidebands and slip
+An offset gives an excitation that isn't in proportion to the speed.
+
+```stet
+// The grid's sidebands, 50 Hz either side of a mesh.
+mesh = Excitation.gear_mesh("ring gear", teeth: 100)
+(lower, upper) = (mesh.offset_by(-50.0), mesh.offset_by(50.0))
+
+// A doubly fed generator's slip: two pole pairs, a gearbox of 125 to 1, and a 50 Hz grid.
+slip = Excitation.rotation("slip", shaft_ratio: 2.0 * 125.0).offset_by(-50.0)
+ripple = slip.harmonic(6)  // 150 Hz at 6 rpm, 0 at 12 rpm, and 75 Hz at 15 rpm
+
+found = tracker.crossings([lower, mesh, upper, ripple])
+```
+
+A harmonic multiplies the offset, so for a sideband of a harmonic, take the harmonic first.
+
+With a negative offset, the line is a V: one leg falls to 0 Hz, and the other rises from there. Both are searched, so you needn't solve at the speed where it turns, and a track can have two crossings between two of your speeds. A track at 0 Hz has one, at the turn. Near there the offset cancels the rest of the frequency but not its rounding, so a point may be a further 1e-12 times the offset from the line, and still be on it.
 
 ## Modes that share a frequency
 A planetary stage has modes that share a frequency, and a solver mixes their shapes anew at each speed. Without a spread each shape is followed by itself, so their tracks come back in pieces. `Tracker.new(weights, spread: 0.001)` follows them as a group.
@@ -89,7 +110,9 @@ For each two neighboring speeds, it takes the tracks that end at the lower and t
 
 A possible crossing is a break whose two points are on opposite sides of an excitation's line. Its `rpm` and `hertz` are where a straight line between them meets the excitation. A point that's on the line already has its crossing, so that break gives none for that excitation. They come in order of `rpm`, then `ended_track`, then `excitation`.
 
-It has two limits:
+A line that turns between a break's two speeds can pass through it without a change of side, so each leg is taken by itself. A point that's on one leg doesn't hide the other. If both pass through, the break is still reported once, at the slower place, so **there may be a second resonance before `higher_rpm`.**
+
+The search has two limits:
 - **Pairing by frequency is a guess.** The two tracks may be different modes, so the resonance may be at another speed, or not there at all. A wrong guess can also hide one, as when two modes trade sides of a line just where both tracks break.
 - **An end or a beginning that's left over gives no warning,** as when a mode is missing at one speed.
 
@@ -112,7 +135,7 @@ bench/study.stet is a design study of 20 sweeps, each of 100 speeds with about 1
 
 A spread only costs time at or just after a speed that has a group. There `add` holds a second copy of the earlier speed's shapes until it returns. bench/groups.stet adds 100 modes of 15,000 points, two thirds of them in mixed pairs. That takes 1 to 1.7 times as long as `similarities` if they're mixed at random, and twice as long if every pair needs its shares. If no mode matches any other, so that every track breaks, it's 2.9 to 3.1 times. A group's time grows with the square of its size, on one core: with all those modes in one group, a speed takes 0.13 s.
 
-Breaks are only worked out when you call `possible_crossings`, which sorts every pair of an end and a beginning at each speed. If every track breaks, that takes about 5 ms a speed for 300 modes, and 0.5 s and 350 MB for 2,000.
+Breaks are only worked out when you call `possible_crossings`, which sorts every pair of an end and a beginning at each speed. If every track breaks, that takes about 5 ms a speed for 300 modes, and 0.5 s and 350 MB for 2,000. bench/crossings.stet times both searches.
 
 ## What's proved
 These hold for every input to the package's calls, as long as memory doesn't run out. The claims are in campbell.stet and proved.stet.
@@ -122,8 +145,9 @@ These hold for every input to the package's calls, as long as memory doesn't run
 - **No pair that's similar enough is passed over,** unless one of its modes has a link that's at least as good. From 256 points up, this supposes that the pair's ceiling is above its similarity, which is only tested. How ties are broken is only tested too.
 - **A spread only adds links.** Every link that a sweep has without one, it has with one, with the same similarity and no share. Without a spread there are no groups.
 - **Similarities.** Item `[i][j]` is from 0 to 1, and is the formula for those two modes, with its sums in one fixed order however the work is shared out. How far that order's rounding takes it from a plain loop's answer is only tested, as are adding up a vector's lanes and rescaling an extreme shape.
-- **Crossings.** A track has exactly one for each point that's on an excitation's line and each change of side, and they come slowest first. Each is at that point's speed, or between the two speeds. There it's within about 1e-14 times the higher speed of where the straight lines meet, if that speed is from 1e-9 to 1e9 rpm and both points are from 1e-18 to 1e9 Hz off the line.
+- **Crossings.** A track has exactly one for each point that's on an excitation's line and each change of side of a leg, with the two legs counted once at 0 Hz. They come slowest first. A line that dips under a track between two points that are below it is never missed. Each is at that point's speed, or between the two speeds. There it's within about 1e-14 times the higher speed of where the straight lines meet, if that speed is from 1e-9 to 1e9 rpm and both points are from 1e-18 to 1e9 Hz off the line.
 - **Possible crossings.** Ends and beginnings are paired as described above, ties included. Each break has exactly one for each excitation that passes through it, and there are no others. They come in the stated order, with their break's two speeds, and are placed as accurately as a crossing is.
+- **Offsets.** Every crossing and possible crossing has its excitation's frequency at its speed, and that's never negative. With an offset of 0, a point's side goes by one part in 1e12 alone, and there's a crossing between two points just where they're on opposite sides.
 - **A change of sides is reported.** Take two neighboring speeds with equally many modes, none of them on an excitation's line. If the number below the line changes by n, there are at least n crossings and possible crossings there in all.
 - **Refusals.** Good input is accepted. A refused speed changes nothing, and its `Problem` names a fault that it has. A Tracker always refuses bad weights, thresholds, spreads, speeds, frequencies, sizes and excitations. That a shape is always refused if it isn't finite or doesn't move is only tested.
 - **Panics.** No index, size or count can cause one. The one panic that's left is checked at run time: `add` and `similarities` would stop at a similarity that isn't a number from 0 to 1. Shapes are rescaled so that this can't happen, but that's only tested.
@@ -137,7 +161,8 @@ Most of this rests on how long sums round, which the prover can't follow.
 - No track of a group ends while its span stays the same and no other mode has a share in it. That's tested on groups of up to seven, also with shapes that are only just kept, at thresholds of 0.01, 0.8 and 1.
 - A ceiling is above its similarity, also for extreme weights, faint shapes and sketches of 300,000 points. Cutting sums short changes no link, on sweeps with twins, near twins and local movements.
 - Finite shapes of any size cause no panic. A movement that isn't finite is refused at any point, and so is a shape that doesn't move.
-- The crossings are those of exact arithmetic, for speeds, shaft ratios and frequencies that are given as decimals.
+- The crossings and possible crossings are those of exact arithmetic, for speeds, shaft ratios, offsets and frequencies that are given as decimals.
+- With an offset of 0, their speeds and frequencies are exactly those of a search that knows nothing of offsets.
 - Both resonances of a planetary pair are reported, as crossings or possible ones, when its shapes are mixed at random at each speed.
-- An `Excitation` has the frequency of its shaft, teeth and harmonic.
+- An `Excitation` has the frequency of its shaft, teeth, offsets and harmonic.
 - The order of the tracks, and of crossings that are at one speed.
