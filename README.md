@@ -145,7 +145,7 @@ These hold for every input to the package's calls, as long as memory doesn't run
 - **No pair that's similar enough is passed over,** unless one of its modes has a link that's at least as good. From 256 points up, this supposes that the pair's ceiling is above its similarity, which is only tested. How ties are broken is only tested too.
 - **A spread only adds links.** Every link that a sweep has without one, it has with one, with the same similarity and no share. Without a spread there are no groups.
 - **Similarities.** Item `[i][j]` is from 0 to 1, and is the formula for those two modes, with its sums in one fixed order however the work is shared out. How far that order's rounding takes it from a plain loop's answer is only tested, as are adding up a vector's lanes and rescaling an extreme shape.
-- **Crossings.** A track has exactly one for each point that's on an excitation's line and each change of side of a leg, with the two legs counted once at 0 Hz. They come slowest first. A line that dips under a track between two points that are below it is never missed. Each is at that point's speed, or between the two speeds. There it's within about 1e-14 times the higher speed of where the straight lines meet, if that speed is from 1e-9 to 1e9 rpm and both points are from 1e-18 to 1e9 Hz off the line.
+- **Crossings.** A track has exactly one for each point that's on an excitation's line and each change of side of a leg, with the two legs counted once at 0 Hz. They come slowest first. A line that dips under a track between two points that are below it is never missed. Each is at that point's speed, or between the two speeds. There it's within about 1e-14 times the higher speed of where the straight lines meet, if that speed is from 1e-9 to 1e9 rpm and both points are from 1e-18 to 1e9 Hz off that leg, taken as a straight line.
 - **Possible crossings.** Ends and beginnings are paired as described above, ties included. Each break has exactly one for each excitation that passes through it, and there are no others. They come in the stated order, with their break's two speeds, and are placed as accurately as a crossing is.
 - **Offsets.** Every crossing and possible crossing has its excitation's frequency at its speed, and that's never negative. With an offset of 0, a point's side goes by one part in 1e12 alone, and there's a crossing between two points just where they're on opposite sides.
 - **A change of sides is reported.** Take two neighboring speeds with equally many modes, none of them on an excitation's line. If the number below the line changes by n, there are at least n crossings and possible crossings there in all.
