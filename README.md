@@ -101,7 +101,7 @@ A point that's linked this way has a `share`, and its `similarity` is under the 
 It has three limits:
 - **Too wide a spread can link unrelated modes.** The more shapes a group has, the more lies in its span. At 1, all of a speed's modes are one group.
 - **Which track takes which mode is a guess** as a group splits, and within it. It goes by the similarity of shapes that the solver mixed as it liked, so a track can leave a group as another mode than it entered.
-- **Shares lose accuracy where a group's shapes are nearly mixes of each other.** Elsewhere a share is within 1e-10 of its exact value. A shape that's only just kept magnifies errors, your solver's too, up to a hundred times, and a chain of such shapes multiplies that. A chain of nine at both speeds can end a track at a threshold of 1, and one of ten at 0.8. Flipping or rescaling can decide whether a shape is kept, if its share is within rounding of 0.9999.
+- **Shares lose accuracy where a group's shapes are nearly mixes of each other.** Elsewhere a share is within 1e-10 of its exact value. A shape that's only just kept magnifies errors, your solver's too, up to a hundred times, and a chain of such shapes multiplies that. A chain of eight at both speeds can end a track at a threshold of 1, and one of ten at 0.8. Flipping or rescaling can decide whether a shape is kept, if its share is within rounding of 0.9999.
 
 ## Breaks between tracks
 `crossings` only searches along tracks, so **an empty list from it doesn't mean that a speed is safe.** Call `possible_crossings` too, which searches where one track ends and another begins.
@@ -138,19 +138,20 @@ A spread only costs time at or just after a speed that has a group. There `add` 
 Breaks are only worked out when you call `possible_crossings`, which sorts every pair of an end and a beginning at each speed. If every track breaks, that takes about 5 ms a speed for 300 modes, and 0.5 s and 350 MB for 2,000. bench/crossings.stet times both searches.
 
 ## What's proved
-These hold for every input to the package's calls, as long as memory doesn't run out. The claims are in campbell.stet and proved.stet.
+These hold for every input to the package's calls, as long as memory doesn't run out. The main claims are in campbell.stet and proved.stet.
 
 - **Tracks.** Every mode of a speed that was accepted is in exactly one track, with its speed and frequency, and stays there as more speeds are added. No track is empty, skips a speed or has two modes at one.
-- **Links.** A track never goes on through a poor match: either its point's `similarity` reaches the threshold, to six decimal places, or the tracker has a spread and the point has a `share` that does. That this share is the right number is only tested. Each point's `similarity` is what `similarities` gives for its two modes, to the last bit.
-- **No pair that's similar enough is passed over,** unless one of its modes has a link that's at least as good. From 256 points up, this supposes that the pair's ceiling is above its similarity, which is only tested. How ties are broken is only tested too.
-- **A spread only adds links.** Every link that a sweep has without one, it has with one, with the same similarity and no share. Without a spread there are no groups.
-- **Similarities.** Item `[i][j]` is from 0 to 1, and is the formula for those two modes, with its sums in one fixed order however the work is shared out. How far that order's rounding takes it from a plain loop's answer is only tested, as are adding up a vector's lanes and rescaling an extreme shape.
-- **Crossings.** A track has exactly one for each point that's on an excitation's line and each change of side of a leg, with the two legs counted once at 0 Hz. They come slowest first. A line that dips under a track between two points that are below it is never missed. Each is at that point's speed, or between the two speeds. There it's within about 1e-14 times the higher speed of where the straight lines meet, if that speed is from 1e-9 to 1e9 rpm and both points are from 1e-18 to 1e9 Hz off that leg, taken as a straight line.
-- **Possible crossings.** Ends and beginnings are paired as described above, ties included. Each break has exactly one for each excitation that passes through it, and there are no others. They come in the stated order, with their break's two speeds, and are placed as accurately as a crossing is.
-- **Offsets.** Every crossing and possible crossing has its excitation's frequency at its speed, and that's never negative. With an offset of 0, a point's side goes by one part in 1e12 alone, and there's a crossing between two points just where they're on opposite sides.
+- **A track never goes on through a poor match.** Each link's `similarity` reaches the threshold, to six decimal places, or else the tracker has a spread and the link's `share` does. That `similarity` is exactly what `similarities` gives for the two modes.
+- **No pair that's similar enough is passed over,** unless one of its modes has a link that's at least as good, to six decimal places. The proof supposes that the shortcut under "Speed", which is taken from 256 points up, never underrates a pair. That's only tested, and so is how ties are broken.
+- **A spread only adds links.** Every link that a sweep has without one, it has with one, with the same similarity and no share. Without a spread there are no groups. It's only tested that a spread finds the right groups and shares, and adds every link that it should.
+- **Similarities.** Item `[i][j]` is the formula for those two modes, added up in the same order on any number of cores. That it's within `tolerance` of a plain loop's answer is only tested. So are two steps on the way: totaling a SIMD vector, and rescaling a huge or tiny shape.
+- **Crossings.** A track has exactly one for each of its points that's on an excitation's line, and one for each time that it passes through the line between two points. That includes both legs of a V that dips under it, which count once for a track at 0 Hz. There are no others, and they come slowest first.
+- **Possible crossings.** Ends and beginnings are paired as described above, ties included. Each break has exactly one for each excitation that passes through it, even if it passes through twice. There are no others, and they come in the stated order, with their break's two speeds.
+- **Their speeds.** A crossing at a point has that point's speed. Any other crossing or possible crossing is between its two points' speeds, and is interpolated from how far each is from the line. Interpolating errs by at most about 1e-14 times the higher speed, for speeds from 1e-9 to 1e9 rpm and distances from 1e-18 to 1e9 Hz. That leaves out the rounding of the distances themselves, so a track that runs almost along a line is placed less accurately.
+- **Their frequencies.** Every crossing and possible crossing has its excitation's frequency at its speed, and that's never negative.
 - **A change of sides is reported.** Take two neighboring speeds with equally many modes, none of them on an excitation's line. If the number below the line changes by n, there are at least n crossings and possible crossings there in all.
 - **Refusals.** Good input is accepted. A refused speed changes nothing, and its `Problem` names a fault that it has. A Tracker always refuses bad weights, thresholds, spreads, speeds, frequencies, sizes and excitations. That a shape is always refused if it isn't finite or doesn't move is only tested.
-- **Panics.** No index, size or count can cause one. The one panic that's left is checked at run time: `add` and `similarities` would stop at a similarity that isn't a number from 0 to 1. Shapes are rescaled so that this can't happen, but that's only tested.
+- **Panics.** No index, size or count can cause one. That a similarity is a number from 0 to 1 is checked on every call, and `add` or `similarities` would panic if it weren't. Shapes are rescaled so that this can't happen, but that's only tested.
 
 ## What's only tested
 Most of this rests on how long sums round, which the prover can't follow.
