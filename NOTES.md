@@ -18,6 +18,7 @@
 11. Every share is within 1e-10 of its exact value, except where a group's shapes are nearly mixes of each other.
 12. An excitation with no offset, or an offset of 0, gives exactly the answers that it did before there were offsets.
 13. Every crossing and possible crossing has its excitation's frequency at its speed, and that's never negative.
+14. A program that uses any of the package's calls can be released, with no further steps.
 
 ## Other rules
 - Shapes are real. If a solver gives complex ones, the caller has to make them real first.

@@ -1,7 +1,7 @@
 # campbell
 A Stet package that follows a wind turbine drivetrain's vibration modes across running speeds, and finds the speeds at which rotation or gear meshing could excite them. That's the data of a Campbell diagram. Frequencies can trade places as the speed rises, so modes are recognized by their shapes.
 
-Add it with `stet add PATH_TO_THIS_FOLDER wind/campbell`.
+Add it with `stet add PATH_TO_THIS_FOLDER wind/campbell`. Your program's first `stet release` proves the parts of the package that it uses, which takes up to two minutes on four cores.
 
 ```stet
 import wind/campbell { Excitation, Mode, Tracker }

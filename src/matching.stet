@@ -184,7 +184,14 @@ fn Matcher.examine_all(self, modes: [Mode]) -> List<Arrival> fails Problem {
     every to, arrival in result { @has_examined(arrival, modes[to]) }
   }
 
-  shapes.check_each(modes, @weights, (mode, take checked) => @examine(mode, checked))
+  // Each shape is sketched while it's still in the cache from its check. Don't pass these closures
+  // to a helper of ours: a program that adds the package couldn't prove what `examine` requires.
+  shapes.check_sizes(modes, @weights)
+  if shapes.is_worth_sharing(modes, @weights) {
+    parallel.filled_by(modes.size, at => @examine(modes[at], shapes.check(modes[at], at, @weights)))
+  } else {
+    List.filled_by(modes.size, at => @examine(modes[at], shapes.check(modes[at], at, @weights)))
+  }
 }
 
 simd fn Matcher.examine(self, mode: Mode, take checked: Checked) -> Arrival {

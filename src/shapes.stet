@@ -46,29 +46,27 @@ pub fn Checked.shape(self, mode: Mode) -> Shape {
   Shape { movements, squared_length: @squared_length }
 }
 
-// Checks every mode's shape. `then` is called while that shape is still in the cache.
-pub inline fn check_each<T: Owned>(
-  modes: [Mode],
-  weights: Weights,
-  then: pure fn(Mode, take Checked) -> T,
-) -> List<T> fails Problem {
+pub fn check_sizes(modes: [Mode], weights: Weights) fails Problem {
   point_count = weights.values.size
   if modes.find_where(mode => mode.shape.size != point_count) is some(index) {
     fail :wrong_size(index, modes[index].shape.size, point_count)
   }
+}
 
-  if i128(modes.size) * point_count < min_parallel_size {
-    List.filled_by(modes.size, at => then(modes[at], check(modes[at], at, weights)))
-  } else {
-    parallel.filled_by(modes.size, at => then(modes[at], check(modes[at], at, weights)))
-  }
+pub fn is_worth_sharing(modes: [Mode], weights: Weights) -> Bool {
+  i128(modes.size) * weights.values.size >= min_parallel_size
 }
 
 pub fn check_all(modes: [Mode], weights: Weights) -> List<Checked> fails Problem {
   claim if succeeds { are_checked(result, modes, weights) }
   claim if fails problem { is_fault_of(problem, modes, weights.values) }
 
-  check_each(modes, weights, (_, take checked) => checked)
+  check_sizes(modes, weights)
+  if is_worth_sharing(modes, weights) {
+    parallel.filled_by(modes.size, at => check(modes[at], at, weights))
+  } else {
+    List.filled_by(modes.size, at => check(modes[at], at, weights))
+  }
 }
 
 // The shapes of modes that have been checked.
@@ -153,7 +151,7 @@ pub fn not_a_number() -> never {
   panic("the sums of checked shapes are finite, and their lengths positive")
 }
 
-fn check(mode: Mode, number: Size, weights: Weights) -> Checked fails Problem {
+pub fn check(mode: Mode, number: Size, weights: Weights) -> Checked fails Problem {
   require mode.shape.size == weights.values.size
   claim if succeeds { is_shape_of(result.shape(mode), mode, weights) }
   claim if fails problem { is_bad_shape(problem, mode.shape, number, weights.values) }

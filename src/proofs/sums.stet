@@ -2,6 +2,8 @@
 
 part of vectors
 
+// No real list is longer than this, but a lemma has to require it all the same. Our own proofs
+// would pass without that, and the release of a program that adds the package wouldn't.
 spec fn fit(a: [F64], b: [F64], weights: [F64]) -> Bool {
   a.size == weights.size and b.size == weights.size and weights.size <= 1 << 48
 }
@@ -126,7 +128,8 @@ proof fn stacked_lane(
   lane: Int,
   rows: Int,
 ) {
-  require is_stacked(stack, i, a, weights), b.size == a.size, 0 <= lane < lanes, rows <= stack.size
+  require is_stacked(stack, i, a, weights), fit(a, b, weights)
+  require 0 <= lane < lanes, rows <= stack.size
   claim identical(
     sum_of_stack_lane(stack, i, b, lane, rows),
     sum_of_lane(a, b, weights, lane, rows),
@@ -136,7 +139,7 @@ proof fn stacked_lane(
 }
 
 proof fn stacked_block(stack: Stack, i: Int, a: [F64], b: [F64], weights: [F64]) {
-  require is_stacked(stack, i, a, weights), b.size == a.size
+  require is_stacked(stack, i, a, weights), fit(a, b, weights)
   claim identical(sum_of_stack(stack, i, b), sum_of_block(a, b, weights))
 
   prove every k in 0..lanes {
@@ -222,7 +225,7 @@ proof fn one_more_block(
 
   require all_fit(left, weights), all_fit(right, weights), 0 <= down * tile_height < left.size
   require 0 <= start, 0 <= count, from < end <= weights.size, after.size == before.size
-  require stack.size == (to - from) / lanes
+  require stack.size == (to - from) / lanes, weights.size <= 1 << 48
   require is_strip(before, down, left, right, weights, start, end, count)
   require every i in 0..tile_height {
     is_stacked(
