@@ -1,0 +1,93 @@
+import campbell { Excitation, Mode, Tracker }
+import ./samples { mode }
+
+fn pair() -> List<Mode> {
+  [mode(20.0, [1.0, 0.0, 0.0, 0.0]), mode(20.0, [0.0, 1.0, 0.0, 0.0])]
+}
+
+fn mixed_pair() -> List<Mode> {
+  [mode(20.0, [1.0, 1.0, 0.0, 0.0]), mode(20.0, [1.0, -1.0, 0.0, 0.0])]
+}
+
+// The first and the last are look-alikes. The second moves this far outside the pair's span.
+fn three(outside: F64) -> List<Mode> {
+  [
+    mode(23.0, [1.0, 0.0, 0.0, 0.0]),
+    mode(20.0, [0.0, 1.0, 0.0, outside]),
+    mode(500.0, [1.0, 0.0, 0.3, 0.0]),
+  ]
+}
+
+fn follow(before: [Mode], after: [Mode]) -> Tracker {
+  var tracker = Tracker.new([1.0, 1.0, 1.0, 1.0], spread: 0.001)
+  tracker.add(11.0, before)
+  tracker.add(13.0, after)
+  tracker
+}
+
+fn mesh() -> Excitation { Excitation.gear_mesh("mesh", teeth: 100) }
+
+fn rounded(value: F64) -> F64 { (value * 1e9).round() / 1e9 }
+
+fn certain(tracker: Tracker) -> List<(Size, F64)> {
+  tracker.crossings([mesh()]).map(each => (each.track, rounded(each.rpm)))
+}
+
+fn possible(tracker: Tracker) -> List<Text> {
+  tracker.possible_crossings([mesh()]).map(each => {
+    "{each.ended_track} to {each.began_track}: {rounded(each.rpm)} rpm, {rounded(each.hertz)} Hz"
+  })
+}
+
+fn share(tracker: Tracker, track: Size) -> F64? {
+  tracker.tracks()[track].points[1].share.map(value => rounded(value))
+}
+
+test "a track doesn't jump to a look-alike of the mode that carries its group on" {
+  tracker = follow(pair(), three(0.6))
+  expect tracker.track_numbers() == [[0, 1], [0, 2, 3]]
+  expect certain(tracker) == []
+  expect possible(tracker) == ["1 to 2: 12 rpm, 20 Hz"]
+}
+
+test "a look-alike of a mode that enters a group doesn't follow it in" {
+  tracker = follow(three(0.6), pair())
+  expect tracker.track_numbers() == [[0, 1, 2], [0, 3]]
+  expect certain(tracker) == [(0, rounded(237.0 / 19.0))]
+  expect possible(tracker) == ["1 to 3: 12 rpm, 20 Hz"]
+}
+
+test "a link by share bars a look-alike too, and the other mode stays free for a later pair" {
+  tracker = follow(mixed_pair(), three(0.4))
+  expect tracker.track_numbers() == [[0, 1], [0, 1, 2]]
+  expect share(tracker, 0) == 1.0 and share(tracker, 1) == rounded(25.0 / 29.0)
+  expect certain(tracker) == [(1, 12.0)]
+  expect possible(tracker) == []
+}
+
+test "two modes of one group aren't look-alikes" {
+  tracker = follow(pair(), [mode(20.0, [1.0, 0.0, 0.0, 0.0]), mode(20.0, [1.0, 0.3, 0.0, 0.0])])
+  expect tracker.track_numbers() == [[0, 1], [0, 1]]
+  expect share(tracker, 1) == 1.0
+  expect certain(tracker) == [(0, 12.0), (1, 12.0)]
+}
+
+test "a look-alike's similarity reaches the threshold, to six decimal places" {
+  sideways = each(0.5, 0.5000001, 0.50001)
+  split = [mode(19.0, [1.0, 0.0, 0.0, 0.0]), mode(21.0, [1.0, sideways, 0.0, 0.0])]
+  track_count = if sideways == 0.50001 { 2 } else { 3 }
+  expect follow(pair(), split).tracks().size == track_count
+  expect follow(split, pair()).tracks().size == track_count
+}
+
+test "a look-alike that's linked to another group bars nothing" {
+  other = mode(500.0, [1.0, 0.0, 0.3, 0.0])
+  tracker = follow(mixed_pair() + [other], [mode(23.0, [1.0, 0.0, 0.0, 0.0]), other])
+  expect tracker.track_numbers() == [[0, 1, 2], [0, 2]]
+}
+
+test "a mode that's barred from one group can still be linked to another" {
+  others: List<Mode> = [mode(400.0, [1.0, 0.0, 0.0, 2.0]), mode(400.0, [1.0, 0.0, 0.0, -2.0])]
+  tracker = follow(mixed_pair() + others, three(0.4))
+  expect tracker.track_numbers() == [[0, 1, 2, 3], [0, 1, 2]]
+}
