@@ -29,6 +29,13 @@ pub fn add(edit origins: [Origin?], before: Side, after: Side, weights: Weights,
         and is_good(origin, before.shapes, after.shapes[to], weights, min_score))
   }
 
+  // Neither mode of a new link has a look-alike that's linked to the other mode's group.
+  claim every to, found in origins {
+    if (old origins)[to] is none and found is some(origin) {
+      not is_barred(origin.mode, to, origins, before, after, weights, min_score)
+    }
+  }
+
   is_free_from = free_modes(origins, before.shapes.size)
   is_free_to = origins.map(found => found is none)
 
@@ -175,4 +182,35 @@ pub spec fn is_good(
       origin.similarity,
       shapes.formula(before[origin.mode].movements, shape.movements, weights.values),
     )
+}
+
+// Whether either of a pair's modes has a look-alike that's linked to a member of the other's group.
+pub spec fn is_barred(
+  from: Int,
+  to: Int,
+  origins: [Origin?],
+  before: Side,
+  after: Side,
+  weights: Weights,
+  min_score: Score,
+) -> Bool {
+  any other, found in origins {
+    found is some(origin)
+      and ((before.are_grouped(from, origin.mode)
+          and after.are_look_alikes(to, other, weights, min_score))
+        or (after.are_grouped(to, other)
+          and before.are_look_alikes(from, origin.mode, weights, min_score)))
+  }
+}
+
+spec fn Side.are_grouped(self, a: Int, b: Int) -> Bool {
+  @grouping.numbers.get(a) == @grouping.numbers.get(b)
+}
+
+// The two shapes are taken in the order supplied, so rounding can't make this one-sided.
+pub spec fn Side.are_look_alikes(self, a: Int, b: Int, weights: Weights, min_score: Score) -> Bool {
+  first = @shapes.get(min(a, b)) else return false
+  second = @shapes.get(max(a, b)) else return false
+  not @are_grouped(a, b)
+    and score_of(shapes.formula(first.movements, second.movements, weights.values)) >= min_score
 }

@@ -43,6 +43,21 @@ fn solve(edit rng: Rng, base: [Mode]) -> List<Mode> {
   modes
 }
 
+// Every mode is a mix of three patterns, so many are look-alikes. About half are in groups.
+fn crowded_sweep(edit rng: Rng) -> Sweep {
+  weights = List.filled_by([6, 6, 6, 260][rng.below(4)], _ => 0.5 + rng.float())
+  base = random_modes(edit rng, 3, weights.size)
+  steps = List.filled_by(3, _ => {
+    patterns = List.filled_by(4, _ => mixed(edit rng, base))
+    List.filled_by(rng.between(3, 8), at => {
+      hertz = F64(if at < 4 { rng.below(2) } else { rng.below(9) })
+      disturbed(edit rng, Mode { ..patterns[rng.below(4)], hertz }, 0.4)
+    })
+  })
+
+  Sweep { weights, min_similarity: [0.5, 0.8, 0.9][rng.below(3)], spread: 0.001, steps }
+}
+
 fn follow(sweep: Sweep) -> Tracker {
   var tracker = Tracker.new(sweep.weights, sweep.min_similarity, sweep.spread)
   for step, modes in sweep.steps { tracker.add(F64(step), modes) }
@@ -61,7 +76,7 @@ fn origins(tracker: Tracker, step: Size) -> List<Int?> {
 
 test "the links and their shares are those of a plain model" (seed: u64) {
   var rng = random.new(seed)
-  sweep = random_sweep(edit rng)
+  sweep = if each(false, true) { crowded_sweep(edit rng) } else { random_sweep(edit rng) }
   (tracker, weights, spread) = (follow(sweep), sweep.weights, sweep.spread else panic("no spread"))
   for step in 1..sweep.steps.size {
     (before, after) = (sweep.steps[step - 1][..], sweep.steps[step][..])
@@ -111,6 +126,25 @@ test "a spread only adds links" (seed: u64) {
       expect point_of(tracker, step, to) == point_of(without, step, to)
     }
   }
+}
+
+// A group's shapes stand for so many ways of vibrating. If only one of those is at the other speed,
+// only one track can go on, however many modes there have that shape.
+test "one shape doesn't carry two of a group's tracks by share" (seed: u64) {
+  var rng = random.new(seed)
+  weights = List.filled_by([8, 300][rng.below(2)], _ => 0.5 + rng.float())
+  group = random_modes(edit rng, rng.between(2, 6), weights.size)
+    .map(each => { Mode { ..each, hertz: 20.0 } })
+
+  pattern = mixed(edit rng, group)
+  copies = List.filled_by(rng.between(2, 6), at => {
+    scaled(Mode { ..pattern, hertz: 100.0 * F64(at) + 20.0 }, rng.normal())
+  })
+
+  steps: List<List<Mode>> = if each(false, true) { [group, copies] } else { [copies, group] }
+  sweep = Sweep { weights, min_similarity: 0.8, spread: 0.001, steps }
+  own = origins(follow(Sweep { ..sweep, spread: none }), 1).count(origin => origin is not none)
+  expect origins(follow(sweep), 1).count(origin => origin is not none) == max(own, 1)
 }
 
 test "flipping or rescaling shapes changes no track" (seed: u64) {

@@ -66,7 +66,8 @@ pub fn origins(before: [Mode], after: [Mode], weights: [F64], min_similarity: F6
   found
 }
 
-// The same with a spread: after those links, the pairs that are still free are linked by share.
+// The same with a spread: after those links, the pairs that are still free are linked by share,
+// unless either mode has a look-alike that's linked to the other's group.
 pub fn origins_with_spread(
   before: [Mode],
   after: [Mode],
@@ -87,10 +88,36 @@ pub fn origins_with_spread(
     if found[to] is not none or found.has(from) { continue }
 
     shared = pair_share(before, from, after, to, weights, spread)
-    if millionths(shared) >= millionths(min_similarity) { found[to] = from }
+    if millionths(shared) < millionths(min_similarity) { continue }
+
+    (from_group, to_group) = (group_of(before, from, spread), group_of(after, to, spread))
+    from_alikes = look_alikes(before, from, weights, min_similarity, spread)
+    to_alikes = look_alikes(after, to, weights, min_similarity, spread)
+    if not has_link(found, from_alikes, to_group) and not has_link(found, from_group, to_alikes) {
+      found[to] = from
+    }
   }
 
   found
+}
+
+fn has_link(found: [Int?], froms: [Int], tos: [Int]) -> Bool {
+  tos.any(to => found[to] is some(from) and froms.has(from))
+}
+
+// The modes of other groups whose similarity to this one reaches the threshold.
+fn look_alikes(
+  modes: [Mode],
+  mode: Int,
+  weights: [F64],
+  min_similarity: F64,
+  spread: F64,
+) -> List<Int> {
+  group = group_of(modes, mode, spread)
+  List.filled_by(modes.size, at => at).filter(other => {
+    score = millionths(similarity(modes[mode].shape, modes[other].shape, weights))
+    not group.has(other) and score >= millionths(min_similarity)
+  })
 }
 
 pub fn pair_share(
@@ -108,9 +135,12 @@ pub fn pair_share(
 }
 
 fn shapes_grouped_with(modes: [Mode], mode: Int, spread: F64) -> List<List<F64>> {
+  group_of(modes, mode, spread).map(member => modes[member].shape)
+}
+
+fn group_of(modes: [Mode], mode: Int, spread: F64) -> List<Int> {
   all = groups(modes, spread)
-  group = all.first_where(each => each.has(mode)) else panic("a mode is in no group")
-  group.map(member => modes[member].shape)
+  all.first_where(each => each.has(mode)) else panic("a mode is in no group")
 }
 
 // Every group, in order of frequency, with its modes in the order supplied.
