@@ -7,7 +7,7 @@
 ## Rules that must always hold
 1. Each mode that I supply is in exactly one track.
 2. Flipping or rescaling a shape never changes which track it's in, except within rounding of a cutoff: a step in the sixth decimal place of a similarity or a share, or the 0.9999 above which a shape is left out of a span. For example, [1, 0] isn't linked to [1, 0.5000005968218214], but is to 15 times that.
-3. A track never goes on through a poor match, and never ends while a good enough match is free. A match is good enough if its similarity reaches the threshold or, with a spread, if its share does.
+3. A track never goes on through a poor match, and never ends while a good enough match is free. A match is good enough if its similarity reaches the threshold or, with a spread, if its share does and neither of its modes has a look-alike that's linked already to a member of the other mode's group. A mode's look-alike is a mode at the same speed, in another group, whose similarity to it reaches the threshold, to six decimal places.
 4. Every similarity is within 1e-10 of what the plain formula gives. Past 100,000 points that means its exact value, since a plain loop can drift further.
 5. No crossing along a track is missed, counted twice or made up.
 6. Bad data is refused with a reason, and leaves my tracks as they were.

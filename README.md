@@ -93,13 +93,15 @@ A planetary stage has modes that share a frequency, and a solver mixes their sha
 - **Span.** A group's span is every mix of its shapes, which needn't be at right angles or of one size. They're taken in the order supplied, and one is left out if its share in those already kept is above 0.9999. Its mode stays in the group.
 - **Share.** A shape's share in a group is its highest similarity to anything in that span. Two modes at neighboring speeds each have a share in the other's group, and the greater is the pair's.
 - **Links.** The links above are made first, so a spread only adds to them. Then the pairs that are still free are taken in the same order, by the similarity of their own shapes. Each is linked if its share reaches `min_similarity`, to six decimal places. The two groups may differ in size, so a mode can join a group or split from it.
+- **Look-alikes.** A mode's look-alike is a mode at the same speed, in another group, whose similarity to it reaches `min_similarity`, to six decimal places. When a pair's turn comes, it isn't linked by its share if either of its modes has a look-alike that's linked already, by similarity or by share, to a member of the other mode's group. Both modes stay free for later pairs.
 
 A point that's linked this way has a `share`, and its `similarity` is under the threshold. Its link counts like any other for crossings and breaks, so a pair that crosses a line has a crossing on each track.
 
 **Choosing a spread.** Take modes that you know should share a frequency, and see how far apart your solver puts them, as a fraction of the higher. Choose a few times that, but well under the gaps between unrelated modes. 0.001 is a fair start, and 0 groups only equal frequencies. Then check that `groups()` lists what you expect.
 
-It has three limits:
+It has four limits:
 - **Too wide a spread can link unrelated modes.** The more shapes a group has, the more lies in its span. At 1, all of a speed's modes are one group.
+- **With too few points, even a narrow spread can link unrelated modes.** Their shapes can't be told apart, so one may lie in a group's span at any frequency. The rule on look-alikes stops some of those links, but it's still a guess.
 - **Which track takes which mode is a guess** as a group splits, and within it. It goes by the similarity of shapes that the solver mixed as it liked, so a track can leave a group as another mode than it entered.
 - **Shares lose accuracy where a group's shapes are nearly mixes of each other.** Elsewhere a share is within 1e-10 of its exact value. A shape that's only just kept magnifies errors, your solver's too, up to a hundred times, and a chain of such shapes multiplies that. A chain of eight at both speeds can end a track at a threshold of 1, and one of ten at 0.8. Flipping or rescaling can decide whether a shape is kept, if its share is within rounding of 0.9999.
 

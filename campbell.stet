@@ -8,7 +8,7 @@ must only panic explicitly
 
 import ./src/breaks
 import ./src/crossings
-import ./src/group_links { Side }
+import ./src/group_links { Side, is_settled }
 import ./src/groups { Grouping }
 import ./src/linking { Score, score, score_of }
 import ./src/matching { Match, Matcher, Snapshot }

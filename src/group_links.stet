@@ -2,7 +2,8 @@
 // left free are linked by their shares in each other's groups.
 
 import ./groups { Grouping }
-import ./linking { Pair, Score, score, score_of }
+import ./linking { Score, score, score_of }
+import ./look_alikes { Bars, Speed, is_barred }
 import ./matching { Match }
 import ./shapes { Shape, Weights }
 import ./shares { Likeness, Member }
@@ -12,7 +13,7 @@ import ./tracks { Origin }
 pub data Side { frequencies: [F64], grouping: read Grouping, shapes: List<Shape> }
 
 // The mode that a row or a column of a table of shares is for.
-data Heading { hertz: F64, is_free: Bool }
+data Heading { mode: Size, hertz: F64, is_free: Bool }
 
 // Adds to the links in `origins`.
 pub fn add(edit origins: [Origin?], before: Side, after: Side, weights: Weights, min_score: Score) {
@@ -30,11 +31,12 @@ pub fn add(edit origins: [Origin?], before: Side, after: Side, weights: Weights,
   }
 
   // Neither mode of a new link has a look-alike that's linked to the other mode's group.
-  claim every to, found in origins {
-    if (old origins)[to] is none and found is some(origin) {
-      not is_barred(origin.mode, to, origins, before, after, weights, min_score)
-    }
-  }
+  claim adds_no_barred_link(
+    origins,
+    old origins,
+    before.speed(weights, min_score),
+    after.speed(weights, min_score),
+  )
 
   is_free_from = free_modes(origins, before.shapes.size)
   is_free_to = origins.map(found => found is none)
@@ -45,30 +47,16 @@ pub fn add(edit origins: [Origin?], before: Side, after: Side, weights: Weights,
   if froms.is_empty() or tos.is_empty() { return }
 
   table = shares.compare(before.members(froms), after.members(tos), weights)
-  links =
-    choose(table, before.headings(froms, is_free_from), after.headings(tos, is_free_to), min_score)
-  for at, link in links {
-    invariant every to, found in origins {
-      identical(found, (old origins)[to]) or any i in 0..at {
-        to == tos[links[i].to]
-          and found is some(origin)
-          and origin.mode == froms[links[i].from]
-          and is_good(origin, before.shapes, after.shapes[to], weights, min_score)
-      }
-    }
-
-    Likeness { similarity, share } = table[link.from][link.to]
-    origins[tos[link.to]] = Origin { mode: froms[link.from], similarity, share }
-  }
+  (rows, columns) = (before.headings(froms, is_free_from), after.headings(tos, is_free_to))
+  (earlier, later) = (before.speed(weights, min_score), after.speed(weights, min_score))
+  choose(edit origins, table, rows, columns, earlier, later, min_score)
 }
 
 // Says which of the earlier speed's modes have no link.
 fn free_modes(origins: [Origin?], mode_count: Size) -> List<Bool> {
   proved require tracks.are_distinct_modes(origins, mode_count)
   claim result.size == mode_count
-  claim every mode, is_free in result {
-    is_free == every found in origins { found?.mode != mode }
-  }
+  claim every mode, is_free in result { is_free == is_unlinked(mode, origins) }
 
   var is_free = List.filled(mode_count, true)
   for found in origins {
@@ -78,29 +66,38 @@ fn free_modes(origins: [Origin?], mode_count: Size) -> List<Bool> {
   is_free
 }
 
-// Chooses the pairs to link, by their rows and columns in the table.
+// Gives each pair with a good enough share its turn, the most similar first.
 fn choose(
+  edit origins: [Origin?],
   table: [List<Likeness>],
   rows: [Heading],
   columns: [Heading],
+  before: Speed,
+  after: Speed,
   min_score: Score,
-) -> List<Pair> {
+) {
   proved require table.size == rows.size, every row in table { row.size == columns.size }
-  claim linking.are_disjoint(result)
-  claim every link in result {
-    link.from < rows.size
-      and link.to < columns.size
-      and can_link(rows[link.from], columns[link.to], table[link.from][link.to], min_score)
+  proved require before.is_ready(), after.is_ready(), origins.size == after.count()
+  proved require every row in rows {
+    row.mode < before.count() and row.is_free == is_unlinked(row.mode, origins)
   }
 
-  // A pair is only passed over if one of its modes has a link that's at least as similar.
+  proved require every column in columns {
+    column.mode < origins.size and column.is_free == (origins[column.mode] is none)
+  }
+
+  proved require tracks.are_distinct_modes(origins, before.count())
+  claim tracks.are_distinct_modes(origins, before.count())
+  claim only_adds(origins, old origins, table, rows, columns, min_score)
+  claim adds_no_barred_link(origins, old origins, before, after)
+
+  // A pair is only passed over if one of its modes has a link that's at least as similar, or if
+  // it's barred.
   claim every from, row in table {
     every to, pair in row {
       if can_link(rows[from], columns[to], pair, min_score) {
-        any link in result {
-          (link.from == from or link.to == to)
-            and score(table[link.from][link.to].similarity) >= score(pair.similarity)
-        }
+        is_settled(origins, rows[from].mode, columns[to].mode, score(pair.similarity))
+          or is_barred(before, after, rows[from].mode, columns[to].mode, origins)
       }
     }
   }
@@ -110,7 +107,39 @@ fn choose(
     linking.scored_pairs(matches, rows.map(row => row.hertz), columns.map(column => column.hertz))
 
   // Their shares are good enough, so their similarities only put them in order.
-  linking.choose(pairs, min_score: 0)
+  ranked = linking.rank(pairs, min_score: 0)
+  var is_free = free_modes(origins, before.side.shapes.size)
+  var bars = Bars.new(before, after, origins)
+  for at, pair in ranked {
+    invariant bars.are_between(before, after) and bars.are_from(origins)
+    invariant is_free.size == before.count()
+      and every mode, each in is_free { each == is_unlinked(mode, origins) }
+    invariant tracks.are_distinct_modes(origins, before.count())
+    invariant only_adds(origins, old origins, table, rows, columns, min_score)
+    invariant adds_no_barred_link(origins, old origins, before, after)
+    invariant every to, found in origins {
+      if (old origins)[to] is none and found is some(origin) {
+        every i in at..ranked.size { score_of(origin.similarity) >= ranked[i].score }
+      }
+    }
+
+    invariant every i in 0..at {
+      (from, to) = (rows[ranked[i].from].mode, columns[ranked[i].to].mode)
+      is_settled(origins, from, to, ranked[i].score) or is_barred(before, after, from, to, origins)
+    }
+
+    (from, to) = (rows[pair.from].mode, columns[pair.to].mode)
+    if not is_free[from] or origins[to] is not none or bars.forbid(from, to) { continue }
+
+    Likeness { similarity, share } = table[pair.from][pair.to]
+    spec earlier = origins
+    origins[to] = Origin { mode: from, similarity, share }
+    is_free[from] = false
+    bars.add_link(from, to)
+
+    // The prover can find this by itself, but only just, and users' releases have to find it too.
+    proof look_alikes.bars_are_mutual(before, after, earlier, origins, from, to)
+  }
 }
 
 fn candidates(
@@ -149,6 +178,10 @@ fn can_link(from: Heading, to: Heading, pair: Likeness, min_score: Score) -> Boo
   from.is_free and to.is_free and score(pair.share) >= min_score
 }
 
+fn Side.speed(self, weights: Weights, min_score: Score) -> Speed {
+  Speed { side: self, weights, min_score }
+}
+
 fn Side.members(self, modes: [Size]) -> List<Member> {
   proved require every mode in modes { mode < @shapes.size and mode < @grouping.numbers.size }
 
@@ -158,7 +191,7 @@ fn Side.members(self, modes: [Size]) -> List<Member> {
 fn Side.headings(self, modes: [Size], is_free: [Bool]) -> List<Heading> {
   proved require every mode in modes { mode < @frequencies.size and mode < is_free.size }
 
-  modes.map(mode => Heading { hertz: @frequencies[mode], is_free: is_free[mode] })
+  modes.map(mode => Heading { mode, hertz: @frequencies[mode], is_free: is_free[mode] })
 }
 
 pub spec fn Side.is_ready(self, weights: Weights) -> Bool {
@@ -184,33 +217,55 @@ pub spec fn is_good(
     )
 }
 
-// Whether either of a pair's modes has a look-alike that's linked to a member of the other's group.
-pub spec fn is_barred(
-  from: Int,
-  to: Int,
-  origins: [Origin?],
-  before: Side,
-  after: Side,
-  weights: Weights,
-  min_score: Score,
+pub spec fn adds_no_barred_link(
+  all: [Origin?],
+  first: [Origin?],
+  before: Speed,
+  after: Speed,
 ) -> Bool {
-  any other, found in origins {
-    found is some(origin)
-      and ((before.are_grouped(from, origin.mode)
-          and after.are_look_alikes(to, other, weights, min_score))
-        or (after.are_grouped(to, other)
-          and before.are_look_alikes(from, origin.mode, weights, min_score)))
+  all.size == first.size and every to, found in all {
+    if first[to] is none and found is some(origin) {
+      not is_barred(before, after, origin.mode, to, all)
+    }
   }
 }
 
-spec fn Side.are_grouped(self, a: Int, b: Int) -> Bool {
-  @grouping.numbers.get(a) == @grouping.numbers.get(b)
+// Whether `all` has the links in `first`, and no others but pairs of the table that can be linked.
+spec fn only_adds(
+  all: [Origin?],
+  first: [Origin?],
+  table: [List<Likeness>],
+  rows: [Heading],
+  columns: [Heading],
+  min_score: Score,
+) -> Bool {
+  require table.size == rows.size, every row in table { row.size == columns.size }
+
+  all.size == first.size and every to, found in all {
+    identical(found, first[to])
+      or (first[to] is none and found is some(origin) and any i, row in table {
+        any j, pair in row {
+          rows[i].mode == origin.mode
+            and columns[j].mode == to
+            and can_link(rows[i], columns[j], pair, min_score)
+            and identical(origin.similarity, pair.similarity)
+            and identical(origin.share, some(F64(pair.share)))
+        }
+      })
+  }
 }
 
-// The two shapes are taken in the order supplied, so rounding can't make this one-sided.
-pub spec fn Side.are_look_alikes(self, a: Int, b: Int, weights: Weights, min_score: Score) -> Bool {
-  first = @shapes.get(min(a, b)) else return false
-  second = @shapes.get(max(a, b)) else return false
-  not @are_grouped(a, b)
-    and score_of(shapes.formula(first.movements, second.movements, weights.values)) >= min_score
+spec fn is_unlinked(mode: Int, origins: [Origin?]) -> Bool {
+  every found in origins {
+    if found is some(origin) { origin.mode != mode }
+  }
+}
+
+// Whether one of a pair's modes has a link with at least this score.
+pub spec fn is_settled(origins: [Origin?], from: Int, to: Int, least_score: Int) -> Bool {
+  any other, found in origins {
+    found is some(origin)
+      and (origin.mode == from or other == to)
+      and score_of(origin.similarity) >= least_score
+  }
 }

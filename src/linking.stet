@@ -42,8 +42,30 @@ pub fn scored_pairs(matches: [Match], hertz_before: [F64], hertz_after: [F64]) -
   })
 }
 
-// Chooses the pairs to link: the most alike first, and then the most alike of those whose modes
-// are both still free. A tie goes to the pair that's nearer in frequency, and then to the earlier.
+// The good enough pairs, the most alike first. A tie goes to the pair that's nearer in frequency,
+// and then to the earlier.
+pub fn rank(pairs: [Pair], min_score: Score) -> List<Pair> {
+  claim every each in result {
+    pairs.any(pair => identical(pair, each)) and each.score >= min_score
+  }
+
+  claim every pair in pairs {
+    if pair.score >= min_score { result.any(each => identical(each, pair)) }
+  }
+
+  claim every i in 0..result.size {
+    every j in 0..i { result[j].score >= result[i].score }
+  }
+
+  // Sorts are stable, so the first one settles the second one's ties.
+  var ranked = pairs.filter(pair => pair.score >= min_score)
+  ranked.sort_by(pair => pair.hertz_apart)
+  ranked.sort_by(pair => -pair.score)
+  ranked
+}
+
+// Chooses the pairs to link: the first in rank, and then the first of those whose modes are both
+// still free.
 pub fn choose(pairs: [Pair], min_score: Score) -> List<Pair> {
   // Every link is good enough, and no mode has two.
   claim every link in result {
@@ -57,11 +79,7 @@ pub fn choose(pairs: [Pair], min_score: Score) -> List<Pair> {
     if pair.score >= min_score { is_settled(pair, result) }
   }
 
-  // Sorts are stable, so the first one settles the second one's ties.
-  var ranked = pairs.filter(pair => pair.score >= min_score)
-  ranked.sort_by(pair => pair.hertz_apart)
-  ranked.sort_by(pair => -pair.score)
-
+  ranked = rank(pairs, min_score)
   var links = List<Pair>(), linked_from = Set<Size>(), linked_to = Set<Size>()
   for at, pair in ranked {
     invariant are_disjoint(links)

@@ -187,7 +187,7 @@ fn Matcher.examine_all(self, modes: [Mode]) -> List<Arrival> fails Problem {
   // Each shape is sketched while it's still in the cache from its check. Don't pass these closures
   // to a helper of ours: a program that adds the package couldn't prove what `examine` requires.
   shapes.check_sizes(modes, @weights)
-  if shapes.is_worth_sharing(modes, @weights) {
+  if shapes.is_worth_sharing(modes.size, @weights) {
     parallel.filled_by(modes.size, at => @examine(modes[at], shapes.check(modes[at], at, @weights)))
   } else {
     List.filled_by(modes.size, at => @examine(modes[at], shapes.check(modes[at], at, @weights)))

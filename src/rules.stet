@@ -164,15 +164,6 @@ spec fn are_drawn_from(origins: [Origin?], matches: [Match]) -> Bool {
   }
 }
 
-// Whether one of a pair's modes has a link with at least this score.
-spec fn is_settled(origins: [Origin?], from: Int, to: Int, least_score: Int) -> Bool {
-  any other, found in origins {
-    found is some(origin)
-      and (origin.mode == from or other == to)
-      and score_of(origin.similarity) >= least_score
-  }
-}
-
 spec fn Tracker.follows(self, origins: [Origin?]) -> Bool {
   every to, found in origins {
     identical(@latest_point(to)?.similarity, found?.similarity)

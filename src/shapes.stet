@@ -47,14 +47,20 @@ pub fn Checked.shape(self, mode: Mode) -> Shape {
 }
 
 pub fn check_sizes(modes: [Mode], weights: Weights) fails Problem {
+  claim if succeeds {
+    every mode in modes { mode.shape.size == weights.values.size }
+  }
+
+  claim if fails problem { is_fault_of(problem, modes, weights.values) }
+
   point_count = weights.values.size
   if modes.find_where(mode => mode.shape.size != point_count) is some(index) {
     fail :wrong_size(index, modes[index].shape.size, point_count)
   }
 }
 
-pub fn is_worth_sharing(modes: [Mode], weights: Weights) -> Bool {
-  i128(modes.size) * weights.values.size >= min_parallel_size
+pub fn is_worth_sharing(shape_count: Size, weights: Weights) -> Bool {
+  i128(shape_count) * weights.values.size >= min_parallel_size
 }
 
 pub fn check_all(modes: [Mode], weights: Weights) -> List<Checked> fails Problem {
@@ -62,7 +68,7 @@ pub fn check_all(modes: [Mode], weights: Weights) -> List<Checked> fails Problem
   claim if fails problem { is_fault_of(problem, modes, weights.values) }
 
   check_sizes(modes, weights)
-  if is_worth_sharing(modes, weights) {
+  if is_worth_sharing(modes.size, weights) {
     parallel.filled_by(modes.size, at => check(modes[at], at, weights))
   } else {
     List.filled_by(modes.size, at => check(modes[at], at, weights))
