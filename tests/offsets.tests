@@ -126,10 +126,10 @@ test "rounding doesn't lose or double a meeting where the offset cancels the res
   expect along(source, [(5.0, hertz), (5.8, hertz), (6.0, 1.0)]) == [place(5.8, hertz)]
 }
 
-test "a break that a turning line passes through is reported once" {
+test "a break that a turning line passes through is reported once for each place" {
   expect across((6.0, 75.0), (13.0, 75.0)) == ["9 rpm, 75 Hz"]
   expect across((11.0, 75.0), (18.0, 75.0)) == ["15 rpm, 75 Hz"]
-  expect across((6.0, 75.0), (18.0, 75.0)) == ["9 rpm, 75 Hz"]
+  expect across((6.0, 75.0), (18.0, 75.0)) == ["9 rpm, 75 Hz", "15 rpm, 75 Hz"]
   expect across((6.0, 0.0), (18.0, 0.0)) == ["12 rpm, 0 Hz"]
   expect across((11.0, 75.0), (13.0, 75.0)) == []
 }
@@ -139,4 +139,33 @@ test "a break with a point on one leg is reported only if the other passes throu
   expect across((6.0, 75.0), (15.0, 75.0)) == ["9 rpm, 75 Hz"]
   expect across((9.0, 75.0), (each(13.0, 15.0), 75.0)) == []
   expect across((12.0, 0.0), (18.0, 75.0)) == []
+}
+
+test "a break that both legs pass through warns of both speeds" {
+  tracker = follow([(10.0, [a(30.0)]), (14.0, [b(30.0)])])
+  expect tracker.possible_crossings([ripple()]).map(each => {
+    "{each.ended_track} to {each.began_track}: {place(each.rpm, each.hertz)}"
+  }) == ["0 to 1: 10.8 rpm, 30 Hz", "0 to 1: 13.2 rpm, 30 Hz"]
+
+  expect across((10.0, 0.0), (14.0, 0.0)) == ["12 rpm, 0 Hz"]
+  expect across((10.0, 50.0), (14.0, 30.0)) == [place(40.0 / 3.0, 100.0 / 3.0)]
+  ends_on_it = follow([(10.0, [a(50.0)]), (14.0, [b(30.0)])])
+  expect ends_on_it.crossings([ripple()]).map(each => each.rpm) == [10.0]
+}
+
+test "a break's second place takes its turn among the others" {
+  var tracker = Tracker.new([1.0, 1.0])
+  tracker.add(10.0, [a(30.0), b(10.0)])
+  tracker.add(14.0, [mode(30.0, [1.0, 1.0]), mode(10.0, [1.0, -1.0])])
+  found = tracker.possible_crossings([ripple(), ripple()])
+  expect found.map(each => (rounded(each.rpm), each.ended_track, each.excitation)) == [
+    (10.8, 0, 0),
+    (10.8, 0, 1),
+    (11.6, 1, 0),
+    (11.6, 1, 1),
+    (12.4, 1, 0),
+    (12.4, 1, 1),
+    (13.2, 0, 0),
+    (13.2, 0, 1),
+  ]
 }
