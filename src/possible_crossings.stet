@@ -84,14 +84,37 @@ spec fn are_reported(
   next_excitation: Int,
 ) -> Bool {
   (every each in found {
-    is_well_placed(each, tracks, excitations)
+    excitations.get(each.excitation) is some(source)
+      and (any leg: Leg { is_well_placed(each, source, leg, tracks) })
       and any pair in pairs { is_report_of(each, pair, each.excitation) }
   })
     and every at, pair in pairs {
       every excitation, source in excitations {
-        is_done = at < next_pair or (at == next_pair and excitation < next_excitation)
-        report_count(found, pair, excitation)
-          == Int(is_done and passes_through(source, pair, tracks))
+        if at < next_pair or (at == next_pair and excitation < next_excitation) {
+          has_every_place(found, pair, excitation, source, tracks)
+        } else {
+          report_count(found, pair, excitation) == 0
+        }
+      }
+    }
+}
+
+// Whether a break has a report for each leg that passes through it, and no more.
+spec fn has_every_place(
+  found: [PossibleCrossing],
+  pair: Break,
+  excitation: Int,
+  source: Excitation,
+  tracks: [Track],
+) -> Bool {
+  report_count(found, pair, excitation)
+      == Int(passes_through(source, :falling, pair, tracks))
+        + Int(passes_through(source, :rising, pair, tracks))
+    and every leg: Leg {
+      if passes_through(source, leg, pair, tracks) {
+        any each in found {
+          is_report_of(each, pair, excitation) and is_well_placed(each, source, leg, tracks)
+        }
       }
     }
 }
@@ -106,24 +129,24 @@ spec fn is_report_of(found: PossibleCrossing, pair: Break, excitation: Int) -> B
     and found.excitation == excitation
 }
 
-spec fn passes_through(source: Excitation, pair: Break, tracks: [Track]) -> Bool {
+spec fn passes_through(source: Excitation, leg: Leg, pair: Break, tracks: [Track]) -> Bool {
   end_of(tracks, pair.ended) is some(end)
     and beginning_of(tracks, pair.began) is some(beginning)
-    and (crosses(end, beginning, source, :falling) or crosses(end, beginning, source, :rising))
+    and crosses(end, beginning, source, leg)
 }
 
 spec fn is_well_placed(
   found: PossibleCrossing,
+  source: Excitation,
+  leg: Leg,
   tracks: [Track],
-  excitations: [Excitation],
 ) -> Bool {
   end = end_of(tracks, found.ended_track) else return false
   beginning = beginning_of(tracks, found.began_track) else return false
-  source = excitations.get(found.excitation) else return false
-  first_leg: Leg = if crosses(end, beginning, source, :falling) { :falling } else { :rising }
-  found.lower_rpm == end.rpm
+  crosses(end, beginning, source, leg)
+    and found.lower_rpm == end.rpm
     and found.higher_rpm == beginning.rpm
-    and is_between(found.rpm, end, beginning, source, first_leg)
+    and is_between(found.rpm, end, beginning, source, leg)
     and identical(found.hertz, line(source, found.rpm))
 }
 

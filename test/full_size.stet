@@ -143,12 +143,7 @@ fn check_slips(edit rng: Rng, speed_count: Size, mode_count: Size) {
     panic("a crossing was missed or made up")
   }
 
-  // The turn is halfway between two speeds. A mode that's met twice there has one report.
-  expected = sources.sum(source => {
-    2 * half - modes[..half].count(mode => mode.hertz < source.hertz_at(12.0 + rpm_step / 2.0))
-  })
-
-  if tracker.possible_crossings(sources).size != expected {
+  if tracker.possible_crossings(sources).size != 2 * half * sources.size {
     panic("a possible crossing was missed or made up")
   }
 }

@@ -73,7 +73,7 @@ test "both searches give what exact arithmetic does on the caller's decimals" (s
     var along = List<F64>(), across = List<F64>()
     for at, point in exact {
       between = if at > 0 { model_speeds(exact[at - 1], point) } else { [] }
-      across.extend(between.first_items(1))
+      across.extend(between)
       along.append(between)
       if point.gap() == 0.0 { along.push(point.rpm()) }
     }
@@ -85,6 +85,22 @@ test "both searches give what exact arithmetic does on the caller's decimals" (s
       // Where a track runs almost along the line, the decimals' rounding moves their meeting.
       for at, rpm in speeds { expect found[at].0.is_near(rpm, 1e-7) }
     }
+  }
+}
+
+test "breaking a track loses none of its resonances, and adds none" (seed: u64) {
+  var rng = random.new(seed)
+  for _ in 0..20 {
+    source = Excitation.rotation("slip", 60.0).offset_by(F64(rng.between(-12, 2)))
+    var points = List<(F64, F64)>(), rpm = F64(rng.below(4))
+    for _ in 0..4 {
+      points.push((rpm, [0.0, 1e-11, source.hertz_at(rpm), 4.0 * rng.float()][rng.below(4)]))
+      rpm += F64(rng.between(1, 8))
+    }
+
+    at_points =
+      follow(points, is_broken: true).crossings([source]).map(each => (each.rpm, each.hertz))
+    expect (at_points + possible(points, source)).sorted_by(each => each) == certain(points, source)
   }
 }
 

@@ -62,7 +62,7 @@ pub proof fn a_side_only_loses_what_is_reported(
         first_point(history.all[pair.began]),
         source,
       )
-      prove report_count(possible, pair, excitation) == 1
+      prove report_count(possible, pair, excitation) >= 1
       prove any each in possible {
         each.began_track == pair.began
           and each.excitation == excitation
