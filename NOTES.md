@@ -1,8 +1,7 @@
 # Notes
 
 ## Open questions
-- Should a break that an excitation passes through twice be reported twice? A negative offset makes a line fall to 0 Hz and rise again, so it can pass through a break whose points are both below it. Rule 7 says once, so only the slower meeting is given, and the faster resonance has no entry of its own.
-- Is it all right that a pattern which lists all of an excitation's fields, as in `Excitation { name, order } = source`, now needs a `..`? Programs that give no offset should build as they are, but Stet asks that of any record that gains a field. Those that make excitations or read their fields need no change.
+None.
 
 ## Rules that must always hold
 1. Each mode that I supply is in exactly one track.
@@ -11,12 +10,12 @@
 4. Every similarity is within 1e-10 of what the plain formula gives. Past 100,000 points that means its exact value, since a plain loop can drift further.
 5. No crossing along a track is missed, counted twice or made up.
 6. Bad data is refused with a reason, and leaves my tracks as they were.
-7. Every break that an excitation passes through is reported as a possible crossing exactly once, and nothing else is.
+7. Every place where an excitation passes through a break is reported as a possible crossing exactly once, and nothing else is. Those are the places, strictly between the break's two speeds, where an unbroken track through its two points would have a crossing.
 8. Take two neighboring speeds with equally many modes, none of them on an excitation's line. If the number below the line changes by n, I get at least n crossings and possible crossings there in all.
 9. A spread only adds links. Every link that I get without one, I get with one, with the same similarity.
 10. At a threshold of 0.01 or more, however my solver mixes a group's shapes, none of its tracks ends if the next speed has a group of the same size and span, with no shape left out, in which no other mode of either speed has any share, except where a group's shapes are nearly mixes of each other.
 11. Every share is within 1e-10 of its exact value, except where a group's shapes are nearly mixes of each other.
-12. An excitation with no offset, or an offset of 0, gives exactly the answers that it did before there were offsets.
+12. On given tracks, an excitation with no offset, or an offset of 0, has exactly the crossings and possible crossings that it did before there were offsets.
 13. Every crossing and possible crossing has its excitation's frequency at its speed, and that's never negative.
 14. A program that uses any of the package's calls can be released, with no further steps.
 

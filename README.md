@@ -110,9 +110,9 @@ It has four limits:
 
 For each two neighboring speeds, it takes the tracks that end at the lower and those that begin at the higher. It pairs the end and the beginning that are nearest in frequency, then the nearest two that are still free, until either kind runs out. A tie goes to the ending mode that's first in its list, and then to the beginning mode that's first in its. Each pair is a break, however far apart its frequencies are.
 
-A possible crossing is a break whose two points are on opposite sides of an excitation's line. Its `rpm` and `hertz` are where a straight line between them meets the excitation. A point that's on the line already has its crossing, so that break gives none for that excitation. They come in order of `rpm`, then `ended_track`, then `excitation`.
+A possible crossing is a place, strictly between a break's two speeds, where an unbroken track through its two points would have a crossing. Its `rpm` and `hertz` are where a straight line between them meets the excitation. A point that's on the line already has its crossing, so there's no possible one there. They come in order of `rpm`, then `ended_track`, then `excitation`.
 
-A line that turns between a break's two speeds can pass through it without a change of side, so each leg is taken by itself. A point that's on one leg doesn't hide the other. If both pass through, the break is still reported once, at the slower place, so **there may be a second resonance before `higher_rpm`.**
+A line that turns between a break's two speeds can pass through it without a change of side, so each leg is taken by itself. A point that's on one leg doesn't hide the other. If both pass through, the break has two possible crossings, or one if it's at 0 Hz, where they join.
 
 The search has two limits:
 - **Pairing by frequency is a guess.** The two tracks may be different modes, so the resonance may be at another speed, or not there at all. A wrong guess can also hide one, as when two modes trade sides of a line just where both tracks break.
@@ -148,7 +148,7 @@ These hold for every input to the package's calls, as long as memory doesn't run
 - **A spread only adds links.** Every link that a sweep has without one, it has with one, with the same similarity and no share. Without a spread there are no groups. It's only tested that a spread finds the right groups and shares, and adds every link that it should.
 - **Similarities.** Item `[i][j]` is the formula for those two modes, added up in the same order on any number of cores. That it's within `tolerance` of a plain loop's answer is only tested. So are two steps on the way: totaling a SIMD vector, and rescaling a huge or tiny shape.
 - **Crossings.** A track has exactly one for each of its points that's on an excitation's line, and one for each time that it passes through the line between two points. That includes both legs of a V that dips under it, which count once for a track at 0 Hz. There are no others, and they come slowest first.
-- **Possible crossings.** Ends and beginnings are paired as described above, ties included. Each break has exactly one for each excitation that passes through it, even if it passes through twice. There are no others, and they come in the stated order, with their break's two speeds.
+- **Possible crossings.** Ends and beginnings are paired as described above, ties included. Each break has exactly one for each place where an excitation passes through it, so it has two if both legs of a V do. There are no others, and they come in the stated order, with their break's two speeds.
 - **Their speeds.** A crossing at a point has that point's speed. Any other crossing or possible crossing is between its two points' speeds, and is interpolated from how far each is from the line. Interpolating errs by at most about 1e-14 times the higher speed, for speeds from 1e-9 to 1e9 rpm and distances from 1e-18 to 1e9 Hz. That leaves out the rounding of the distances themselves, so a track that runs almost along a line is placed less accurately.
 - **Their frequencies.** Every crossing and possible crossing has its excitation's frequency at its speed, and that's never negative.
 - **A change of sides is reported.** Take two neighboring speeds with equally many modes, none of them on an excitation's line. If the number below the line changes by n, there are at least n crossings and possible crossings there in all.

@@ -4,7 +4,7 @@ part of crossings
 
 // A place where a resonance may lie between two tracks. One ended at `lower_rpm`, and the other
 // began at `higher_rpm`. The excitation passes through a straight line between those two points at
-// `rpm` and `hertz`. If it does so twice, this is the slower place.
+// `rpm` and `hertz`. If it does so twice, each place has its own.
 pub data PossibleCrossing {
   ended_track: Size,
   began_track: Size,
@@ -43,23 +43,42 @@ pub fn find_possible(
       proof slower_speeds_have_frequencies(source, end.rpm, top_rpm)
       proof slower_speeds_have_frequencies(source, beginning.rpm, top_rpm)
 
-      // A break is reported once, even if both legs pass through it.
+      spec before = found
       (falling, rising) = crossings_between(end, beginning, source)
-      rpm = (falling else rising) else continue
-      found.push(PossibleCrossing {
-        ended_track: pair.ended,
-        began_track: pair.began,
-        excitation,
-        lower_rpm: end.rpm,
-        higher_rpm: beginning.rpm,
-        rpm,
-        hertz: source.hertz_at(rpm),
-      })
+      if falling is some(rpm) {
+        found.push(report(pair, end, beginning, excitation, source, rpm))
+      }
+
+      if rising is some(rpm) {
+        found.push(report(pair, end, beginning, excitation, source, rpm))
+      }
+
+      // Without this, the proof is too near the prover's limit for users' releases to rely on it.
+      proof one_more_break(before, found, pairs, history.all, excitations, at, excitation)
     }
   }
 
   found.sort_by(each => (each.rpm, each.ended_track, each.excitation))
   found
+}
+
+inline fn report(
+  pair: Break,
+  end: Point,
+  beginning: Point,
+  excitation: Size,
+  source: Excitation,
+  rpm: F64,
+) -> PossibleCrossing {
+  PossibleCrossing {
+    ended_track: pair.ended,
+    began_track: pair.began,
+    excitation,
+    lower_rpm: end.rpm,
+    higher_rpm: beginning.rpm,
+    rpm,
+    hertz: source.hertz_at(rpm),
+  }
 }
 
 // Whether these are the breaks' possible crossings, in order, with none made up, missed or

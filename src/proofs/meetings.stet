@@ -196,3 +196,27 @@ proof fn one_more_search(
 
   claim is_searched(after, tracks, excitations, track, excitation + 1)
 }
+
+proof fn one_more_break(
+  before: [PossibleCrossing],
+  after: [PossibleCrossing],
+  pairs: [Break],
+  tracks: [Track],
+  excitations: [Excitation],
+  at: Size,
+  excitation: Size,
+) {
+  require at < pairs.size, excitation < excitations.size, before.size <= after.size
+
+  spec (pair, source, added) = (pairs[at], excitations[excitation], after[before.size..])
+
+  require breaks.are_disjoint(pairs), identical(after, before + added)
+  require are_reported(before, pairs, tracks, excitations, at, excitation)
+  require has_every_place(added, pair, excitation, source, tracks)
+  require every each in added {
+    is_report_of(each, pair, excitation)
+      and any leg: Leg { is_well_placed(each, source, leg, tracks) }
+  }
+
+  claim are_reported(after, pairs, tracks, excitations, at, excitation + 1)
+}

@@ -55,19 +55,23 @@ pub proof fn a_side_only_loses_what_is_reported(
       sides_decide_crossings(points[at - 1], points[at], source)
       prove meets(points, source, at, :across(:falling))
         or meets(points, source, at, :across(:rising))
+      prove points[at - 1].rpm == rpms.0 and points[at].rpm == rpms.1
+      prove has_every_meeting(certain, track, points, excitation, source)
+      prove any each in certain {
+        each.track == track and each.excitation == excitation and rpms.0 <= each.rpm <= rpms.1
+      }
+
+      prove reported.has(track)
     } else {
       pair = Break { ended: track, began: breaks.successor(track, after, pairs) }
-      sides_decide_crossings(
-        last_point(history.all[track]),
-        first_point(history.all[pair.began]),
-        source,
-      )
-      prove report_count(possible, pair, excitation) >= 1
+      a_crossed_break_is_reported(possible, pair, history.all, excitation, source, rpms)
       prove any each in possible {
         each.began_track == pair.began
           and each.excitation == excitation
           and rpms.0 <= each.rpm <= rpms.1
       }
+
+      prove reported.has(pair.began)
     }
   }
 
@@ -76,4 +80,34 @@ pub proof fn a_side_only_loses_what_is_reported(
     track => breaks.successor(track, after, pairs),
     tracks_on(from, history.all, after, step + 1, source) + reported,
   )
+}
+
+proof fn a_crossed_break_is_reported(
+  possible: [PossibleCrossing],
+  pair: Break,
+  tracks: [Track],
+  excitation: Size,
+  source: Excitation,
+  rpms: (F64, F64),
+) {
+  require has_every_place(possible, pair, excitation, source, tracks)
+  require end_of(tracks, pair.ended) is some(end)
+    and beginning_of(tracks, pair.began) is some(beginning)
+    and end.rpm == rpms.0
+    and beginning.rpm == rpms.1
+    and is_comparable(end, source)
+    and is_comparable(beginning, source)
+    and are_opposite(side(end, source), side(beginning, source))
+  claim any each in possible {
+    is_report_of(each, pair, excitation) and rpms.0 <= each.rpm <= rpms.1
+  }
+
+  if end_of(tracks, pair.ended) is some(end)
+      and beginning_of(tracks, pair.began) is some(beginning) {
+    sides_decide_crossings(end, beginning, source)
+    leg: Leg = if crosses(end, beginning, source, :falling) { :falling } else { :rising }
+    prove any each in possible {
+      is_report_of(each, pair, excitation) and is_well_placed(each, source, leg, tracks)
+    }
+  }
 }
