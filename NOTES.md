@@ -29,6 +29,7 @@ None.
 - A track that meets an excitation at a supplied speed has one crossing there, even if it only touches. One that runs along the line has a crossing at each of those speeds.
 - Crossings at one speed are in order of track, and then of excitation.
 - An excitation's frequency is its order times the rpm over 60, plus its offset, with the sign dropped. By rule 12, `hertz_at` keeps the sign if the offset is 0, which only shows at a negative speed or order.
+- A shaft ratio loses its sign before any offset is added, since a negative one can mean a shaft that turns the other way. So a slip is the generator's frequency less the grid's, and a ratio of -250 that's offset by 50 Hz is their sum.
 - With an offset, a point is on a line if it's within 1e-12 times the line's frequency plus 1e-12 times the offset's size.
 - A track can cross a line twice between two speeds, once as the line falls and once as it rises. A track at 0 Hz has one crossing, where the line turns.
 - A break with a point on a line still has a possible crossing if the line turns and passes through it at another speed.

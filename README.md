@@ -82,6 +82,13 @@ ripple = slip.harmonic(6)  // 150 Hz at 6 rpm, 0 at 12 rpm, and 75 Hz at 15 rpm
 found = tracker.crossings([lower, mesh, upper, ripple])
 ```
 
+**A shaft ratio loses its sign before any offset is added,** since a negative one can mean a shaft that turns the other way. So write a slip as the generator less the grid. The grid less the generator is accepted too, but gives another line:
+
+```stet
+wrong = Excitation.rotation("slip", shaft_ratio: -250.0).offset_by(50.0)  // 75 Hz at 6 rpm
+right = Excitation.rotation("slip", shaft_ratio: 250.0).offset_by(-50.0)  // 25 Hz at 6 rpm
+```
+
 A harmonic multiplies the offset, so for a sideband of a harmonic, take the harmonic first.
 
 With a negative offset, the line is a V: one leg falls to 0 Hz, and the other rises from there. Both are searched, so you needn't solve at the speed where it turns, and a track can have two crossings between two of your speeds. A track at 0 Hz has one, at the turn. Near there the offset cancels the rest of the frequency but not its rounding, so a point may be a further 1e-12 times the offset from the line, and still be on it.

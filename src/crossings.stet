@@ -26,7 +26,8 @@ pub fn Excitation.gear_mesh(name: Str, teeth: Int, shaft_ratio: F64 = 1.0) -> Ex
   Excitation { name, order: F64(teeth) * shaft_ratio.abs() }
 }
 
-// Adds to the offset, as for a sideband or a generator's slip. `hertz` may be negative.
+// Adds to the offset, as for a sideband or a generator's slip. `hertz` may be negative, and for a
+// slip it has to be, since a shaft ratio has lost its sign already.
 pub fn Excitation.offset_by(self, hertz: F64) -> Excitation {
   Excitation { ..self, offset: @offset + hertz }
 }

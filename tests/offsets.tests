@@ -40,6 +40,16 @@ test "a slip's frequency has no sign, and a harmonic multiplies its offset" {
   expect [6.0, 15.0].map(rpm => ripple().hertz_at(rpm)) == [150.0, 75.0]
 }
 
+test "a shaft ratio loses its sign before an offset is added" {
+  shaft = each(Excitation.rotation("slip", -250.0), Excitation.gear_mesh("mesh", 125, -2.0))
+  (right, wrong) = (shaft.offset_by(-50.0), shaft.offset_by(50.0))
+  points = [(6.0, 20.0), (18.0, 20.0)]
+  expect right.hertz_at(6.0) == 25.0
+  expect along(right, points) == ["7.2 rpm, 20 Hz", "16.8 rpm, 20 Hz"]
+  expect wrong.hertz_at(6.0) == 75.0
+  expect along(wrong, points) == []
+}
+
 test "offsets add up, and leave the name alone" {
   sideband = mesh().offset_by(5.0).offset_by(-2.0)
   expect sideband.name == "mesh" and sideband.hertz_at(12.0) == 23.0
