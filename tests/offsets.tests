@@ -104,6 +104,15 @@ test "an offset has to be finite, and doesn't make up for a bad order" {
   }
 }
 
+test "a refusal gives a reason that's true" {
+  bad = each(Excitation.rotation("steady", 0.0).offset_by(100.0), mesh().offset_by(F64.infinity()))
+  tracker = follow([(6.0, [a(20.0)]), (18.0, [b(20.0)])])
+  reason =
+    "excitation 0 has an order that isn't above 0, or an offset or frequency that isn't finite"
+  expect ("{tracker.crossings([bad])}" catch problem { "{problem}" }) == reason
+  expect ("{tracker.possible_crossings([bad])}" catch problem { "{problem}" }) == reason
+}
+
 test "an offset that takes the frequency past the largest float is refused" {
   (tracker, bad) = (follow([(1e305, [a(20.0)])]), mesh().offset_by(F64.max_value()))
   expect tracker.crossings([mesh(), bad]) fails :bad_excitation(1)
