@@ -25,7 +25,8 @@ pub Problem is Shown {
       :wrong_size(mode, found, expected) => "mode {mode} has {found} points, and not {expected}"
       :bad_movement(mode, point) => "the movement of mode {mode} at point {point} isn't finite"
       :no_movement(mode) => "mode {mode} doesn't move at any point that has weight"
-      :bad_excitation(excitation) => "excitation {excitation} has no positive, finite frequency"
+      :bad_excitation(excitation) => "excitation {excitation} has an order that isn't above 0, "
+        + "or an offset or frequency that isn't finite"
     }
   }
 }
