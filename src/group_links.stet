@@ -114,9 +114,13 @@ fn choose(
     invariant bars.are_between(before, after) and bars.are_from(origins)
     invariant is_free.size == before.count()
       and every mode, each in is_free { each == is_unlinked(mode, origins) }
+
+    // The first three claims hold after every turn.
     invariant tracks.are_distinct_modes(origins, before.count())
     invariant only_adds(origins, old origins, table, rows, columns, min_score)
     invariant adds_no_barred_link(origins, old origins, before, after)
+
+    // Each new link is at least as similar as the pairs that are still waiting.
     invariant every to, found in origins {
       if (old origins)[to] is none and found is some(origin) {
         every i in at..ranked.size { score_of(origin.similarity) >= ranked[i].score }

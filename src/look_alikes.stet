@@ -116,14 +116,6 @@ fn Speed.looks_like_any(self, mode: Size, others: [Size]) -> Bool {
 
   outsiders = others.filter(other => @group_of(other) != @group_of(mode))
   found = @similarities(mode, outsiders)
-  prove found.size == outsiders.size and every at, other in outsiders {
-    if found[at] is some(value) {
-      (score(value) >= @min_score) == @are_look_alikes(mode, other)
-    }
-  }
-
-  prove @has_look_alike(mode, others, others.size)
-    == @has_look_alike(mode, outsiders, outsiders.size)
   found.any(each => score(each else shapes.not_a_number()) >= @min_score)
 }
 

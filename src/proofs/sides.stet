@@ -57,20 +57,10 @@ pub proof fn a_side_only_loses_what_is_reported(
         or meets(points, source, at, :across(:rising))
       prove points[at - 1].rpm == rpms.0 and points[at].rpm == rpms.1
       prove has_every_meeting(certain, track, points, excitation, source)
-      prove any each in certain {
-        each.track == track and each.excitation == excitation and rpms.0 <= each.rpm <= rpms.1
-      }
-
       prove reported.has(track)
     } else {
       pair = Break { ended: track, began: breaks.successor(track, after, pairs) }
       a_crossed_break_is_reported(possible, pair, history.all, excitation, source, rpms)
-      prove any each in possible {
-        each.began_track == pair.began
-          and each.excitation == excitation
-          and rpms.0 <= each.rpm <= rpms.1
-      }
-
       prove reported.has(pair.began)
     }
   }
@@ -105,9 +95,5 @@ proof fn a_crossed_break_is_reported(
   if end_of(tracks, pair.ended) is some(end)
       and beginning_of(tracks, pair.began) is some(beginning) {
     sides_decide_crossings(end, beginning, source)
-    leg: Leg = if crosses(end, beginning, source, :falling) { :falling } else { :rising }
-    prove any each in possible {
-      is_report_of(each, pair, excitation) and is_well_placed(each, source, leg, tracks)
-    }
   }
 }
