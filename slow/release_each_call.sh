@@ -7,7 +7,7 @@ failed=0
 
 release() {
   echo "Releasing $1"
-  test/helpers/ship.sh <<END || failed=1
+  tests/ship.sh <<END || failed=1
 import wind/campbell
 
 fn main() {

@@ -2,7 +2,7 @@
 # Releases a program that makes every call in README.md's table, with a spread and an offset.
 set -eu
 
-test/helpers/ship.sh <<'END'
+tests/ship.sh <<'END'
 import wind/campbell { Excitation, Mode, Tracker, similarities }
 
 fn main() {

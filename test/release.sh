@@ -2,7 +2,7 @@
 # Releases a program that only asks for a similarity. slow/ releases those that take longer.
 set -eu
 
-printed=$(test/helpers/ship.sh <<'END'
+printed=$(tests/ship.sh <<'END'
 import wind/campbell { Mode, similarities }
 
 fn main() {
