@@ -142,7 +142,7 @@ Most of that is spent reading the shapes, so AVX2 is about as fast. If no match 
 
 bench/study.stet is a design study of 20 sweeps, each of 100 speeds with about 100 modes of 15,000 points. The package's share of it is 0.9 s and 16 MB. A Tracker holds one copy of the latest speed's shapes, which is 12 MB there.
 
-A spread only costs time at or just after a speed that has a group. There `add` holds a second copy of the earlier speed's shapes until it returns. bench/groups.stet adds 100 modes of 15,000 points, two thirds of them in mixed pairs. That takes 1 to 1.7 times as long as `similarities` if they're mixed at random, and twice as long if every pair needs its shares. If no mode matches any other, so that every track breaks, it's 2.9 to 3.1 times. A group's time grows with the square of its size, on one core: with all those modes in one group, a speed takes 0.13 s.
+A spread only costs time at or just after a speed that has a group. There `add` holds a second copy of the earlier speed's shapes until it returns. bench/groups.stet adds 100 modes of 15,000 points, two thirds of them in mixed pairs. That takes 1 to 1.7 times as long as `similarities` if they're mixed at random, and twice as long if every pair needs its shares. If no mode matches any other, so that every track breaks, it's 2.9 to 3.1 times. A group's time grows with the square of its size, on one core: with all those modes in one group, a speed takes 0.13 s. Look-alikes are only sought where modes join a group or split from it. bench/splits.stet has them all do so at every speed, and there that search is at most about a fifth of the time.
 
 Breaks are only worked out when you call `possible_crossings`, which sorts every pair of an end and a beginning at each speed. If every track breaks, that takes about 5 ms a speed for 300 modes, and 0.5 s and 350 MB for 2,000. bench/crossings.stet times both searches.
 
@@ -153,6 +153,7 @@ These hold for every input to the package's calls, as long as memory doesn't run
 - **A track never goes on through a poor match.** Each link's `similarity` reaches the threshold, to six decimal places, or else the tracker has a spread and the link's `share` does. That `similarity` is exactly what `similarities` gives for the two modes.
 - **No pair that's similar enough is passed over,** unless one of its modes has a link that's at least as good, to six decimal places. The proof supposes that the shortcut under "Speed", which is taken from 256 points up, never underrates a pair. That's only tested, and so is how ties are broken.
 - **A spread only adds links.** Every link that a sweep has without one, it has with one, with the same similarity and no share. Without a spread there are no groups. It's only tested that a spread finds the right groups and shares, and adds every link that it should.
+- **Look-alikes.** Neither mode of a link by share has a look-alike that's linked to a member of the other mode's group. That's proved of the step that makes those links. That it's given the right groups is only tested.
 - **Similarities.** Item `[i][j]` is the formula for those two modes, added up in the same order on any number of cores. That it's within `tolerance` of a plain loop's answer is only tested. So are two steps on the way: totaling a SIMD vector, and rescaling a huge or tiny shape.
 - **Crossings.** A track has exactly one for each of its points that's on an excitation's line, and one for each time that it passes through the line between two points. That includes both legs of a V that dips under it, which count once for a track at 0 Hz. There are no others, and they come slowest first.
 - **Possible crossings.** Ends and beginnings are paired as described above, ties included. Each break has exactly one for each place where an excitation passes through it, so it has two if both legs of a V do. There are no others, and they come in the stated order, with their break's two speeds.
@@ -168,11 +169,15 @@ Most of this rests on how long sums round, which the prover can't follow.
 - Similarities agree with the plain version in tests/plain.stet, also for shapes and weights scaled by 1e-300 or 1e300, and with another extreme unit at each point.
 - Flipping and rescaling change no track, and the tracks are those of a plain model, on generated sweeps that are full of ties.
 - With a spread, the groups, the links by share and their shares are those of a plain model, and flipping and rescaling still change no track.
+- Copies of one shape at different frequencies carry on just one of a group's tracks, unless their own similarities link more.
 - No track of a group ends while its span stays the same and no other mode has a share in it. That's tested on groups of up to seven, also with shapes that are only just kept, at thresholds of 0.01, 0.8 and 1.
 - A ceiling is above its similarity, also for extreme weights, faint shapes and sketches of 300,000 points. Cutting sums short changes no link, on sweeps with twins, near twins and local movements.
 - Finite shapes of any size cause no panic. A movement that isn't finite is refused at any point, and so is a shape that doesn't move.
 - The crossings and possible crossings are those of exact arithmetic, for speeds, shaft ratios, offsets and frequencies that are given as decimals.
+- A track that's broken at every speed has the same resonances, as crossings and possible ones, as it has unbroken.
 - With an offset of 0, their speeds and frequencies are exactly those of a search that knows nothing of offsets.
 - Both resonances of a planetary pair are reported, as crossings or possible ones, when its shapes are mixed at random at each speed.
 - An `Excitation` has the frequency of its shaft, teeth, offsets and harmonic.
 - The order of the tracks, and of crossings that are at one speed.
+- The words of an excitation's refusal are true of it.
+- A new program that adds the package can be released, and prints what its ordinary build does. test/release.sh tries one that asks for a similarity. The scripts in slow/ try the example above, each call by itself and all of them together. They take several minutes and the gate doesn't run them, so run them from this folder after any change to the code or its proofs.
