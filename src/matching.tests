@@ -28,7 +28,7 @@ test "each shape's true match is found as the drift changes, and its rivals are 
   expect counts == [12, 12, 12, 144, 144, 144, 12, 12]
 }
 
-// This is `is_under_ceiling`, which the proof of rule 3 supposes.
+// This is `is_under_ceiling`, which the proof of `Tracker.has_the_best_links` supposes.
 test "every pair is under its ceiling, whatever the weights and the movements" (seed: u64) {
   var rng = random.new(seed)
   point_count = min_sketched_size + rng.below(100)
