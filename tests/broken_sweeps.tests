@@ -3,6 +3,7 @@
 import campbell { Excitation, Mode, Tracker }
 import math { tau }
 import random { Rng }
+import ./helpers { Sweep }
 import ./samples { mode }
 
 // Step n is at 60n rpm and frequencies are whole numbers, so the model's sides and ties are exact.
@@ -18,10 +19,8 @@ fn small_modes(edit rng: Rng, count: Size) -> List<Mode> {
   })
 }
 
-fn follow(steps: [List<Mode>]) -> Tracker {
-  var tracker = Tracker.new(List.filled(8, 1.0))
-  for step, modes in steps { tracker.add(60.0 * F64(step), modes) }
-  tracker
+fn sweep_of(steps: [List<Mode>]) -> Sweep {
+  Sweep { weights: List.filled(8, 1.0), rpm_step: 60.0, steps }
 }
 
 // How far each of a step's modes is above an excitation's line.
@@ -52,7 +51,7 @@ fn model_breaks(steps: [List<Mode>], numbers: [List<Size>], step: Size) -> List<
 test "the possible crossings are those of a plain model, each once and in order" (seed: u64) {
   var rng = random.new(seed)
   steps = List.filled_by(6, _ => small_modes(edit rng, rng.below(9)))
-  tracker = follow(steps)
+  tracker = sweep_of(steps).tracker()
   numbers = tracker.track_numbers()
 
   var unexplained = tracker.possible_crossings(meshes())
@@ -84,7 +83,7 @@ test "there's a report for each mode that the side below a line gains or loses" 
   var rng = random.new(seed)
   mode_count = rng.between(1, 6)
   steps = List.filled_by(6, _ => small_modes(edit rng, mode_count))
-  tracker = follow(steps)
+  tracker = sweep_of(steps).tracker()
   for excitation, source in meshes() {
     speeds = reported_speeds(tracker, source)
     for step in 1..steps.size {

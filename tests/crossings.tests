@@ -1,25 +1,19 @@
 import campbell { Crossing, Excitation, Tracker }
 import random
+import ./helpers { one_track }
 import ./samples { mode }
 
-// One track through these speeds and frequencies.
-fn track_through(points: [(F64, F64)]) -> Tracker {
-  var tracker = Tracker.new([1.0])
-  for (rpm, hertz) in points { tracker.add(rpm, [mode(hertz, [1.0])]) }
-  tracker
-}
-
 // One track, at 0, 60, 120 rpm and so on. At step n, the reference shaft turns n times a second.
-fn one_track(frequencies: [F64]) -> Tracker {
-  track_through(List.filled_by(frequencies.size, step => (60.0 * F64(step), frequencies[step])))
+fn stepped_track(frequencies: [F64]) -> Tracker {
+  one_track(List.filled_by(frequencies.size, step => (60.0 * F64(step), frequencies[step])))
 }
 
 fn mesh_speeds(teeth: Int, points: [(F64, F64)]) -> List<F64> {
-  track_through(points).crossings([Excitation.gear_mesh("gear", teeth)]).map(each => each.rpm)
+  one_track(points).crossings([Excitation.gear_mesh("gear", teeth)]).map(each => each.rpm)
 }
 
 fn speeds(frequencies: [F64]) -> List<F64> {
-  one_track(frequencies).crossings([Excitation.rotation("rotor")]).map(crossing => crossing.rpm)
+  stepped_track(frequencies).crossings([Excitation.rotation("rotor")]).map(crossing => crossing.rpm)
 }
 
 test "a track may cross in either direction, and more than once" {
@@ -86,9 +80,8 @@ test "excitations follow their shafts and teeth" {
 
 test "an excitation with no usable frequency is refused" {
   bad = Excitation { name: "bad", order: each(0.0, -1.0, F64.nan(), F64.infinity(), 1e308) }
-  expect one_track([1.0, 1.0]).crossings([Excitation.rotation("rotor"), bad]) fails :bad_excitation(
-    1
-  )
+  expect stepped_track([1.0, 1.0])
+    .crossings([Excitation.rotation("rotor"), bad]) fails :bad_excitation(1)
 }
 
 test "extreme frequencies still cross between their speeds" {
@@ -99,7 +92,7 @@ test "extreme frequencies still cross between their speeds" {
 type Hertz = Int where 0 <= it <= 12
 type Frequencies = List<Hertz> where 2 <= it.size <= 8
 
-// The frequency of one_track's track at any speed in its range.
+// The frequency of stepped_track's track at any speed in its range.
 fn hertz_along(frequencies: [F64], rpm: F64) -> F64 {
   step = (rpm / 60.0).floor().to_int_clamped(0, frequencies.size - 2)
   frequencies[step] + (rpm / 60.0 - F64(step)) * (frequencies[step + 1] - frequencies[step])
@@ -109,8 +102,8 @@ test "each crossing is on both lines, and a scan of the speeds finds no other" (
   drawn: Frequencies,
 ) {
   frequencies = drawn.map(hertz => F64(hertz))
-  found =
-    one_track(frequencies).crossings([1, 2, 3].map(teeth => Excitation.gear_mesh("gear", teeth)))
+  found = stepped_track(frequencies)
+    .crossings([1, 2, 3].map(teeth => Excitation.gear_mesh("gear", teeth)))
   for at, crossing in found {
     expect crossing.hertz.is_near(hertz_along(frequencies, crossing.rpm), 1e-9)
     expect crossing.hertz.is_near(F64(crossing.excitation + 1) * crossing.rpm / 60.0, 1e-9)
@@ -150,7 +143,7 @@ test "the crossings are those of exact arithmetic on the caller's decimals" (see
     tenths += rng.between(1, 30)
   }
 
-  found = track_through(points).crossings([source])
+  found = one_track(points).crossings([source])
   expect found.size == expected.size
   for at, (slowest, fastest) in expected { expect slowest <= found[at].rpm <= fastest }
 }

@@ -1,14 +1,13 @@
 // Whole sweeps with a spread.
 
-import campbell { Group, Mode, TrackPoint, Tracker, tolerance }
+import campbell { Group, Mode, tolerance }
 import random { Rng }
+import ./helpers { Sweep, origins, point_of }
 import ./plain
 import ./samples {
   disturbed, extreme_mode, extreme_values, mixed, random_modes, random_shape, random_weights,
   scaled,
 }
-
-data Sweep { weights: List<F64>, min_similarity: F64, spread: F64?, steps: List<List<Mode>> }
 
 // Half of them are full of ties, repeated shapes and shares right on the threshold. The rest have
 // shapes that are long enough to be sketched, and that drift and mix.
@@ -58,26 +57,11 @@ fn crowded_sweep(edit rng: Rng) -> Sweep {
   Sweep { weights, min_similarity: [0.5, 0.8, 0.9][rng.below(3)], spread: 0.001, steps }
 }
 
-fn follow(sweep: Sweep) -> Tracker {
-  var tracker = Tracker.new(sweep.weights, sweep.min_similarity, sweep.spread)
-  for step, modes in sweep.steps { tracker.add(F64(step), modes) }
-  tracker
-}
-
-fn point_of(tracker: Tracker, step: Size, mode: Size) -> TrackPoint {
-  points = tracker.tracks()[tracker.track_numbers()[step][mode]].points
-  points[step - points[0].step]
-}
-
-fn origins(tracker: Tracker, step: Size) -> List<Int?> {
-  numbers = tracker.track_numbers()
-  numbers[step].map(track => numbers[step - 1].find(track))
-}
-
 test "the links and their shares are those of a plain model" (seed: u64) {
   var rng = random.new(seed)
   sweep = if each(false, true) { crowded_sweep(edit rng) } else { random_sweep(edit rng) }
-  (tracker, weights, spread) = (follow(sweep), sweep.weights, sweep.spread else panic("no spread"))
+  (tracker, weights, spread) =
+    (sweep.tracker(), sweep.weights, sweep.spread else panic("no spread"))
   for step in 1..sweep.steps.size {
     (before, after) = (sweep.steps[step - 1][..], sweep.steps[step][..])
     first = plain.origins(before, after, weights, sweep.min_similarity)
@@ -102,7 +86,7 @@ test "the links and their shares are those of a plain model" (seed: u64) {
 test "the groups are those of a plain model" (seed: u64) {
   var rng = random.new(seed), expected = List<Group>()
   sweep = random_sweep(edit rng)
-  tracker = follow(sweep)
+  tracker = sweep.tracker()
   for step, modes in sweep.steps {
     for group in plain.groups(modes, sweep.spread else panic("no spread")) {
       tracks = group.map(mode => tracker.track_numbers()[step][mode]).sorted()
@@ -116,7 +100,7 @@ test "the groups are those of a plain model" (seed: u64) {
 test "a spread only adds links" (seed: u64) {
   var rng = random.new(seed)
   sweep = random_sweep(edit rng)
-  (tracker, without) = (follow(sweep), follow(Sweep { ..sweep, spread: none }))
+  (tracker, without) = (sweep.tracker(), Sweep { ..sweep, spread: none }.tracker())
   for step in 1..sweep.steps.size {
     for to, origin in origins(without, step) {
       expect point_of(without, step, to).share is none
@@ -143,8 +127,8 @@ test "one shape doesn't carry two of a group's tracks by share" (seed: u64) {
 
   steps: List<List<Mode>> = if each(false, true) { [group, copies] } else { [copies, group] }
   sweep = Sweep { weights, min_similarity: 0.8, spread: 0.001, steps }
-  own = origins(follow(Sweep { ..sweep, spread: none }), 1).count(origin => origin is not none)
-  expect origins(follow(sweep), 1).count(origin => origin is not none) == max(own, 1)
+  own = origins(Sweep { ..sweep, spread: none }.tracker(), 1).count(origin => origin is not none)
+  expect origins(sweep.tracker(), 1).count(origin => origin is not none) == max(own, 1)
 }
 
 test "flipping or rescaling shapes changes no track" (seed: u64) {
@@ -154,7 +138,7 @@ test "flipping or rescaling shapes changes no track" (seed: u64) {
     scaled(mode, F64(10).pow(580.0 * rng.float() - 290.0).copysign(rng.float() - 0.5))
   }))
 
-  expect follow(Sweep { ..sweep, steps }).track_numbers() == follow(sweep).track_numbers()
+  expect Sweep { ..sweep, steps }.tracker().track_numbers() == sweep.tracker().track_numbers()
 }
 
 // Mixes a group anew. Each shape is an earlier one of the group's, with a little or a lot of the
@@ -190,7 +174,7 @@ test "no track of a group ends while its span stays, however it's mixed" (seed: 
   })
 
   min_similarity = [0.01, 0.8, 1.0][rng.below(3)]
-  tracker = follow(Sweep { weights, min_similarity, spread: 0.001, steps })
+  tracker = Sweep { weights, min_similarity, spread: 0.001, steps }.tracker()
   for track in tracker.tracks() {
     expect [0, steps.size].has(track.points.count(point => point.hertz == 20.0))
   }
@@ -200,7 +184,7 @@ test "groups of any finite shapes are accepted, and their shares are in range" (
   var rng = random.new(seed)
   weights = extreme_values(edit rng, [1, 2, 9, 40, 300][rng.below(5)])
   steps = List.filled_by(3, _ => List.filled_by(5, _ => extreme_mode(edit rng, weights.size)))
-  tracker = follow(Sweep { weights, min_similarity: 0.8, spread: 1.0, steps })
+  tracker = Sweep { weights, min_similarity: 0.8, spread: 1.0, steps }.tracker()
   expect tracker.groups().size == steps.size
   for track in tracker.tracks() {
     expect track.points.filter_map(point => point.share).all(share => 0.799999 <= share <= 1.0)

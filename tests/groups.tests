@@ -1,10 +1,7 @@
 import campbell { Excitation, Group, Mode, TrackPoint, Tracker }
+import ./helpers { a, b, c, d, follow }
 import ./samples { mode }
 
-const a = [1.0, 0.0, 0.0, 0.0]
-const b = [0.0, 1.0, 0.0, 0.0]
-const c = [0.0, 0.0, 1.0, 0.0]
-const d = [0.0, 0.0, 0.0, 1.0]
 const even = [1.0, 1.0, 1.0, 1.0]
 
 fn groups_at_one_speed(spread: F64?, modes: [Mode]) -> List<List<Size>> {
@@ -14,21 +11,21 @@ fn groups_at_one_speed(spread: F64?, modes: [Mode]) -> List<List<Size>> {
 }
 
 test "neighbors chain into a group, if they're within the spread of the higher" {
-  modes = [mode(64.0, a), mode(26.0, b), mode(36.0, c), mode(48.0, d)]
+  modes = [a(64.0), b(26.0), c(36.0), d(48.0)]
   expect groups_at_one_speed(0.25, modes) == [[0, 2, 3]]
   expect groups_at_one_speed(0.2499, modes) == []
 }
 
 test "a spread of 0 groups equal frequencies, one of 1 groups all, and none groups nothing" {
-  modes = [mode(20.0, a), mode(0.0, b), mode(20.0, c), mode(each(0.0, -0.0), d)]
+  modes = [a(20.0), b(0.0), c(20.0), d(each(0.0, -0.0))]
   expect groups_at_one_speed(0.0, modes) == [[1, 3], [0, 2]]
   expect groups_at_one_speed(1.0, modes) == [[0, 1, 2, 3]]
   expect groups_at_one_speed(none, modes) == []
 }
 
 test "groups go by the numbers as they're stored" {
-  expect groups_at_one_speed(0.3, [mode(0.7, a), mode(1.0, b)]) == []
-  expect groups_at_one_speed(0.3, [mode(7.0, a), mode(10.0, b)]) == [[0, 1]]
+  expect groups_at_one_speed(0.3, [a(0.7), b(1.0)]) == []
+  expect groups_at_one_speed(0.3, [a(7.0), b(10.0)]) == [[0, 1]]
 }
 
 test "a spread outside 0 to 1 is refused" {
@@ -39,20 +36,13 @@ test "a spread outside 0 to 1 is refused" {
 test "groups are listed by speed and then by frequency, with their tracks in rising order" {
   var tracker = Tracker.new(even, spread: 0.001)
   tracker.add(5.0, [])
-  tracker.add(6.0, [mode(20.0, a), mode(20.0, b), mode(30.0, c), mode(40.0, d)])
-  tracker.add(7.0, [mode(30.0, d), mode(30.0, a), mode(20.0, c), mode(20.0, b)])
+  tracker.add(6.0, [a(20.0), b(20.0), c(30.0), d(40.0)])
+  tracker.add(7.0, [d(30.0), a(30.0), c(20.0), b(20.0)])
   expect tracker.groups() == [
     Group { step: 1, rpm: 6.0, tracks: [0, 1] },
     Group { step: 2, rpm: 7.0, tracks: [1, 2] },
     Group { step: 2, rpm: 7.0, tracks: [0, 3] },
   ]
-}
-
-// Follows speeds of 6 rpm, 7 rpm and so on.
-fn follow(steps: [List<Mode>], weights: [F64] = even) -> Tracker {
-  var tracker = Tracker.new(weights, spread: 0.001)
-  for step, modes in steps { tracker.add(6.0 + F64(step), modes) }
-  tracker
 }
 
 fn is_linked_by(point: TrackPoint, similarity: F64, share: F64) -> Bool {
@@ -65,7 +55,7 @@ fn is_linked_by(point: TrackPoint, similarity: F64, share: F64) -> Bool {
 test "a mixed pair keeps its tracks, and has a crossing on each, but only with a spread" {
   ring = [Excitation.gear_mesh("ring", 96)]
   var tracker = Tracker.new(even, spread: 0.001), without = Tracker.new(even)
-  before = [mode(20.0, a), mode(20.0, b)]
+  before = [a(20.0), b(20.0)]
   after = [mode(20.0, [1.0, 1.0, 0.0, 0.0]), mode(20.0, [1.0, -1.0, 0.0, 0.0])]
   for (rpm, modes) in [(12.0, before), (13.0, after)] {
     tracker.add(rpm, modes)
@@ -84,10 +74,9 @@ test "a mixed pair keeps its tracks, and has a crossing on each, but only with a
 
 test "a share is weighted, and a group's shapes needn't be at right angles" {
   outside = each(1.0, 2.0)
-  tracker = follow(
-    [[mode(20.0, a), mode(20.0, [1.0, 1.0, 0.0, 0.0])], [mode(21.0, [1.0, -2.0, outside, 0.0])]],
-    weights: [1.0, 2.0, 1.0, 1.0],
-  )
+  pair: List<Mode> = [a(20.0), mode(20.0, [1.0, 1.0, 0.0, 0.0])]
+  single = mode(21.0, [1.0, -2.0, outside, 0.0])
+  tracker = follow([(6.0, pair), (7.0, [single])], weights: [1.0, 2.0, 1.0, 1.0], spread: 0.001)
 
   expect tracker.track_numbers()[1][0] == if outside == 1.0 { 1 } else { 2 }
   if outside == 1.0 {
@@ -96,11 +85,12 @@ test "a share is weighted, and a group's shapes needn't be at right angles" {
 }
 
 test "a mode that joins a group by its own shape has no share" {
-  tracker = follow([
-    [mode(20.0, a), mode(20.0, b), mode(19.0, c)],
-    [mode(20.0, c), mode(20.0, [3.0, 4.0, 0.0, 0.0]), mode(20.0, [4.0, -3.0, 0.0, 0.0])],
-  ])
+  speeds: List<(F64, List<Mode>)> = [
+    (6.0, [a(20.0), b(20.0), c(19.0)]),
+    (7.0, [c(20.0), mode(20.0, [3.0, 4.0, 0.0, 0.0]), mode(20.0, [4.0, -3.0, 0.0, 0.0])]),
+  ]
 
+  tracker = follow(speeds, spread: 0.001)
   expect tracker.track_numbers() == [[0, 1, 2], [2, 1, 0]]
   expect is_linked_by(tracker.tracks()[each(0, 1)].points[1], similarity: 0.64, share: 1.0)
   expect tracker.tracks()[2].points[1].similarity == 1.0
@@ -110,12 +100,13 @@ test "a mode that joins a group by its own shape has no share" {
 }
 
 test "two modes are followed into a group and out again" {
-  tracker = follow([
-    [mode(19.0, a), mode(21.0, b)],
-    [mode(20.0, [3.0, 4.0, 0.0, 0.0]), mode(20.0, [4.0, -3.0, 0.0, 0.0])],
-    [mode(19.0, b), mode(21.0, a)],
-  ])
+  speeds: List<(F64, List<Mode>)> = [
+    (6.0, [a(19.0), b(21.0)]),
+    (7.0, [mode(20.0, [3.0, 4.0, 0.0, 0.0]), mode(20.0, [4.0, -3.0, 0.0, 0.0])]),
+    (8.0, [b(19.0), a(21.0)]),
+  ]
 
+  tracker = follow(speeds, spread: 0.001)
   expect tracker.track_numbers() == [[0, 1], [1, 0], [1, 0]]
   expect is_linked_by(tracker.tracks()[each(0, 1)].points[each(1, 2)], similarity: 0.64, share: 1.0)
   expect tracker.groups() == [Group { step: 1, rpm: 7.0, tracks: [0, 1] }]
@@ -124,8 +115,8 @@ test "two modes are followed into a group and out again" {
 test "a group's track still breaks if its mode is replaced" {
   ring = [Excitation.gear_mesh("ring", 100)]
   var tracker = Tracker.new(even, spread: 0.001)
-  tracker.add(6.0, [mode(20.0, a), mode(20.0, b)])
-  tracker.add(18.0, [mode(20.0, a), mode(20.0, c)])
+  tracker.add(6.0, [a(20.0), b(20.0)])
+  tracker.add(18.0, [a(20.0), c(20.0)])
 
   expect tracker.track_numbers() == [[0, 1], [0, 2]]
   expect tracker.crossings(ring).map(each => (each.track, each.rpm, each.hertz))
@@ -136,18 +127,21 @@ test "a group's track still breaks if its mode is replaced" {
 }
 
 test "a share on the threshold is good enough, and a tie goes to the nearer frequency" {
-  pair: List<Mode> = [mode(20.0, a), mode(20.01, b)]
-  tracker = follow([pair, [mode(21.0, [2.0, 2.0, 1.0, 1.0])]])
+  pair: List<Mode> = [a(20.0), b(20.01)]
+  tracker = follow([(6.0, pair), (7.0, [mode(21.0, [2.0, 2.0, 1.0, 1.0])])], spread: 0.001)
   expect tracker.track_numbers() == [[0, 1], [1]]
   expect is_linked_by(tracker.tracks()[1].points[1], similarity: 0.4, share: 0.8)
 
-  expect follow([pair, [mode(21.0, [2.0, 2.0, 1.0, 1.000001])]]).track_numbers()[1] == [1]
-  expect follow([pair, [mode(21.0, [2.0, 2.0, 1.0, 1.00001])]]).track_numbers()[1] == [2]
+  for (outside, track) in [(1.000001, 1), (1.00001, 2)] {
+    single = mode(21.0, [2.0, 2.0, 1.0, outside])
+    expect follow([(6.0, pair), (7.0, [single])], spread: 0.001).track_numbers()[1] == [track]
+  }
 }
 
 test "a near twin is left out of the span, but stays in the group" {
   sideways = each(0.001, 0.1)
-  tracker = follow([[mode(20.0, a), mode(20.0, [1.0, sideways, 0.0, 0.0])], [mode(20.0, b)]])
+  twin = mode(20.0, [1.0, sideways, 0.0, 0.0])
+  tracker = follow([(6.0, [a(20.0), twin]), (7.0, [b(20.0)])], spread: 0.001)
 
   expect tracker.groups() == [Group { step: 0, rpm: 6.0, tracks: [0, 1] }]
   expect tracker.track_numbers()[1][0] == if sideways == 0.1 { 1 } else { 2 }
@@ -158,11 +152,11 @@ test "a near twin is left out of the span, but stays in the group" {
 
 test "a refused speed changes no group and no span" {
   (left, right) = (mode(20.0, [1.0, 1.0, 0.0, 0.0]), mode(20.0, [1.0, -1.0, 0.0, 0.0]))
-  var tracker = follow([[mode(20.0, a), mode(20.0, b)]])
-  expect tracker.add(7.0, [mode(9.0, c), mode(9.0, d), mode(9.0, [0.0; 4])]) fails :no_movement(2)
-  expect tracker.add(6.0, [mode(9.0, c), mode(9.0, d)]) fails :speed_not_rising(_, _)
+  var tracker = follow([(6.0, [a(20.0), b(20.0)])], spread: 0.001)
+  expect tracker.add(7.0, [c(9.0), d(9.0), mode(9.0, [0.0; 4])]) fails :no_movement(2)
+  expect tracker.add(6.0, [c(9.0), d(9.0)]) fails :speed_not_rising(_, _)
 
   tracker.add(7.0, [left, right])
-  expected = follow([[mode(20.0, a), mode(20.0, b)], [left, right]])
+  expected = follow([(6.0, [a(20.0), b(20.0)]), (7.0, [left, right])], spread: 0.001)
   expect tracker.tracks() == expected.tracks() and tracker.groups() == expected.groups()
 }

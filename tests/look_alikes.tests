@@ -1,9 +1,8 @@
 import campbell { Excitation, Mode, Tracker }
+import ./helpers { a, b, follow }
 import ./samples { mode }
 
-fn pair() -> List<Mode> {
-  [mode(20.0, [1.0, 0.0, 0.0, 0.0]), mode(20.0, [0.0, 1.0, 0.0, 0.0])]
-}
+fn pair() -> List<Mode> { [a(20.0), b(20.0)] }
 
 fn mixed_pair() -> List<Mode> {
   [mode(20.0, [1.0, 1.0, 0.0, 0.0]), mode(20.0, [1.0, -1.0, 0.0, 0.0])]
@@ -11,18 +10,7 @@ fn mixed_pair() -> List<Mode> {
 
 // The first and the last are look-alikes. The second moves this far outside the pair's span.
 fn three(outside: F64) -> List<Mode> {
-  [
-    mode(23.0, [1.0, 0.0, 0.0, 0.0]),
-    mode(20.0, [0.0, 1.0, 0.0, outside]),
-    mode(500.0, [1.0, 0.0, 0.3, 0.0]),
-  ]
-}
-
-fn follow(before: [Mode], after: [Mode]) -> Tracker {
-  var tracker = Tracker.new([1.0, 1.0, 1.0, 1.0], spread: 0.001)
-  tracker.add(11.0, before)
-  tracker.add(13.0, after)
-  tracker
+  [a(23.0), mode(20.0, [0.0, 1.0, 0.0, outside]), mode(500.0, [1.0, 0.0, 0.3, 0.0])]
 }
 
 fn mesh() -> Excitation { Excitation.gear_mesh("mesh", teeth: 100) }
@@ -44,21 +32,21 @@ fn share(tracker: Tracker, track: Size) -> F64? {
 }
 
 test "a track doesn't jump to a look-alike of the mode that carries its group on" {
-  tracker = follow(pair(), three(0.6))
+  tracker = follow([(11.0, pair()), (13.0, three(0.6))], spread: 0.001)
   expect tracker.track_numbers() == [[0, 1], [0, 2, 3]]
   expect certain(tracker) == []
   expect possible(tracker) == ["1 to 2: 12 rpm, 20 Hz"]
 }
 
 test "a look-alike of a mode that enters a group doesn't follow it in" {
-  tracker = follow(three(0.6), pair())
+  tracker = follow([(11.0, three(0.6)), (13.0, pair())], spread: 0.001)
   expect tracker.track_numbers() == [[0, 1, 2], [0, 3]]
   expect certain(tracker) == [(0, rounded(237.0 / 19.0))]
   expect possible(tracker) == ["1 to 3: 12 rpm, 20 Hz"]
 }
 
 test "a link by share bars a look-alike too, and the other mode stays free for a later pair" {
-  tracker = follow(mixed_pair(), three(0.4))
+  tracker = follow([(11.0, mixed_pair()), (13.0, three(0.4))], spread: 0.001)
   expect tracker.track_numbers() == [[0, 1], [0, 1, 2]]
   expect share(tracker, 0) == 1.0 and share(tracker, 1) == rounded(25.0 / 29.0)
   expect certain(tracker) == [(1, 12.0)]
@@ -66,7 +54,8 @@ test "a link by share bars a look-alike too, and the other mode stays free for a
 }
 
 test "two modes of one group aren't look-alikes" {
-  tracker = follow(pair(), [mode(20.0, [1.0, 0.0, 0.0, 0.0]), mode(20.0, [1.0, 0.3, 0.0, 0.0])])
+  alike: List<Mode> = [a(20.0), mode(20.0, [1.0, 0.3, 0.0, 0.0])]
+  tracker = follow([(11.0, pair()), (13.0, alike)], spread: 0.001)
   expect tracker.track_numbers() == [[0, 1], [0, 1]]
   expect share(tracker, 1) == 1.0
   expect certain(tracker) == [(0, 12.0), (1, 12.0)]
@@ -74,20 +63,20 @@ test "two modes of one group aren't look-alikes" {
 
 test "a look-alike's similarity reaches the threshold, to six decimal places" {
   sideways = each(0.5, 0.5000001, 0.50001)
-  split = [mode(19.0, [1.0, 0.0, 0.0, 0.0]), mode(21.0, [1.0, sideways, 0.0, 0.0])]
+  split: List<Mode> = [a(19.0), mode(21.0, [1.0, sideways, 0.0, 0.0])]
   track_count = if sideways == 0.50001 { 2 } else { 3 }
-  expect follow(pair(), split).tracks().size == track_count
-  expect follow(split, pair()).tracks().size == track_count
+  expect follow([(11.0, pair()), (13.0, split)], spread: 0.001).tracks().size == track_count
+  expect follow([(11.0, split), (13.0, pair())], spread: 0.001).tracks().size == track_count
 }
 
 test "a look-alike that's linked to another group bars nothing" {
   other = mode(500.0, [1.0, 0.0, 0.3, 0.0])
-  tracker = follow(mixed_pair() + [other], [mode(23.0, [1.0, 0.0, 0.0, 0.0]), other])
+  tracker = follow([(11.0, mixed_pair() + [other]), (13.0, [a(23.0), other])], spread: 0.001)
   expect tracker.track_numbers() == [[0, 1, 2], [0, 2]]
 }
 
 test "a mode that's barred from one group can still be linked to another" {
   others: List<Mode> = [mode(400.0, [1.0, 0.0, 0.0, 2.0]), mode(400.0, [1.0, 0.0, 0.0, -2.0])]
-  tracker = follow(mixed_pair() + others, three(0.4))
+  tracker = follow([(11.0, mixed_pair() + others), (13.0, three(0.4))], spread: 0.001)
   expect tracker.track_numbers() == [[0, 1, 2, 3], [0, 1, 2]]
 }

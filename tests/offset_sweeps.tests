@@ -1,26 +1,16 @@
 // Drawn tracks and breaks, against excitations that have offsets.
 
-import campbell { Excitation, Problem, Tracker }
+import campbell { Excitation, Problem }
 import random
-import ./samples { extreme_size, mode }
-
-// One mode at each speed. They make one track, or else a break between every two.
-fn follow(points: [(F64, F64)], is_broken: Bool) -> Tracker {
-  var tracker = Tracker.new([1.0, 1.0])
-  for step, (rpm, hertz) in points {
-    shape = if is_broken and step % 2 == 1 { [0.0, 1.0] } else { [1.0, 0.0] }
-    tracker.add(rpm, [mode(hertz, shape)])
-  }
-
-  tracker
-}
+import ./helpers { broken_track, one_track }
+import ./samples { extreme_size }
 
 fn certain(points: [(F64, F64)], source: Excitation) -> List<(F64, F64)> {
-  follow(points, is_broken: false).crossings([source]).map(each => (each.rpm, each.hertz))
+  one_track(points).crossings([source]).map(each => (each.rpm, each.hertz))
 }
 
 fn possible(points: [(F64, F64)], source: Excitation) -> List<(F64, F64)> {
-  follow(points, is_broken: true).possible_crossings([source]).map(each => (each.rpm, each.hertz))
+  broken_track(points).possible_crossings([source]).map(each => (each.rpm, each.hertz))
 }
 
 // The model works in whole numbers, so it doesn't round: speeds in tenths of an rpm, orders in
@@ -98,8 +88,7 @@ test "breaking a track loses none of its resonances, and adds none" (seed: u64) 
       rpm += F64(rng.between(1, 8))
     }
 
-    at_points =
-      follow(points, is_broken: true).crossings([source]).map(each => (each.rpm, each.hertz))
+    at_points = broken_track(points).crossings([source]).map(each => (each.rpm, each.hertz))
     expect (at_points + possible(points, source)).sorted_by(each => each) == certain(points, source)
   }
 }
@@ -130,7 +119,7 @@ test "at any size, a report has its excitation's frequency, which isn't negative
 test "an excitation is refused just when the reason that's given is true of it" {
   odd_values = [0.0, -1.0, 100.0, F64.max_value(), F64.infinity(), -F64.infinity(), F64.nan()]
   (rpm, number) = (each(0.0, 18.0, 1e305), each(0, 2))
-  tracker = follow([(rpm, 20.0)], is_broken: false)
+  tracker = one_track([(rpm, 20.0)])
   for order in odd_values {
     for offset in odd_values {
       var sources = List.filled(number, Excitation.rotation("rotor"))

@@ -1,8 +1,6 @@
-import campbell { Excitation, Mode, Tracker }
+import campbell { Excitation, Mode }
+import ./helpers { a, b, broken_track, follow, one_track }
 import ./samples { mode }
-
-fn a(hertz: F64) -> Mode { mode(hertz, [1.0, 0.0]) }
-fn b(hertz: F64) -> Mode { mode(hertz, [0.0, 1.0]) }
 
 fn mesh() -> Excitation { Excitation.gear_mesh("mesh", teeth: 100) }
 
@@ -13,25 +11,17 @@ fn slip() -> Excitation {
 // It falls by 25 Hz for each rpm, turns at 12 rpm, and rises as fast.
 fn ripple() -> Excitation { slip().harmonic(6) }
 
-fn follow(steps: [(F64, List<Mode>)]) -> Tracker {
-  var tracker = Tracker.new([1.0, 1.0])
-  for (rpm, modes) in steps { tracker.add(rpm, modes) }
-  tracker
-}
-
 fn rounded(value: F64) -> F64 { (value * 1e9).round() / 1e9 }
 fn place(rpm: F64, hertz: F64) -> Text { "{rounded(rpm)} rpm, {rounded(hertz)} Hz" }
 
 // The crossings of one track through these speeds and frequencies.
 fn along(source: Excitation, points: [(F64, F64)]) -> List<Text> {
-  var tracker = Tracker.new([1.0, 1.0])
-  for (rpm, hertz) in points { tracker.add(rpm, [a(hertz)]) }
-  tracker.crossings([source]).map(each => place(each.rpm, each.hertz))
+  one_track(points).crossings([source]).map(each => place(each.rpm, each.hertz))
 }
 
 // The ripple's possible crossings of one break.
 fn across(end: (F64, F64), beginning: (F64, F64)) -> List<Text> {
-  tracker = follow([(end.0, [a(end.1)]), (beginning.0, [b(beginning.1)])])
+  tracker = broken_track([end, beginning])
   tracker.possible_crossings([ripple()]).map(each => place(each.rpm, each.hertz))
 }
 
@@ -173,9 +163,8 @@ test "a break that both legs pass through warns of both speeds" {
 }
 
 test "a break's second place takes its turn among the others" {
-  var tracker = Tracker.new([1.0, 1.0])
-  tracker.add(10.0, [a(30.0), b(10.0)])
-  tracker.add(14.0, [mode(30.0, [1.0, 1.0]), mode(10.0, [1.0, -1.0])])
+  mixed: List<Mode> = [mode(30.0, [1.0, 1.0, 0.0, 0.0]), mode(10.0, [1.0, -1.0, 0.0, 0.0])]
+  tracker = follow([(10.0, [a(30.0), b(10.0)]), (14.0, mixed)])
   found = tracker.possible_crossings([ripple(), ripple()])
   expect found.map(each => (rounded(each.rpm), each.ended_track, each.excitation)) == [
     (10.8, 0, 0),

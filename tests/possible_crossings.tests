@@ -1,16 +1,6 @@
 import campbell { Excitation, Mode, Tracker }
+import ./helpers { a, b, c, d, follow }
 import ./samples { mode }
-
-fn a(hertz: F64) -> Mode { mode(hertz, [1.0, 0.0, 0.0, 0.0]) }
-fn b(hertz: F64) -> Mode { mode(hertz, [0.0, 1.0, 0.0, 0.0]) }
-fn c(hertz: F64) -> Mode { mode(hertz, [0.0, 0.0, 1.0, 0.0]) }
-fn d(hertz: F64) -> Mode { mode(hertz, [0.0, 0.0, 0.0, 1.0]) }
-
-fn follow(steps: [(F64, List<Mode>)]) -> Tracker {
-  var tracker = Tracker.new([1.0, 1.0, 1.0, 1.0])
-  for (rpm, modes) in steps { tracker.add(rpm, modes) }
-  tracker
-}
 
 fn meshes(teeth: [Int]) -> List<Excitation> {
   teeth.map(count => Excitation.gear_mesh("gear", count))

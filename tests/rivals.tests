@@ -5,6 +5,7 @@ import campbell { Mode, Tracker, similarities, tolerance }
 import random { Rng }
 import ../src/matching { Matcher }
 import ../src/shapes { Weights }
+import ./helpers { Sweep, origins, point_of }
 import ./plain
 import ./samples { disturbed, random_modes, random_weights, scaled }
 
@@ -45,14 +46,6 @@ fn rescaled(edit rng: Rng, mode: Mode) -> Mode {
   scaled(mode, F64(10).pow(powers * (rng.float() - 0.5)).copysign(rng.float() - 0.5))
 }
 
-// Which of the previous speed's modes each of the latest speed's shares a track with.
-fn latest_origins(tracker: Tracker) -> List<Int?> {
-  [.., previous, latest] = tracker.track_numbers() else panic("there are two speeds")
-  latest.map(track => previous.find(track))
-}
-
-data Sweep { weights: List<F64>, steps: List<List<Mode>> }
-
 fn misleading_sweep(edit rng: Rng) -> Sweep {
   var weights = random_weights(edit rng, rng.between(30, 1000))
   if rng.chance(0.5) { weights.fill(1.0) }
@@ -69,7 +62,7 @@ fn misleading_sweep(edit rng: Rng) -> Sweep {
 
 test "links and similarities are those of summing every pair in full" (seed: u64) {
   var rng = random.new(seed)
-  Sweep { weights, steps } = misleading_sweep(edit rng)
+  Sweep { weights, steps, .. } = misleading_sweep(edit rng)
   min_similarity = [0.0, 0.5, 0.8, 0.999, 1.0][rng.below(5)]
   unit = [1.0, 1.0, 1e-300, 1e300][rng.below(4)]
   var tracker = Tracker.new(weights.map(weight => weight * unit), min_similarity)
@@ -78,13 +71,13 @@ test "links and similarities are those of summing every pair in full" (seed: u64
     (before, after) = (steps[step - 1], steps[step])
     tracker.add(F64(step), after.map(mode => rescaled(edit rng, mode)))
 
-    origins = plain.origins(before, after, weights, min_similarity)
-    expect latest_origins(tracker) == origins
-    for to, origin in origins {
+    plain_origins = plain.origins(before, after, weights, min_similarity)
+    expect origins(tracker, step) == plain_origins
+    for to, origin in plain_origins {
       from = origin else continue
-      point = tracker.tracks()[tracker.track_numbers()[step][to]].points.last()
+      point = point_of(tracker, step, to)
       expected = plain.similarity(before[from].shape, after[to].shape, weights)
-      expect point?.similarity is some(found) and found.is_near(expected, tolerance)
+      expect point.similarity is some(found) and found.is_near(expected, tolerance)
     }
   }
 }

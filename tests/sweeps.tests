@@ -1,30 +1,23 @@
 // Whole sweeps, drawn from a world that's small enough to be full of ties, repeated shapes and
 // matches right on the threshold.
 
-import campbell { Mode, Tracker, tolerance }
+import campbell { Mode, tolerance }
 import random { Rng }
+import ./helpers { Sweep }
 import ./plain
 import ./samples { scaled }
-
-data Sweep { weights: List<F64>, min_similarity: F64, steps: List<List<Mode>> }
 
 fn small_sweep(edit rng: Rng) -> Sweep {
   weights = List.filled_by(3, _ => F64(rng.between(1, 2)))
   min_similarity = [0.0, 0.5, 0.8, 1.0][rng.below(4)]
   steps = List.filled_by(6, _ => List.filled_by(rng.below(12), _ => small_mode(edit rng)))
-  Sweep { weights, min_similarity, steps }
+  Sweep { weights, min_similarity, rpm_step: 10.0, steps }
 }
 
 fn small_mode(edit rng: Rng) -> Mode {
   var shape = List.filled_by(3, _ => F64(rng.between(-2, 2)))
   shape[rng.below(3)] = 1.0
   Mode { hertz: F64(rng.below(5)), shape }
-}
-
-fn follow(sweep: Sweep) -> Tracker {
-  var tracker = Tracker.new(sweep.weights, sweep.min_similarity)
-  for step, modes in sweep.steps { tracker.add(10.0 * F64(step), modes) }
-  tracker
 }
 
 // The model searches every free pair for the best one, again and again. Similarities here are
@@ -70,7 +63,7 @@ fn model_track_numbers(sweep: Sweep) -> List<List<Size>> {
 test "the tracks are those of a plain model" (seed: u64) {
   var rng = random.new(seed)
   sweep = small_sweep(edit rng)
-  expect follow(sweep).track_numbers() == model_track_numbers(sweep)
+  expect sweep.tracker().track_numbers() == model_track_numbers(sweep)
 }
 
 test "flipping or rescaling shapes changes no track" (seed: u64) {
@@ -81,13 +74,13 @@ test "flipping or rescaling shapes changes no track" (seed: u64) {
     scaled(mode, sign * F64(10).pow(600.0 * rng.float() - 300.0))
   }))
 
-  expect follow(Sweep { ..sweep, steps }).track_numbers() == follow(sweep).track_numbers()
+  expect Sweep { ..sweep, steps }.tracker().track_numbers() == sweep.tracker().track_numbers()
 }
 
 test "each point has its mode's speed and frequency, and a good enough similarity" (seed: u64) {
   var rng = random.new(seed)
   sweep = small_sweep(edit rng)
-  tracker = follow(sweep)
+  tracker = sweep.tracker()
   for track in tracker.tracks() {
     expect track.points[0].similarity is none
     for at, point in track.points {

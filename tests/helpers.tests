@@ -1,0 +1,63 @@
+// What the tests share for following a sweep and reading its answers. Made-up shapes and weights,
+// which the benchmarks use too, are in samples.stet.
+
+import campbell { Mode, TrackPoint, Tracker }
+import ./samples { mode }
+
+// Modes of four points, whose shapes have nothing in common.
+pub fn a(hertz: F64) -> Mode { mode(hertz, [1.0, 0.0, 0.0, 0.0]) }
+pub fn b(hertz: F64) -> Mode { mode(hertz, [0.0, 1.0, 0.0, 0.0]) }
+pub fn c(hertz: F64) -> Mode { mode(hertz, [0.0, 0.0, 1.0, 0.0]) }
+pub fn d(hertz: F64) -> Mode { mode(hertz, [0.0, 0.0, 0.0, 1.0]) }
+
+// Adds each rpm and its modes to a new Tracker.
+pub fn follow(
+  speeds: [(F64, List<Mode>)],
+  weights: [F64] = [1.0, 1.0, 1.0, 1.0],
+  min_similarity: F64 = 0.8,
+  spread: F64? = none,
+) -> Tracker {
+  var tracker = Tracker.new(weights, min_similarity, spread)
+  for (rpm, modes) in speeds { tracker.add(rpm, modes) }
+  tracker
+}
+
+// The modes at evenly spaced speeds, and the settings to follow them with.
+pub data Sweep {
+  weights: List<F64>,
+  min_similarity: F64 = 0.8,
+  spread: F64? = none,
+  rpm_step: F64 = 1.0,
+  steps: List<List<Mode>>,
+}
+
+pub fn Sweep.tracker(self) -> Tracker {
+  speeds = List.filled_by(@steps.size, step => (@rpm_step * F64(step), @steps[step]))
+  follow(speeds, @weights, @min_similarity, @spread)
+}
+
+// One track through these speeds and frequencies.
+pub fn one_track(points: [(F64, F64)]) -> Tracker {
+  follow(points.map(((rpm, hertz)) => alone(rpm, mode(hertz, [1.0]))), weights: [1.0])
+}
+
+// The same points, with a break between every two.
+pub fn broken_track(points: [(F64, F64)]) -> Tracker {
+  follow(List.filled_by(points.size, step => {
+    (rpm, hertz) = points[step]
+    alone(rpm, if step % 2 == 0 { a(hertz) } else { b(hertz) })
+  }))
+}
+
+fn alone(rpm: F64, only: Mode) -> (F64, List<Mode>) { (rpm, [only]) }
+
+pub fn point_of(tracker: Tracker, step: Size, mode_number: Size) -> TrackPoint {
+  points = tracker.tracks()[tracker.track_numbers()[step][mode_number]].points
+  points[step - points[0].step]
+}
+
+// Which of the previous step's modes each of this step's shares a track with.
+pub fn origins(tracker: Tracker, step: Size) -> List<Int?> {
+  numbers = tracker.track_numbers()
+  numbers[step].map(track => numbers[step - 1].find(track))
+}
