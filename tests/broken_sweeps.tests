@@ -3,13 +3,11 @@
 import campbell { Excitation, Mode, Tracker }
 import math { tau }
 import random { Rng }
-import ./helpers { Sweep }
+import ./helpers { Sweep, meshes }
 import ./samples { mode }
 
 // Step n is at 60n rpm and frequencies are whole numbers, so the model's sides and ties are exact.
 const teeth = [2, 1, 3, 2]
-
-fn meshes() -> List<Excitation> { teeth.map(count => Excitation.gear_mesh("gear", count)) }
 
 fn small_modes(edit rng: Rng, count: Size) -> List<Mode> {
   List.filled_by(count, _ => {
@@ -54,7 +52,7 @@ test "the possible crossings are those of a plain model, each once and in order"
   tracker = sweep_of(steps).tracker()
   numbers = tracker.track_numbers()
 
-  var unexplained = tracker.possible_crossings(meshes())
+  var unexplained = tracker.possible_crossings(meshes(teeth))
   expect unexplained.map(each => (each.rpm, each.ended_track, each.excitation)).is_sorted()
   for step in 1..steps.size {
     for (from, to) in model_breaks(steps, numbers, step) {
@@ -84,7 +82,7 @@ test "there's a report for each mode that the side below a line gains or loses" 
   mode_count = rng.between(1, 6)
   steps = List.filled_by(6, _ => small_modes(edit rng, mode_count))
   tracker = sweep_of(steps).tracker()
-  for excitation, source in meshes() {
+  for excitation, source in meshes(teeth) {
     speeds = reported_speeds(tracker, source)
     for step in 1..steps.size {
       (before, after) = (gaps(steps, step - 1, excitation), gaps(steps, step, excitation))

@@ -1,7 +1,7 @@
 // What the tests share for following a sweep and reading its answers. Made-up shapes and weights,
 // which the benchmarks use too, are in samples.stet.
 
-import campbell { Mode, TrackPoint, Tracker }
+import campbell { Excitation, Mode, TrackPoint, Tracker }
 import ./samples { mode }
 
 // Modes of four points, whose shapes have nothing in common.
@@ -60,4 +60,29 @@ pub fn point_of(tracker: Tracker, step: Size, mode_number: Size) -> TrackPoint {
 pub fn origins(tracker: Tracker, step: Size) -> List<Int?> {
   numbers = tracker.track_numbers()
   numbers[step].map(track => numbers[step - 1].find(track))
+}
+
+// It's at 20 Hz at 12 rpm.
+pub fn mesh() -> Excitation { Excitation.gear_mesh("mesh", teeth: 100) }
+
+pub fn meshes(teeth: [Int]) -> List<Excitation> {
+  teeth.map(count => Excitation.gear_mesh("gear", count))
+}
+
+pub fn rounded(value: F64) -> F64 { (value * 1e9).round() / 1e9 }
+pub fn place(rpm: F64, hertz: F64) -> Text { "{rounded(rpm)} rpm, {rounded(hertz)} Hz" }
+
+// Describes every field of each crossing.
+pub fn certain(tracker: Tracker, sources: [Excitation]) -> List<Text> {
+  tracker.crossings(sources).map(each => {
+    "track {each.track}, excitation {each.excitation}: {place(each.rpm, each.hertz)}"
+  })
+}
+
+// Describes every field of each possible crossing.
+pub fn possible(tracker: Tracker, sources: [Excitation]) -> List<Text> {
+  tracker.possible_crossings(sources).map(each => {
+    gap = "track {each.ended_track} at {each.lower_rpm} to {each.began_track} at {each.higher_rpm}"
+    "{gap}, excitation {each.excitation}: {place(each.rpm, each.hertz)}"
+  })
 }

@@ -1,5 +1,5 @@
-import campbell { Excitation, Mode, Tracker }
-import ./helpers { a, b, follow }
+import campbell { Mode, Tracker }
+import ./helpers { a, b, certain, follow, mesh, place, possible, rounded }
 import ./samples { mode }
 
 fn pair() -> List<Mode> { [a(20.0), b(20.0)] }
@@ -13,20 +13,6 @@ fn three(outside: F64) -> List<Mode> {
   [a(23.0), mode(20.0, [0.0, 1.0, 0.0, outside]), mode(500.0, [1.0, 0.0, 0.3, 0.0])]
 }
 
-fn mesh() -> Excitation { Excitation.gear_mesh("mesh", teeth: 100) }
-
-fn rounded(value: F64) -> F64 { (value * 1e9).round() / 1e9 }
-
-fn certain(tracker: Tracker) -> List<(Size, F64)> {
-  tracker.crossings([mesh()]).map(each => (each.track, rounded(each.rpm)))
-}
-
-fn possible(tracker: Tracker) -> List<Text> {
-  tracker.possible_crossings([mesh()]).map(each => {
-    "{each.ended_track} to {each.began_track}: {rounded(each.rpm)} rpm, {rounded(each.hertz)} Hz"
-  })
-}
-
 fn share(tracker: Tracker, track: Size) -> F64? {
   tracker.tracks()[track].points[1].share.map(value => rounded(value))
 }
@@ -34,23 +20,24 @@ fn share(tracker: Tracker, track: Size) -> F64? {
 test "a track doesn't jump to a look-alike of the mode that carries its group on" {
   tracker = follow([(11.0, pair()), (13.0, three(0.6))], spread: 0.001)
   expect tracker.track_numbers() == [[0, 1], [0, 2, 3]]
-  expect certain(tracker) == []
-  expect possible(tracker) == ["1 to 2: 12 rpm, 20 Hz"]
+  expect certain(tracker, [mesh()]) == []
+  expect possible(tracker, [mesh()]) == ["track 1 at 11 to 2 at 13, excitation 0: 12 rpm, 20 Hz"]
 }
 
 test "a look-alike of a mode that enters a group doesn't follow it in" {
   tracker = follow([(11.0, three(0.6)), (13.0, pair())], spread: 0.001)
   expect tracker.track_numbers() == [[0, 1, 2], [0, 3]]
-  expect certain(tracker) == [(0, rounded(237.0 / 19.0))]
-  expect possible(tracker) == ["1 to 3: 12 rpm, 20 Hz"]
+  expect certain(tracker, [mesh()])
+    == ["track 0, excitation 0: {place(237.0 / 19.0, 395.0 / 19.0)}"]
+  expect possible(tracker, [mesh()]) == ["track 1 at 11 to 3 at 13, excitation 0: 12 rpm, 20 Hz"]
 }
 
 test "a link by share bars a look-alike too, and the other mode stays free for a later pair" {
   tracker = follow([(11.0, mixed_pair()), (13.0, three(0.4))], spread: 0.001)
   expect tracker.track_numbers() == [[0, 1], [0, 1, 2]]
   expect share(tracker, 0) == 1.0 and share(tracker, 1) == rounded(25.0 / 29.0)
-  expect certain(tracker) == [(1, 12.0)]
-  expect possible(tracker) == []
+  expect certain(tracker, [mesh()]) == ["track 1, excitation 0: 12 rpm, 20 Hz"]
+  expect possible(tracker, [mesh()]) == []
 }
 
 test "two modes of one group aren't look-alikes" {
@@ -58,7 +45,8 @@ test "two modes of one group aren't look-alikes" {
   tracker = follow([(11.0, pair()), (13.0, alike)], spread: 0.001)
   expect tracker.track_numbers() == [[0, 1], [0, 1]]
   expect share(tracker, 1) == 1.0
-  expect certain(tracker) == [(0, 12.0), (1, 12.0)]
+  expect certain(tracker, [mesh()])
+    == ["track 0, excitation 0: 12 rpm, 20 Hz", "track 1, excitation 0: 12 rpm, 20 Hz"]
 }
 
 test "a look-alike's similarity reaches the threshold, to six decimal places" {

@@ -5,11 +5,13 @@ import random
 import ./helpers { broken_track, one_track }
 import ./samples { extreme_size }
 
-fn certain(points: [(F64, F64)], source: Excitation) -> List<(F64, F64)> {
+// The speed and frequency of each crossing of a track through these points, unrounded.
+fn track_places(points: [(F64, F64)], source: Excitation) -> List<(F64, F64)> {
   one_track(points).crossings([source]).map(each => (each.rpm, each.hertz))
 }
 
-fn possible(points: [(F64, F64)], source: Excitation) -> List<(F64, F64)> {
+// The same for each possible crossing, if that track is broken at every speed.
+fn break_places(points: [(F64, F64)], source: Excitation) -> List<(F64, F64)> {
   broken_track(points).possible_crossings([source]).map(each => (each.rpm, each.hertz))
 }
 
@@ -69,7 +71,10 @@ test "both searches give what exact arithmetic does on the caller's decimals" (s
     }
 
     points = exact.map(point => (point.rpm(), F64(point.hertz) / 60_000.0))
-    for (found, speeds) in [(certain(points, source), along), (possible(points, source), across)] {
+    for (found, speeds) in [
+      (track_places(points, source), along),
+      (break_places(points, source), across),
+    ] {
       expect found.size == speeds.size
 
       // Where a track runs almost along the line, the decimals' rounding moves their meeting.
@@ -89,7 +94,8 @@ test "breaking a track loses none of its resonances, and adds none" (seed: u64) 
     }
 
     at_points = broken_track(points).crossings([source]).map(each => (each.rpm, each.hertz))
-    expect (at_points + possible(points, source)).sorted_by(each => each) == certain(points, source)
+    expect (at_points + break_places(points, source)).sorted_by(each => each)
+      == track_places(points, source)
   }
 }
 
@@ -104,12 +110,12 @@ test "at any size, a report has its excitation's frequency, which isn't negative
 
     top_rpm = speeds[speeds.size - 1]
     if source.order == 0.0 or not source.hertz_at(top_rpm).is_finite() {
-      expect certain(points, source) fails :bad_excitation(0)
-      expect possible(points, source) fails :bad_excitation(0)
+      expect track_places(points, source) fails :bad_excitation(0)
+      expect break_places(points, source) fails :bad_excitation(0)
       continue
     }
 
-    for (rpm, hertz) in certain(points, source) + possible(points, source) {
+    for (rpm, hertz) in track_places(points, source) + break_places(points, source) {
       expect speeds[0] <= rpm <= top_rpm
       expect hertz == (source.order * rpm / 60.0 + offset).abs() and hertz.is_finite()
     }
@@ -164,6 +170,6 @@ test "an offset of 0 changes no answer, even by rounding" (seed: u64) {
   }
 
   source = Excitation { name: "gear", order, offset: each(0.0, -0.0) }
-  expect certain(points, source) == along.map(met => (met, order * met / 60.0))
-  expect possible(points, source) == across.map(met => (met, order * met / 60.0))
+  expect track_places(points, source) == along.map(met => (met, order * met / 60.0))
+  expect break_places(points, source) == across.map(met => (met, order * met / 60.0))
 }

@@ -1,8 +1,6 @@
 import campbell { Excitation, Mode }
-import ./helpers { a, b, broken_track, follow, one_track }
+import ./helpers { a, b, broken_track, certain, follow, mesh, one_track, place, possible, rounded }
 import ./samples { mode }
-
-fn mesh() -> Excitation { Excitation.gear_mesh("mesh", teeth: 100) }
 
 fn slip() -> Excitation {
   Excitation.rotation("slip", shaft_ratio: 250.0).offset_by(-50.0)
@@ -10,9 +8,6 @@ fn slip() -> Excitation {
 
 // It falls by 25 Hz for each rpm, turns at 12 rpm, and rises as fast.
 fn ripple() -> Excitation { slip().harmonic(6) }
-
-fn rounded(value: F64) -> F64 { (value * 1e9).round() / 1e9 }
-fn place(rpm: F64, hertz: F64) -> Text { "{rounded(rpm)} rpm, {rounded(hertz)} Hz" }
 
 // The crossings of one track through these speeds and frequencies.
 fn along(source: Excitation, points: [(F64, F64)]) -> List<Text> {
@@ -55,9 +50,11 @@ test "with an offset of 0, a frequency keeps its sign" {
 
 test "a mesh and its sidebands are crossed in order of speed" {
   tracker = follow([(6.0, [a(20.0)]), (18.0, [a(20.0)])])
-  found = tracker.crossings([-5.0, 0.0, 5.0].map(hertz => mesh().offset_by(hertz)))
-  expect found.map(each => "{each.excitation}: {place(each.rpm, each.hertz)}")
-    == ["2: 9 rpm, 20 Hz", "1: 12 rpm, 20 Hz", "0: 15 rpm, 20 Hz"]
+  expect certain(tracker, [-5.0, 0.0, 5.0].map(hertz => mesh().offset_by(hertz))) == [
+    "track 0, excitation 2: 9 rpm, 20 Hz",
+    "track 0, excitation 1: 12 rpm, 20 Hz",
+    "track 0, excitation 0: 15 rpm, 20 Hz",
+  ]
 }
 
 test "a line is crossed as it falls, and as it rises" {
@@ -67,16 +64,14 @@ test "a line is crossed as it falls, and as it rises" {
 
 test "a falling line that's met at one of the speeds is reported once" {
   modes: List<Mode> = [a(100.0), b(40.0)]
-  found = follow([(6.0, modes), (8.0, modes), (10.0, modes)]).crossings([ripple()])
-  expect found.map(each => "{each.track}: {place(each.rpm, each.hertz)}") == ["0: 8 rpm, 100 Hz"]
+  tracker = follow([(6.0, modes), (8.0, modes), (10.0, modes)])
+  expect certain(tracker, [ripple()]) == ["track 0, excitation 0: 8 rpm, 100 Hz"]
 }
 
 test "a falling line can pass through a break" {
   tracker = follow([(6.0, [a(90.0)]), (10.0, [b(110.0)])])
   expect tracker.crossings([ripple()]) == []
-  expect tracker.possible_crossings([ripple()]).map(each => {
-    "{each.ended_track} to {each.began_track}: {place(each.rpm, each.hertz)}"
-  }) == ["0 to 1: 8 rpm, 100 Hz"]
+  expect possible(tracker, [ripple()]) == ["track 0 at 6 to 1 at 10, excitation 0: 8 rpm, 100 Hz"]
 }
 
 test "an offset has to be finite, and doesn't make up for a bad order" {
@@ -152,9 +147,10 @@ test "a break with a point on one leg is reported only if the other passes throu
 
 test "a break that both legs pass through warns of both speeds" {
   tracker = follow([(10.0, [a(30.0)]), (14.0, [b(30.0)])])
-  expect tracker.possible_crossings([ripple()]).map(each => {
-    "{each.ended_track} to {each.began_track}: {place(each.rpm, each.hertz)}"
-  }) == ["0 to 1: 10.8 rpm, 30 Hz", "0 to 1: 13.2 rpm, 30 Hz"]
+  expect possible(tracker, [ripple()]) == [
+    "track 0 at 10 to 1 at 14, excitation 0: 10.8 rpm, 30 Hz",
+    "track 0 at 10 to 1 at 14, excitation 0: 13.2 rpm, 30 Hz",
+  ]
 
   expect across((10.0, 0.0), (14.0, 0.0)) == ["12 rpm, 0 Hz"]
   expect across((10.0, 50.0), (14.0, 30.0)) == [place(40.0 / 3.0, 100.0 / 3.0)]

@@ -1,30 +1,12 @@
-import campbell { Excitation, Mode, Tracker }
-import ./helpers { a, b, c, d, follow }
+import campbell { Excitation, Mode }
+import ./helpers { a, b, c, certain, d, follow, meshes, possible }
 import ./samples { mode }
-
-fn meshes(teeth: [Int]) -> List<Excitation> {
-  teeth.map(count => Excitation.gear_mesh("gear", count))
-}
-
-fn rounded(value: F64) -> F64 { (value * 1e9).round() / 1e9 }
-fn place(rpm: F64, hertz: F64) -> Text { "{rounded(rpm)} rpm, {rounded(hertz)} Hz" }
-
-fn certain(tracker: Tracker, teeth: [Int]) -> List<Text> {
-  tracker.crossings(meshes(teeth)).map(each => "track {each.track}: {place(each.rpm, each.hertz)}")
-}
-
-fn possible(tracker: Tracker, teeth: [Int]) -> List<Text> {
-  tracker.possible_crossings(meshes(teeth)).map(each => {
-    gap = "track {each.ended_track} at {each.lower_rpm} to {each.began_track} at {each.higher_rpm}"
-    "{gap}, excitation {each.excitation}: {place(each.rpm, each.hertz)}"
-  })
-}
 
 test "a pair that's mixed anew has a possible crossing for each of its modes" {
   mixed: List<Mode> = [mode(20.0, [1.0, 1.0, 0.0, 0.0]), mode(20.0, [1.0, -1.0, 0.0, 0.0])]
   tracker = follow([(12.0, [a(20.0), b(20.0)]), (13.0, mixed)])
-  expect certain(tracker, [96]) == []
-  expect possible(tracker, [96]) == [
+  expect certain(tracker, meshes([96])) == []
+  expect possible(tracker, meshes([96])) == [
     "track 0 at 12 to 2 at 13, excitation 0: 12.5 rpm, 20 Hz",
     "track 1 at 12 to 3 at 13, excitation 0: 12.5 rpm, 20 Hz",
   ]
@@ -32,17 +14,18 @@ test "a pair that's mixed anew has a possible crossing for each of its modes" {
 
 test "breaks go by frequency, and one that stays clear of the line gives nothing" {
   tracker = follow([(6.0, [a(20.0), b(500.0)]), (18.0, [c(500.0), d(20.0)])])
-  expect possible(tracker, [100]) == ["track 0 at 6 to 3 at 18, excitation 0: 12 rpm, 20 Hz"]
+  expect possible(tracker, meshes([100]))
+    == ["track 0 at 6 to 3 at 18, excitation 0: 12 rpm, 20 Hz"]
 }
 
 test "an end that's left over gives nothing" {
   tracker = follow([(6.0, [a(14.0), b(25.0)]), (18.0, [c(18.0)])])
-  expect possible(tracker, [100]) == ["track 0 at 6 to 2 at 18, excitation 0: 9 rpm, 15 Hz"]
+  expect possible(tracker, meshes([100])) == ["track 0 at 6 to 2 at 18, excitation 0: 9 rpm, 15 Hz"]
 }
 
 test "a break has one for each excitation that passes through it, slowest first" {
   tracker = follow([(6.0, [a(20.0)]), (18.0, [b(25.0), c(15.0)])])
-  expect possible(tracker, [100, 150]) == [
+  expect possible(tracker, meshes([100, 150])) == [
     "track 0 at 6 to 1 at 18, excitation 1: 8.4 rpm, 21 Hz",
     "track 0 at 6 to 1 at 18, excitation 0: 14 rpm, 23.333333333 Hz",
   ]
@@ -50,29 +33,30 @@ test "a break has one for each excitation that passes through it, slowest first"
 
 test "a point that's on the line has its crossing, and no possible one" {
   begins_there = follow([(5.0, [a(9.57)]), (5.8, [b(9.57)])])
-  expect certain(begins_there, [99]) == ["track 1: 5.8 rpm, 9.57 Hz"]
-  expect possible(begins_there, [99]) == []
+  expect certain(begins_there, meshes([99])) == ["track 1, excitation 0: 5.8 rpm, 9.57 Hz"]
+  expect possible(begins_there, meshes([99])) == []
 
   ends_there = follow([(5.8, [a(9.57)]), (6.0, [b(9.57)])])
-  expect certain(ends_there, [99]) == ["track 0: 5.8 rpm, 9.57 Hz"]
-  expect possible(ends_there, [99]) == []
+  expect certain(ends_there, meshes([99])) == ["track 0, excitation 0: 5.8 rpm, 9.57 Hz"]
+  expect possible(ends_there, meshes([99])) == []
 }
 
 test "no break spans a speed that has no modes" {
   tracker = follow([(6.0, [a(20.0)]), (10.0, []), (18.0, [a(20.0)])])
-  expect certain(tracker, [100]) == []
-  expect possible(tracker, [100]) == []
+  expect certain(tracker, meshes([100])) == []
+  expect possible(tracker, meshes([100])) == []
 }
 
 test "another track's crossing at the same place doesn't hide a possible one" {
   tracker = follow([(6.0, [a(20.0), b(25.0)]), (18.0, [c(20.0), b(15.0)])])
-  expect certain(tracker, [100]) == ["track 1: 12 rpm, 20 Hz"]
-  expect possible(tracker, [100]) == ["track 0 at 6 to 2 at 18, excitation 0: 12 rpm, 20 Hz"]
+  expect certain(tracker, meshes([100])) == ["track 1, excitation 0: 12 rpm, 20 Hz"]
+  expect possible(tracker, meshes([100]))
+    == ["track 0 at 6 to 2 at 18, excitation 0: 12 rpm, 20 Hz"]
 }
 
 test "a tracker with no speeds has none, and still refuses a bad excitation" {
-  expect possible(follow([]), [100]) == []
-  expect possible(follow([]), [100, 0]) fails :bad_excitation(1)
+  expect possible(follow([]), meshes([100])) == []
+  expect possible(follow([]), meshes([100, 0])) fails :bad_excitation(1)
 }
 
 test "the first unusable excitation is refused, as it is for crossings" {
@@ -85,7 +69,7 @@ test "the first unusable excitation is refused, as it is for crossings" {
 
 test "those at one speed are in order of the track that ended, and then of excitation" {
   tracker = follow([(6.0, [a(21.0), b(20.0)]), (18.0, [c(20.0), d(19.0)])])
-  expect possible(tracker, [100, 100]) == [
+  expect possible(tracker, meshes([100, 100])) == [
     "track 0 at 6 to 3 at 18, excitation 0: 12 rpm, 20 Hz",
     "track 0 at 6 to 3 at 18, excitation 1: 12 rpm, 20 Hz",
     "track 1 at 6 to 2 at 18, excitation 0: 12 rpm, 20 Hz",
@@ -95,5 +79,6 @@ test "those at one speed are in order of the track that ended, and then of excit
 
 test "a break is searched however far apart its frequencies are" {
   tracker = follow([(0.0, [a(F64.max_value())]), (18.0, [b(0.0)])])
-  expect possible(tracker, [100]) == ["track 0 at 0 to 1 at 18, excitation 0: 18 rpm, 30 Hz"]
+  expect possible(tracker, meshes([100]))
+    == ["track 0 at 0 to 1 at 18, excitation 0: 18 rpm, 30 Hz"]
 }
