@@ -78,12 +78,6 @@ test "excitations follow their shafts and teeth" {
   expect Excitation.rotation("rotor").harmonic(3) == Excitation { name: "rotor x3", order: 3.0 }
 }
 
-test "an excitation with no usable frequency is refused" {
-  bad = Excitation { name: "bad", order: each(0.0, -1.0, F64.nan(), F64.infinity(), 1e308) }
-  expect stepped_track([1.0, 1.0])
-    .crossings([Excitation.rotation("rotor"), bad]) fails :bad_excitation(1)
-}
-
 test "extreme frequencies still cross between their speeds" {
   expect speeds([F64.max_value(), 0.0]) == [60.0]
   expect speeds([5e-324, 0.0]) == [0.0]

@@ -1,7 +1,7 @@
 // What the tests share for following a sweep and reading its answers. Made-up shapes and weights,
 // which the benchmarks use too, are in samples.stet.
 
-import campbell { Excitation, Mode, TrackPoint, Tracker }
+import campbell { Excitation, Mode, Problem, TrackPoint, Tracker }
 import ./samples { mode }
 
 // Modes of four points, whose shapes have nothing in common.
@@ -69,6 +69,11 @@ pub fn meshes(teeth: [Int]) -> List<Excitation> {
   teeth.map(count => Excitation.gear_mesh("gear", count))
 }
 
+// It falls from 50 Hz at a standstill, and turns at 12 rpm.
+pub fn slip() -> Excitation {
+  Excitation.rotation("slip", shaft_ratio: 250.0).offset_by(-50.0)
+}
+
 pub fn rounded(value: F64) -> F64 { (value * 1e9).round() / 1e9 }
 pub fn place(rpm: F64, hertz: F64) -> Text { "{rounded(rpm)} rpm, {rounded(hertz)} Hz" }
 
@@ -85,4 +90,10 @@ pub fn possible(tracker: Tracker, sources: [Excitation]) -> List<Text> {
     gap = "track {each.ended_track} at {each.lower_rpm} to {each.began_track} at {each.higher_rpm}"
     "{gap}, excitation {each.excitation}: {place(each.rpm, each.hertz)}"
   })
+}
+
+// The words that a call is refused with, or none if it's accepted.
+pub fn refusal<T>(call: fn() -> T fails Problem) -> Text? {
+  _ = call() catch problem { return "{problem}" }
+  none
 }

@@ -1,6 +1,6 @@
 // Drawn tracks and breaks, against excitations that have offsets.
 
-import campbell { Excitation, Problem }
+import campbell { Excitation }
 import random
 import ./helpers { broken_track, one_track }
 import ./samples { extreme_size }
@@ -120,29 +120,6 @@ test "at any size, a report has its excitation's frequency, which isn't negative
       expect hertz == (source.order * rpm / 60.0 + offset).abs() and hertz.is_finite()
     }
   }
-}
-
-test "an excitation is refused just when the reason that's given is true of it" {
-  odd_values = [0.0, -1.0, 100.0, F64.max_value(), F64.infinity(), -F64.infinity(), F64.nan()]
-  (rpm, number) = (each(0.0, 18.0, 1e305), each(0, 2))
-  tracker = one_track([(rpm, 20.0)])
-  for order in odd_values {
-    for offset in odd_values {
-      var sources = List.filled(number, Excitation.rotation("rotor"))
-      sources.push(Excitation { name: "gear", order, offset })
-
-      is_good = order > 0.0 and offset.is_finite() and (order * rpm / 60.0 + offset).is_finite()
-      reason = "has an order that isn't above 0, or an offset or frequency that isn't finite"
-      expected: Text? = if is_good { none } else { "excitation {number} {reason}" }
-      expect refusal(() => tracker.crossings(sources).size) == expected
-      expect refusal(() => tracker.possible_crossings(sources).size) == expected
-    }
-  }
-}
-
-fn refusal(search: fn() -> Int fails Problem) -> Text? {
-  _ = search() catch problem { return "{problem}" }
-  none
 }
 
 // The model is the search as it was before there were offsets.

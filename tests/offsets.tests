@@ -1,10 +1,8 @@
 import campbell { Excitation, Mode }
-import ./helpers { a, b, broken_track, certain, follow, mesh, one_track, place, possible, rounded }
-import ./samples { mode }
-
-fn slip() -> Excitation {
-  Excitation.rotation("slip", shaft_ratio: 250.0).offset_by(-50.0)
+import ./helpers {
+  a, b, broken_track, certain, follow, mesh, one_track, place, possible, rounded, slip,
 }
+import ./samples { mode }
 
 // It falls by 25 Hz for each rpm, turns at 12 rpm, and rises as fast.
 fn ripple() -> Excitation { slip().harmonic(6) }
@@ -72,36 +70,6 @@ test "a falling line can pass through a break" {
   tracker = follow([(6.0, [a(90.0)]), (10.0, [b(110.0)])])
   expect tracker.crossings([ripple()]) == []
   expect possible(tracker, [ripple()]) == ["track 0 at 6 to 1 at 10, excitation 0: 8 rpm, 100 Hz"]
-}
-
-test "an offset has to be finite, and doesn't make up for a bad order" {
-  bad = each(
-    mesh().offset_by(F64.infinity()),
-    mesh().offset_by(-F64.infinity()),
-    mesh().offset_by(F64.nan()),
-    Excitation.rotation("still", shaft_ratio: 0.0).offset_by(100.0),
-    slip().harmonic(-1),
-  )
-
-  for tracker in [follow([]), follow([(6.0, [a(20.0)]), (18.0, [b(20.0)])])] {
-    expect tracker.crossings([mesh(), bad]) fails :bad_excitation(1)
-    expect tracker.possible_crossings([mesh(), bad]) fails :bad_excitation(1)
-  }
-}
-
-test "a refusal gives a reason that's true" {
-  bad = each(Excitation.rotation("steady", 0.0).offset_by(100.0), mesh().offset_by(F64.infinity()))
-  tracker = follow([(6.0, [a(20.0)]), (18.0, [b(20.0)])])
-  reason =
-    "excitation 0 has an order that isn't above 0, or an offset or frequency that isn't finite"
-  expect ("{tracker.crossings([bad])}" catch problem { "{problem}" }) == reason
-  expect ("{tracker.possible_crossings([bad])}" catch problem { "{problem}" }) == reason
-}
-
-test "an offset that takes the frequency past the largest float is refused" {
-  (tracker, bad) = (follow([(1e305, [a(20.0)])]), mesh().offset_by(F64.max_value()))
-  expect tracker.crossings([mesh(), bad]) fails :bad_excitation(1)
-  expect tracker.possible_crossings([mesh(), bad]) fails :bad_excitation(1)
 }
 
 test "a line that turns between two speeds is crossed where it really is" {

@@ -1,4 +1,4 @@
-import campbell { Excitation, Mode }
+import campbell { Mode }
 import ./helpers { a, b, c, certain, d, follow, meshes, possible }
 import ./samples { mode }
 
@@ -52,19 +52,6 @@ test "another track's crossing at the same place doesn't hide a possible one" {
   expect certain(tracker, meshes([100])) == ["track 1, excitation 0: 12 rpm, 20 Hz"]
   expect possible(tracker, meshes([100]))
     == ["track 0 at 6 to 2 at 18, excitation 0: 12 rpm, 20 Hz"]
-}
-
-test "a tracker with no speeds has none, and still refuses a bad excitation" {
-  expect possible(follow([]), meshes([100])) == []
-  expect possible(follow([]), meshes([100, 0])) fails :bad_excitation(1)
-}
-
-test "the first unusable excitation is refused, as it is for crossings" {
-  tracker = follow([(6.0, [a(20.0)]), (18.0, [b(20.0)]), (1000.0, [])])
-  bad = Excitation { name: "bad", order: each(0.0, -1.0, F64.nan(), F64.infinity(), 1e306) }
-  excitations = [Excitation.rotation("rotor"), bad, bad]
-  expect tracker.crossings(excitations) fails :bad_excitation(1)
-  expect tracker.possible_crossings(excitations) fails :bad_excitation(1)
 }
 
 test "those at one speed are in order of the track that ended, and then of excitation" {
