@@ -150,6 +150,23 @@ test "a near twin is left out of the span, but stays in the group" {
   }
 }
 
+test "rigid-body modes are only a group if their noise is given as exactly 0 Hz" {
+  noisy: List<(F64, List<Mode>)> = [
+    (6.0, [mode(0.00001, [1.0, 0.0]), mode(0.00003, [0.0, 1.0])]),
+    (18.0, [mode(0.00002, [1.0, 1.0]), mode(0.00004, [1.0, -1.0])]),
+  ]
+
+  apart = follow(noisy, weights: [1.0, 1.0], spread: 0.001)
+  expect apart.groups() == [] and apart.track_numbers() == [[0, 1], [2, 3]]
+
+  exact = noisy.map(((rpm, modes)) => (rpm, modes.map(each => mode(0.0, each.shape))))
+  grouped = follow(exact, weights: [1.0, 1.0], spread: 0.001)
+  expect grouped.track_numbers() == [[0, 1], [0, 1]]
+  expect grouped.tracks().all(track => is_linked_by(track.points[1], similarity: 0.5, share: 1.0))
+  expect grouped.groups()
+    == [Group { step: 0, rpm: 6.0, tracks: [0, 1] }, Group { step: 1, rpm: 18.0, tracks: [0, 1] }]
+}
+
 test "a refused speed changes no group and no span" {
   (left, right) = (mode(20.0, [1.0, 1.0, 0.0, 0.0]), mode(20.0, [1.0, -1.0, 0.0, 0.0]))
   var tracker = follow([(6.0, [a(20.0), b(20.0)])], spread: 0.001)

@@ -68,3 +68,21 @@ test "a mode that's barred from one group can still be linked to another" {
   tracker = follow([(11.0, mixed_pair() + others), (13.0, three(0.4))], spread: 0.001)
   expect tracker.track_numbers() == [[0, 1, 2, 3], [0, 1, 2]]
 }
+
+test "weights decide whether two modes are look-alikes" {
+  speeds: List<(F64, List<Mode>)> = [
+    (11.0, [mode(20.0, [1.0, 0.0]), mode(20.0, [0.0, 1.0])]),
+    (13.0, [mode(23.0, [1.0, 0.0]), mode(20.0, [1.0, 0.4])]),
+  ]
+
+  barred = follow(speeds, weights: [1.0, 1.0], spread: 0.001)
+  expect barred.track_numbers() == [[0, 1], [0, 2]]
+  expect certain(barred, [mesh()]) == []
+  expect possible(barred, [mesh()]) == ["track 1 at 11 to 2 at 13, excitation 0: 12 rpm, 20 Hz"]
+
+  linked = follow(speeds, weights: [1.0, 4.0], spread: 0.001)
+  expect linked.track_numbers() == [[0, 1], [0, 1]]
+  expect share(linked, 1) == 1.0
+  expect certain(linked, [mesh()]) == ["track 1, excitation 0: 12 rpm, 20 Hz"]
+  expect possible(linked, [mesh()]) == []
+}

@@ -18,6 +18,15 @@ test "breaks go by frequency, and one that stays clear of the line gives nothing
     == ["track 0 at 6 to 3 at 18, excitation 0: 12 rpm, 20 Hz"]
 }
 
+// The README warns of this.
+test "two tracks that trade sides just as they both break give nothing" {
+  traded: List<Mode> = [mode(22.0, [1.0, 0.0, 0.6, 0.0]), mode(18.0, [0.0, 1.0, 0.0, 0.6])]
+  tracker = follow([(11.9, [a(18.0), b(22.0)]), (12.1, traded)])
+  expect tracker.track_numbers() == [[0, 1], [2, 3]]
+  expect certain(tracker, meshes([100])) == []
+  expect possible(tracker, meshes([100])) == []
+}
+
 test "an end that's left over gives nothing" {
   tracker = follow([(6.0, [a(14.0), b(25.0)]), (18.0, [c(18.0)])])
   expect possible(tracker, meshes([100])) == ["track 0 at 6 to 2 at 18, excitation 0: 9 rpm, 15 Hz"]

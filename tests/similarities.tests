@@ -77,6 +77,11 @@ test "the lightest and the heaviest of points can count equally" {
   expect similarity(a, b, weights).is_near(1.0 / 9.0, tolerance)
 }
 
+test "frequencies are ignored, even bad ones" {
+  before = [mode(-1.0, [1.0, 0.0]), mode(F64.nan(), [0.0, 1.0])]
+  expect similarities(before, [mode(F64.infinity(), [3.0, 4.0])], [1.0, 1.0]) == [[0.36], [0.64]]
+}
+
 test "bad weights are refused" {
   bad = each(-1.0, F64.nan(), F64.infinity())
   expect similarities([], [], [1.0, bad]) fails :bad_weight(1)
