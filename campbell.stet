@@ -8,10 +8,11 @@ must only panic explicitly
 
 import ./src/breaks
 import ./src/crossings
-import ./src/group_links { Side, is_settled }
+import ./src/group_links { Side }
 import ./src/groups { Grouping }
 import ./src/linking { Score, score, score_of }
 import ./src/matching { Match, Matcher, Snapshot }
+import ./src/own_links { are_drawn_from, is_settled }
 import ./src/problem
 import ./src/shapes { Shape, Weights }
 import ./src/tracks { Origin, Tracks }
@@ -134,7 +135,7 @@ pub fn Tracker.add(edit self, rpm: F64, modes: [Mode]) fails Problem {
   snapshot: Snapshot? = if has_groups { @matcher.snapshot() } else { none }
 
   matches = @matcher.advance(modes, @min_score)
-  var origins = find_origins(frequencies_at(@latest), step.frequencies, matches, @min_score)
+  var origins = own_links.find(frequencies_at(@latest), step.frequencies, matches, @min_score)
 
   spec first = origins
   if @latest is some(previous) and snapshot is some(copied) {
@@ -231,49 +232,4 @@ fn Step.new(rpm: F64, modes: [Mode], spread: F64?) -> Step {
 
 fn Step.side(self, take mode_shapes: List<Shape>) -> Side {
   Side { frequencies: @frequencies, grouping: @grouping, shapes: mode_shapes }
-}
-
-// Says which of the previous step's modes, if any, each of the next step's carries on from.
-fn find_origins(
-  hertz_before: [F64],
-  hertz_after: [F64],
-  matches: [Match],
-  min_score: Score,
-) -> List<Origin?> {
-  proved require matching.are_in_range(matches, hertz_before.size, hertz_after.size)
-  claim result.size == hertz_after.size
-  claim tracks.are_distinct_modes(result, hertz_before.size)
-  claim are_drawn_from(result, matches)
-  claim every pair in matches {
-    if score(pair.similarity) >= min_score {
-      is_settled(result, pair.from, pair.to, score(pair.similarity))
-    }
-  }
-
-  pairs = linking.scored_pairs(matches, hertz_before, hertz_after)
-  links = linking.choose(pairs, min_score)
-
-  var origins = List<Origin?>.filled(hertz_after.size, none)
-  for at, link in links {
-    invariant every to, found in origins {
-      if found is some(origin) {
-        any each in links {
-          each.from == origin.mode
-            and each.to == to
-            and identical(each.similarity, origin.similarity)
-        }
-      }
-    }
-
-    invariant every i in 0..at {
-      origins[links[i].to] is some(origin)
-        and origin.mode == links[i].from
-        and identical(origin.similarity, links[i].similarity)
-    }
-
-    origins[link.to] = Origin { mode: link.from, similarity: link.similarity }
-  }
-
-  prove every at, pair in matches { pairs[at].score == score(pair.similarity) }
-  origins
 }

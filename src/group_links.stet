@@ -5,6 +5,7 @@ import ./groups { Grouping }
 import ./linking { Score, score, score_of }
 import ./look_alikes { Bars, Speed, is_barred }
 import ./matching { Match }
+import ./own_links { is_settled }
 import ./shapes { Shape, Weights }
 import ./shares { Likeness, Member }
 import ./tracks { Origin }
@@ -262,14 +263,5 @@ spec fn only_adds(
 spec fn is_unlinked(mode: Int, origins: [Origin?]) -> Bool {
   every found in origins {
     if found is some(origin) { origin.mode != mode }
-  }
-}
-
-// Whether one of a pair's modes has a link with at least this score.
-pub spec fn is_settled(origins: [Origin?], from: Int, to: Int, least_score: Int) -> Bool {
-  any other, found in origins {
-    found is some(origin)
-      and (origin.mode == from or other == to)
-      and score_of(origin.similarity) >= least_score
   }
 }

@@ -46,7 +46,7 @@ fn first_round_of(
   proved require hertz_before.size == matcher.count()
 
   matches = matcher.advance(modes, min_score)
-  (matcher, find_origins(hertz_before, frequencies_of(modes), matches, min_score))
+  (matcher, own_links.find(hertz_before, frequencies_of(modes), matches, min_score))
 }
 
 // Whether the latest speed's links that have no share are just these.
@@ -151,16 +151,6 @@ spec fn Tracker.is_fault_of(self, problem: Problem, rpm: F64, modes: [Mode]) -> 
       @latest is some(step) and given == rpm and previous == step.rpm and rpm <= previous
     :bad_frequency(at) => at < modes.size and not shapes.is_quantity(modes[at].hertz)
     else => shapes.is_fault_of(problem, modes, @matcher.weight_list())
-  }
-}
-
-spec fn are_drawn_from(origins: [Origin?], matches: [Match]) -> Bool {
-  every to, found in origins {
-    if found is some(origin) {
-      origin.share is none and any pair in matches {
-        pair.from == origin.mode and pair.to == to and identical(pair.similarity, origin.similarity)
-      }
-    }
   }
 }
 
