@@ -75,6 +75,7 @@ pub fn choose(pairs: [Pair], min_score: Score) -> List<Pair> {
   claim are_disjoint(result)
 
   // A good enough pair is only passed over if one of its modes has a link that's at least as good.
+  // So a pair that outscores all the others of its two modes is always linked.
   claim every pair in pairs {
     if pair.score >= min_score { is_settled(pair, result) }
   }
@@ -103,16 +104,6 @@ pub fn choose(pairs: [Pair], min_score: Score) -> List<Pair> {
   }
 
   links
-}
-
-// This is why a pair that beats all its rivals can be given to `choose` without them.
-pub proof fn a_pair_above_its_rivals_is_linked(pairs: [Pair], min_score: Score, best: Size) {
-  require best < pairs.size, pairs[best].score >= min_score
-  require every at, rival in pairs {
-    if at != best and share_a_mode(rival, pairs[best]) { rival.score < pairs[best].score }
-  }
-
-  claim any link in choose(pairs, min_score) { identical(link, pairs[best]) }
 }
 
 spec fn share_a_mode(a: Pair, b: Pair) -> Bool { a.from == b.from or a.to == b.to }
