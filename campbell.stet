@@ -210,7 +210,9 @@ pub fn similarities(before: [Mode], after: [Mode], weights: [F64]) -> List<List<
     shapes.is_fault_of(problem, before, weights) or shapes.is_fault_of(problem, after, weights)
   }
 
-  shapes.compare(before, after, Weights.new(weights))
+  checked = Weights.new(weights)
+  (left, right) = (shapes.check_all(before, checked), shapes.check_all(after, checked))
+  shapes.similarities(shapes.of(before, left), shapes.of(after, right), checked)
 }
 
 fn frequencies_at(latest: Step?) -> [F64] {

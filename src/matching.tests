@@ -1,3 +1,4 @@
+import campbell { similarities }
 import random
 import ../tests/plain
 import ../tests/samples { disturbed, extreme_mode, extreme_values, random_modes, random_weights }
@@ -47,7 +48,7 @@ test "every pair is under its ceiling, whatever the weights and the movements" (
   expect not matcher.probes.is_empty()
 
   arrivals = matcher.examine_all(after)
-  for from, row in shapes.compare(before, after, matcher.weights) {
+  for from, row in similarities(before, after, weights) {
     for to, similarity in row { expect similarity + 1e-5 < arrivals[to].ceilings[from] }
   }
 }

@@ -118,32 +118,21 @@ pub inline fn Table.at(self, i: Size, j: Size) -> Similarity {
 
 pub spec fn Table.weights(self) -> [F64] { @dots.weights }
 
-// Item [i][j] is the similarity of before[i] and after[j].
-pub fn compare(before: [Mode], after: [Mode], weights: Weights) -> List<List<F64>> fails Problem {
-  claim if succeeds { is_matrix(result, before, after, weights.values) }
-  claim if fails problem {
-    is_fault_of(problem, before, weights.values) or is_fault_of(problem, after, weights.values)
-  }
-
-  (left, right) = (check_all(before, weights), check_all(after, weights))
-  (rows, columns) = (of(before, left), of(after, right))
-  table = Table.new(rows, columns, weights)
-  List.filled_by(before.size, i => List.filled_by(after.size, j => F64(table.at(i, j))))
-}
-
-// The same, for shapes that have been checked.
-pub fn similarities(before: [Shape], after: [Shape], weights: Weights) -> List<List<Similarity>> {
+// Item [i][j] is the similarity of before[i] and after[j]. The items are plain F64s, so that the
+// package can hand them to its caller without a copy.
+pub fn similarities(before: [Shape], after: [Shape], weights: Weights) -> List<List<F64>> {
   proved require every shape in before { is_ready(shape, weights) }
   proved require every shape in after { is_ready(shape, weights) }
   claim never panics except [not_a_number]
   claim result.size == before.size and every i, row in result {
     row.size == after.size and every j, value in row {
-      identical(value, formula(before[i].movements, after[j].movements, weights.values))
+      0.0 <= value <= 1.0
+        and identical(value, formula(before[i].movements, after[j].movements, weights.values))
     }
   }
 
   table = Table.new(before, after, weights)
-  List.filled_by(before.size, i => List.filled_by(after.size, j => table.at(i, j)))
+  List.filled_by(before.size, i => List.filled_by(after.size, j => F64(table.at(i, j))))
 }
 
 // Rounding can take parallel shapes just over 1.

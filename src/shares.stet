@@ -20,7 +20,7 @@ pub data Member { group: Size, shape: Shape }
 // How alike two modes are. Their `share` is the greater of each one's share in the other's group.
 pub data Likeness { similarity: Similarity, share: Similarity }
 
-type Matrix = List<List<Similarity>>
+type Matrix = List<List<F64>>
 
 // A further axis of the group whose first member is at `first`.
 type Axis { first: Size, movements: List<F64>, squared_length: F64 }
@@ -53,9 +53,9 @@ pub fn compare(before: [Member], after: [Member], weights: Weights) -> List<List
 }
 
 fn combine(rows: Matrix, in_before: Matrix, in_after: Matrix) -> List<List<Likeness>> {
-  proved require has_size(rows, rows.size, in_after.size)
-  proved require has_size(in_before, rows.size, in_after.size),
-    has_size(in_after, in_after.size, rows.size)
+  proved require has_fractions(rows, rows.size, in_after.size)
+  proved require has_fractions(in_before, rows.size, in_after.size),
+    has_fractions(in_after, in_after.size, rows.size)
 
   List.filled_by(rows.size, i => List.filled_by(in_after.size, j => {
     Likeness { similarity: rows[i][j], share: max(in_before[i][j], in_after[j][i]) }
@@ -63,8 +63,8 @@ fn combine(rows: Matrix, in_before: Matrix, in_after: Matrix) -> List<List<Liken
 }
 
 fn transposed(rows: Matrix, width: Size) -> Matrix {
-  proved require has_size(rows, rows.size, width)
-  claim has_size(result, width, rows.size)
+  proved require has_fractions(rows, rows.size, width)
+  claim has_fractions(result, width, rows.size)
 
   List.filled_by(width, j => rows.map(row => row[j]))
 }
@@ -86,13 +86,16 @@ fn Spans.new(members: [Member], weights: Weights) -> Spans {
 // Item [i][j] is the share of some shape j in member i's group, given its similarities to the
 // members and to the further axes.
 fn Spans.shares(self, to_members: Matrix, to_axes: Matrix, width: Size) -> Matrix {
-  proved require has_size(to_members, @firsts.size, width), has_size(to_axes, @axes.size, width)
-  claim has_size(result, @firsts.size, width)
+  proved require has_fractions(to_members, @firsts.size, width),
+    has_fractions(to_axes, @axes.size, width)
+  claim has_fractions(result, @firsts.size, width)
 
   var sums = copy to_members
   for at, axis in @axes {
-    // Rounding can take a share just over 1.
     for j in 0..width {
+      invariant has_fractions(sums, @firsts.size, width)
+
+      // Rounding can take a share just over 1.
       sums[axis.first][j] = min(sums[axis.first][j] + to_axes[at][j], 1.0)
     }
   }
@@ -167,6 +170,9 @@ spec fn are_axes(axes: [Axis], member_count: Int, weights: Weights) -> Bool {
   }
 }
 
-spec fn has_size(matrix: [List<Similarity>], height: Int, width: Int) -> Bool {
-  matrix.size == height and every row in matrix { row.size == width }
+// Whether a matrix has this size, and each item is from 0 to 1.
+spec fn has_fractions(matrix: [List<F64>], height: Int, width: Int) -> Bool {
+  matrix.size == height and every row in matrix {
+    row.size == width and every value in row { 0.0 <= value <= 1.0 }
+  }
 }
