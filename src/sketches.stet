@@ -14,6 +14,10 @@ const margin = F32(1e-4)
 // A smaller square may have underflowed, and is nothing beside the least that a whole shape has.
 const negligible_square = 1e-200
 
+// A run's irregular offset is the square of its number, modulo this prime. So the offsets only
+// repeat after this many runs, and fall in step with no small pattern in a model's points.
+const offset_period = 1009
+
 type Row = [F32; lanes]
 
 // A weighted shape at some of its points, as a direction of length 1, or zero if it doesn't move
@@ -35,7 +39,8 @@ pub fn choose_probes(weights: [F64], spacing: Size) -> List<Probe> {
     offset = if run % 2 == 0 {
       weights.chunk(run, spacing).find_max_by(weight => weight) else never
     } else {
-      (run % 1009) * (run % 1009) % 1009 % spacing
+      phase = run % offset_period
+      phase * phase % offset_period % spacing
     }
 
     point = run * spacing + offset

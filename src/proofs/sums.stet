@@ -4,8 +4,10 @@ part of vectors
 
 // No real list is longer than this, but a lemma has to require it all the same. Our own proofs
 // would pass without that, and the release of a program that adds the package wouldn't.
+const max_list_size = 1 << 48
+
 spec fn fit(a: [F64], b: [F64], weights: [F64]) -> Bool {
-  a.size == weights.size and b.size == weights.size and weights.size <= 1 << 48
+  a.size == weights.size and b.size == weights.size and weights.size <= max_list_size
 }
 
 spec fn sum_of_parts(a: [F64], b: [F64], weights: [F64], count: Int) -> F64 {
@@ -203,7 +205,7 @@ spec fn holds_part(
   right: [[F64]],
   weights: [F64],
 ) -> Bool {
-  if not (weights.size <= 1 << 48 and 0 <= part < part_count(weights.size)) { return false }
+  if not (weights.size <= max_list_size and 0 <= part < part_count(weights.size)) { return false }
   (start, end) = part_range(part, weights.size)
   holds_blocks(tiles, left, right, weights, start, end, (end - start).ceil_div(block_size))
 }
@@ -225,7 +227,7 @@ proof fn one_more_block(
 
   require all_fit(left, weights), all_fit(right, weights), 0 <= down * tile_height < left.size
   require 0 <= start, 0 <= count, from < end <= weights.size, after.size == before.size
-  require stack.size == (to - from) / lanes, weights.size <= 1 << 48
+  require stack.size == (to - from) / lanes, weights.size <= max_list_size
   require is_strip(before, down, left, right, weights, start, end, count)
   require every i in 0..tile_height {
     is_stacked(
