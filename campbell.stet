@@ -169,7 +169,7 @@ pub fn Tracker.crossings(self, excitations: [Excitation]) -> List<Crossing> fail
   claim never panics
 
   spec top_rpm = @latest?.rpm else 0.0
-  claim succeeds == every source in excitations { crossings.has_frequency(source, top_rpm) }
+  claim succeeds == every source in excitations { crossings.is_searchable(source, top_rpm) }
   claim if fails problem { crossings.is_fault_of(problem, excitations, top_rpm) }
   claim if succeeds { crossings.are_the_crossings(result, @tracks(), excitations) }
 
@@ -184,7 +184,7 @@ pub fn Tracker.possible_crossings(self, excitations: [Excitation]) -> List<Possi
   claim never panics
 
   spec top_rpm = @latest?.rpm else 0.0
-  claim succeeds == every source in excitations { crossings.has_frequency(source, top_rpm) }
+  claim succeeds == every source in excitations { crossings.is_searchable(source, top_rpm) }
   claim if fails problem { crossings.is_fault_of(problem, excitations, top_rpm) }
   claim if succeeds {
     crossings.are_the_possible_crossings(result, breaks.find(@history), @tracks(), excitations)

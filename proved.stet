@@ -128,7 +128,7 @@ pub proof fn possible_crossings_have_their_frequencies(
   if tracker.possible_crossings(excitations) returns found {
     prove every each in found { each.rpm >= 0.0 and each.rpm <= tracker.top_rpm() }
     prove every each in found { each.hertz >= 0.0 } by {
-      crossings.slower_speeds_have_frequencies(
+      crossings.slower_speeds_are_searchable(
         excitations[each.excitation],
         each.rpm,
         tracker.top_rpm(),

@@ -40,8 +40,12 @@ pub fn Excitation.harmonic(self, multiple: Int) -> Excitation {
 // The order times the rpm over 60, plus the offset, without that sum's sign. With no offset it's in
 // plain proportion, even to a negative speed or order, which no search accepts.
 pub fn Excitation.hertz_at(self, rpm: F64) -> F64 {
-  if @offset == 0.0 { @order * rpm / 60.0 } else { @leg_at(:rising, rpm).abs() }
+  if @offset == 0.0 { @order * rpm / 60.0 } else { @unsigned_hertz_at(rpm) }
 }
+
+// This equals `hertz_at` for every speed and order that a search accepts. The loop over a track's
+// points calls it directly, since testing the offset at each point would cost about a tenth more.
+fn Excitation.unsigned_hertz_at(self, rpm: F64) -> F64 { @leg_at(:rising, rpm).abs() }
 
 // With a negative offset, an excitation's line is a V: it falls to 0 Hz, turns, and rises. Each leg
 // is searched as a straight line of its own. Past the turn that's negative, so no track meets it.
@@ -55,9 +59,9 @@ fn Excitation.leg_at(self, leg: Leg, rpm: F64) -> F64 {
 // An offset can cancel the rest of a frequency but not its rounding, so it has an allowance too.
 fn Excitation.slack(self) -> F64 { @offset.abs() * allowance }
 
-// The lowest and the highest frequency that are on the excitation's line, where that's at `hertz`.
-fn Excitation.low_edge(self, hertz: F64) -> F64 { hertz * (1.0 - allowance) - @slack() }
-fn Excitation.high_edge(self, hertz: F64) -> F64 { hertz * (1.0 + allowance) + @slack() }
+// The lowest and the highest frequency that are on an excitation's line, where that's at `hertz`.
+fn low_edge(hertz: F64, slack: F64) -> F64 { hertz * (1.0 - allowance) - slack }
+fn high_edge(hertz: F64, slack: F64) -> F64 { hertz * (1.0 + allowance) + slack }
 
 // `track` and `excitation` are places in their lists.
 pub data Crossing { track: Size, excitation: Size, rpm: F64, hertz: F64 }
@@ -67,7 +71,7 @@ pub data Crossing { track: Size, excitation: Size, rpm: F64, hertz: F64 }
 pub fn find(tracks: [Track], excitations: [Excitation], top_rpm: F64) -> List<Crossing>
     fails Problem {
   proved require stop_by(tracks, top_rpm), every track in tracks { is_curve(track.points) }
-  claim succeeds == every source in excitations { has_frequency(source, top_rpm) }
+  claim succeeds == every source in excitations { is_searchable(source, top_rpm) }
   claim if fails problem { is_fault_of(problem, excitations, top_rpm) }
   claim if succeeds { are_the_crossings(result, tracks, excitations) }
 
@@ -81,8 +85,8 @@ pub fn find(tracks: [Track], excitations: [Excitation], top_rpm: F64) -> List<Cr
     for excitation, source in excitations {
       invariant is_searched(found, tracks, excitations, track, excitation)
 
-      prove every point in path.points { has_frequency(source, point.rpm) } by {
-        slower_speeds_have_frequencies(source, point.rpm, top_rpm)
+      prove every point in path.points { is_searchable(source, point.rpm) } by {
+        slower_speeds_are_searchable(source, point.rpm, top_rpm)
       }
 
       if extent.is_missed_by(source) {
@@ -152,12 +156,12 @@ fn extent_of(points: [Point]) -> Extent {
 // decide. Allowing for offsets here would slow down the excitations that have none.
 fn Extent.is_missed_by(self, source: Excitation) -> Bool {
   if source.offset != 0.0 { return false }
-  source.hertz_at(@min_rpm) * (1.0 - allowance) > @max_hertz
-    or source.hertz_at(@max_rpm) * (1.0 + allowance) < @min_hertz
+  low_edge(source.hertz_at(@min_rpm), slack: 0.0) > @max_hertz
+    or high_edge(source.hertz_at(@max_rpm), slack: 0.0) < @min_hertz
 }
 
 fn meeting_speeds(points: [Point], source: Excitation) -> List<F64> {
-  proved require is_curve(points), every point in points { has_frequency(source, point.rpm) }
+  proved require is_curve(points), every point in points { is_searchable(source, point.rpm) }
 
   // There's one for each point that's on the excitation's line, and one for each crossing of a leg.
   claim result.size == meeting_count(points, source, points.size)
@@ -173,9 +177,9 @@ fn meeting_speeds(points: [Point], source: Excitation) -> List<F64> {
     proof sides_follow_the_legs(point, source)
     proof if at > 0 { sides_decide_crossings(points[at - 1], point, source) }
 
-    hertz = source.leg_at(:rising, point.rpm).abs()
-    is_above = point.hertz > source.high_edge(hertz)
-    is_below = point.hertz < source.low_edge(hertz)
+    hertz = source.unsigned_hertz_at(point.rpm)
+    is_above = point.hertz > high_edge(hertz, source.slack())
+    is_below = point.hertz < low_edge(hertz, source.slack())
 
     // Only a line that turns can be crossed without a change of side.
     if (was_above and is_above) or (was_below and is_below and source.offset >= 0.0) { continue }
@@ -230,8 +234,9 @@ inline fn leg_crossing(a: Point, b: Point, source: Excitation, leg: Leg) -> F64?
   // This settles most pairs without working out the edges.
   if (a.hertz < at_a) == (b.hertz < at_b) { return none }
 
-  goes_under = a.hertz > source.high_edge(at_a) and b.hertz < source.low_edge(at_b)
-  goes_over = a.hertz < source.low_edge(at_a) and b.hertz > source.high_edge(at_b)
+  slack = source.slack()
+  goes_under = a.hertz > high_edge(at_a, slack) and b.hertz < low_edge(at_b, slack)
+  goes_over = a.hertz < low_edge(at_a, slack) and b.hertz > high_edge(at_b, slack)
   if not (goes_under or goes_over) { return none }
 
   root(a.rpm, b.rpm, a.hertz - at_a, b.hertz - at_b)
@@ -390,15 +395,16 @@ spec fn leg_line(source: Excitation, leg: Leg, rpm: F64) -> F64 {
 }
 
 spec fn is_comparable(point: Point, source: Excitation) -> Bool {
-  is_quantity(point.rpm) and is_quantity(point.hertz) and has_frequency(source, point.rpm)
+  is_quantity(point.rpm) and is_quantity(point.hertz) and is_searchable(source, point.rpm)
 }
 
-pub spec fn has_frequency(source: Excitation, top_rpm: F64) -> Bool {
+// Whether the searches accept an excitation, in a sweep that goes up to this speed.
+pub spec fn is_searchable(source: Excitation, top_rpm: F64) -> Bool {
   source.order > 0.0 and source.offset.is_finite() and line(source, top_rpm).is_finite()
 }
 
 pub spec fn is_fault_of(problem: Problem, excitations: [Excitation], top_rpm: F64) -> Bool {
   problem is :bad_excitation(at)
     and at < excitations.size
-    and not has_frequency(excitations[at], top_rpm)
+    and not is_searchable(excitations[at], top_rpm)
 }

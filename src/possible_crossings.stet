@@ -23,7 +23,7 @@ pub fn find_possible(
   top_rpm: F64,
 ) -> List<PossibleCrossing> fails Problem {
   proved require stop_by(history.all, top_rpm)
-  claim succeeds == every source in excitations { has_frequency(source, top_rpm) }
+  claim succeeds == every source in excitations { is_searchable(source, top_rpm) }
   claim if fails problem { is_fault_of(problem, excitations, top_rpm) }
   claim if succeeds {
     are_the_possible_crossings(result, breaks.find(history), history.all, excitations)
@@ -40,8 +40,8 @@ pub fn find_possible(
     for excitation, source in excitations {
       invariant are_reported(found, pairs, history.all, excitations, at, excitation)
 
-      proof slower_speeds_have_frequencies(source, end.rpm, top_rpm)
-      proof slower_speeds_have_frequencies(source, beginning.rpm, top_rpm)
+      proof slower_speeds_are_searchable(source, end.rpm, top_rpm)
+      proof slower_speeds_are_searchable(source, beginning.rpm, top_rpm)
 
       spec before = found
       (falling, rising) = crossings_between(end, beginning, source)

@@ -122,7 +122,7 @@ test "at any size, a report has its excitation's frequency, which isn't negative
   }
 }
 
-// The model is the search as it was before there were offsets.
+// The model knows nothing of offsets. Its line is just the order times the rpm over 60.
 test "an offset of 0 changes no answer, even by rounding" (seed: u64) {
   var rng = random.new(seed), rpm = F64(rng.below(3))
   order = 100.0 * rng.float() + 0.1

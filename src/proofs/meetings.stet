@@ -7,9 +7,9 @@ proof fn proportions_rise(order: F64, slower: F64, faster: F64) {
   claim 0.0 <= order * slower / 60.0 <= order * faster / 60.0
 }
 
-pub proof fn slower_speeds_have_frequencies(source: Excitation, slower: F64, faster: F64) {
-  require 0.0 <= slower <= faster, has_frequency(source, faster)
-  claim has_frequency(source, slower) and line(source, slower) >= 0.0
+pub proof fn slower_speeds_are_searchable(source: Excitation, slower: F64, faster: F64) {
+  require 0.0 <= slower <= faster, is_searchable(source, faster)
+  claim is_searchable(source, slower) and line(source, slower) >= 0.0
 
   proportions_rise(source.order, slower, faster)
   prove source.offset <= leg_line(source, :rising, slower) <= leg_line(source, :rising, faster)
@@ -20,12 +20,15 @@ proof fn a_leg_is_between_its_edges(point: Point, source: Excitation, leg: Leg) 
 
   spec hertz = leg_line(source, leg, point.rpm)
   claim hertz.is_finite()
-  claim if point.hertz > source.high_edge(hertz) { point.hertz > hertz }
-  claim if point.hertz < source.low_edge(hertz) { point.hertz < hertz }
+  claim if point.hertz > high_edge(hertz, source.slack()) { point.hertz > hertz }
+  claim if point.hertz < low_edge(hertz, source.slack()) { point.hertz < hertz }
 
   prove is_quantity(source.slack())
-  prove if hertz >= 0.0 { source.low_edge(hertz) <= hertz <= source.high_edge(hertz) }
-  prove if hertz < 0.0 { source.low_edge(hertz) <= 0.0 }
+  prove if hertz >= 0.0 {
+    low_edge(hertz, source.slack()) <= hertz <= high_edge(hertz, source.slack())
+  }
+
+  prove if hertz < 0.0 { low_edge(hertz, source.slack()) <= 0.0 }
 }
 
 // A point is above a line if it's above both legs, and below it if it's below either.
@@ -34,16 +37,16 @@ proof fn sides_follow_the_legs(point: Point, source: Excitation) {
 
   spec (falling, rising) = (leg_side(point, source, :falling), leg_side(point, source, :rising))
   spec hertz = leg_line(source, :rising, point.rpm).abs()
-  claim source.low_edge(hertz) <= source.high_edge(hertz)
+  claim low_edge(hertz, source.slack()) <= high_edge(hertz, source.slack())
   claim (side(point, source) == :above) == (falling == :above and rising == :above)
   claim (side(point, source) == :below) == (falling == :below or rising == :below)
   claim if source.offset >= 0.0 { falling != :below and rising == side(point, source) }
 
   proportions_rise(source.order, point.rpm, point.rpm)
   prove is_quantity(source.slack()) and is_quantity(hertz)
-  prove source.low_edge(hertz) <= hertz <= source.high_edge(hertz)
-  prove source.low_edge(-hertz) <= 0.0
-  prove source.high_edge(-hertz) <= source.slack() <= source.high_edge(hertz)
+  prove low_edge(hertz, source.slack()) <= hertz <= high_edge(hertz, source.slack())
+  prove low_edge(-hertz, source.slack()) <= 0.0
+  prove high_edge(-hertz, source.slack()) <= source.slack() <= high_edge(hertz, source.slack())
 }
 
 // A change of side is always a crossing, and without a negative offset, nothing else is.
@@ -81,18 +84,18 @@ proof fn below_one_leg_is_above_the_other(point: Point, source: Excitation, othe
   prove is_quantity(source.slack())
   prove source.slack() < -hertz * (1.0 - allowance) <= -hertz
   prove hertz * (1.0 + allowance) <= hertz < -source.slack()
-  prove source.high_edge(hertz) < 0.0
+  prove high_edge(hertz, source.slack()) < 0.0
 }
 
 proof fn edges_rise(source: Excitation, slower: F64, faster: F64) {
-  require 0.0 <= slower <= faster, has_frequency(source, faster), source.offset == 0.0
+  require 0.0 <= slower <= faster, is_searchable(source, faster), source.offset == 0.0
   claim line(source, slower) * (1.0 - allowance) <= line(source, faster) * (1.0 - allowance)
   claim line(source, slower) * (1.0 + allowance) <= line(source, faster) * (1.0 + allowance)
 
   proportions_rise(source.order, slower, faster)
 }
 
-// With an offset of 0, a point's side is what it was before there were offsets.
+// With an offset of 0, a line is in proportion to the speed, and its edges have no slack.
 proof fn no_offset_leaves_sides_alone(point: Point, source: Excitation) {
   require is_comparable(point, source), source.offset == 0.0
 
@@ -115,7 +118,7 @@ spec fn Extent.holds(self, points: [Point]) -> Bool {
 
 proof fn a_missed_track_has_no_meetings(points: [Point], extent: Extent, source: Excitation) {
   require is_curve(points), extent.holds(points), extent.is_missed_by(source), source.order > 0.0
-  require every point in points { has_frequency(source, point.rpm) }
+  require every point in points { is_searchable(source, point.rpm) }
   claim every at in 0..points.size {
     every way: Way { not meets(points, source, at, way) }
   }

@@ -22,7 +22,7 @@ pub proof fn a_side_only_loses_what_is_reported(
   spec (before, after) = (history.owners[step], history.owners[step + 1])
   spec source = excitations[excitation]
 
-  require before.size == after.size, stop_by(history.all, top_rpm), has_frequency(source, top_rpm)
+  require before.size == after.size, stop_by(history.all, top_rpm), is_searchable(source, top_rpm)
   require is_clear(history.all, before, step, rpms.0, source),
     is_clear(history.all, after, step + 1, rpms.1, source)
 
@@ -36,7 +36,7 @@ pub proof fn a_side_only_loses_what_is_reported(
   prove every track in history.all {
     every point in track.points { is_comparable(point, source) }
   } by {
-    slower_speeds_have_frequencies(source, point.rpm, top_rpm)
+    slower_speeds_are_searchable(source, point.rpm, top_rpm)
   }
 
   // A mode and its successor can only be on opposite sides if that's reported.
