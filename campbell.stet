@@ -11,10 +11,11 @@ import ./src/crossings
 import ./src/group_links { Side }
 import ./src/groups { Grouping }
 import ./src/linking { Score, score, score_of }
-import ./src/matching { Match, Matcher, Snapshot }
+import ./src/matching { Match, Matcher }
 import ./src/own_links { are_drawn_from, is_settled }
 import ./src/problem
 import ./src/shapes { Shape, Weights }
+import ./src/storage { StoredShape }
 import ./src/tracks { Origin, Tracks }
 
 part src/rules
@@ -132,14 +133,14 @@ pub fn Tracker.add(edit self, rpm: F64, modes: [Mode]) fails Problem {
   // Where neither speed has a group, every share is just a similarity, and can't add a link.
   step = Step.new(rpm, modes, @spread)
   has_groups = step.grouping.joins_any() or (@latest is some(last) and last.grouping.joins_any())
-  snapshot: Snapshot? = if has_groups { @matcher.snapshot() } else { none }
+  snapshot: List<StoredShape>? = if has_groups { @matcher.snapshot() } else { none }
 
   matches = @matcher.advance(modes, @min_score)
   var origins = own_links.find(frequencies_at(@latest), step.frequencies, matches, @min_score)
 
   spec first = origins
   if @latest is some(previous) and snapshot is some(copied) {
-    (before, after) = (previous.side(copied.shapes()), step.side(@matcher.shapes()))
+    (before, after) = (previous.side(storage.shapes_of(copied)), step.side(@matcher.shapes()))
     group_links.add(edit origins, before, after, @matcher.weights, @min_score)
   }
 

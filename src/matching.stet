@@ -12,7 +12,7 @@ import ./problem { Problem }
 import ./shapes { Checked, Mode, Shape, Similarity, Weights }
 import ./sketches { Probe, Sketch }
 import ./spacing { Spacing, Tally, has_room }
-import ./vectors
+import ./storage { Move, StoredShape, are_copies }
 
 part proofs/rivals
 
@@ -22,23 +22,19 @@ const min_sketched_size = 256
 // A mode at one speed, a mode at the next, and their similarity.
 pub data Match { from: Size, to: Size, similarity: Similarity }
 
-// Holds the latest speed's shapes.
+// Holds the latest speed's shapes and, if it has any probes, a sketch of each.
 pub type Matcher {
   pub readonly weights: Weights,
   spacing: Spacing,
   probes: List<Probe>,
-  kept: List<Kept>,
+  kept: List<StoredShape>,
+  kept_sketches: List<Sketch>,
 }
   claim sketches.are_within(@probes, @weights.values.size)
   claim are_ready(@kept, @weights)
 
   // No sketch is out of date.
-  claim @probes.is_empty() or every kept in @kept { kept.sketch.is_of(kept.shape(), @probes) }
-
-type Kept { movements: List<F64>, squared_length: F64, sketch: Sketch }
-
-pub type Snapshot { movements: List<List<F64>>, squared_lengths: List<F64> }
-  claim @movements.size == @squared_lengths.size
+  claim @probes.is_empty() or are_sketched(@kept, @kept_sketches, @probes)
 
 // A shape at the next speed, with a ceiling for its similarity to each kept one.
 type Arrival { checked: Checked, sketch: Sketch, ceilings: List<F32>, leader: Leader? }
@@ -60,7 +56,7 @@ pub fn Matcher.new(take weights: Weights) -> Matcher {
     []
   }
 
-  Matcher { weights, spacing: first, probes, kept: [] }
+  Matcher { weights, spacing: first, probes, kept: [], kept_sketches: [] }
 }
 
 // Replaces the kept shapes with those of `modes`. Returns the pairs of an old shape and a new one
@@ -78,43 +74,40 @@ pub fn Matcher.advance(edit self, modes: [Mode], min_score: Score) -> List<Match
   arrivals = @examine_all(modes)
   favorites = find_favorites(@kept.size, arrivals)
   var kept = @kept.take()
-  clear = settle(edit kept, favorites, modes, arrivals, @weights)
+  clear = confirm_favorites(edit kept, favorites, modes, arrivals, @weights)
   prove every pair in clear { is_clear(pair, old @kept, favorites, modes, @weights) }
-  tos = all_but(clear.map(pair => pair.to), modes.size)
-  rest = compare_rest(kept, clear, tos, modes, arrivals, @weights, min_score)
+  rest = compare_rest(kept, clear, modes, arrivals, @weights, min_score)
   prove is_rest(rest, old @kept, clear, modes, @weights, min_score)
   proof nothing_good_is_left_out(old self, modes, arrivals, favorites, clear, rest, min_score)
-  @kept = keep(kept, clear, tos, modes, arrivals, @weights)
+
+  after = List.filled_by(modes.size, to => arrivals[to].checked.shape(modes[to]))
+  moves = clear.map(pair => Move { from: pair.from, to: pair.to })
+  storage.store_rest(edit kept, after, moves)
+  @kept = kept
+  @kept_sketches = sketches_of(arrivals)
 
   with_room = clear.count(
     pair => favorites[pair.from] is some(favorite)
       and has_room(pair.similarity, favorite.rival_ceiling)
   )
-  missed = modes.size - all_but(rest.map(pair => pair.to), modes.size).size
+  missed = count_new_shapes(rest, modes.size)
   @respace(Tally { shapes: modes.size, with_room, missed })
   clear.filter(pair => score(pair.similarity) >= min_score) + rest
 }
 
 pub fn Matcher.shapes(self) -> List<Shape> {
-  claim @keeps(result)
+  claim are_copies(@kept, result)
 
-  @kept.map(kept => kept.shape())
+  storage.shapes_of(@kept)
 }
 
 // Copies the kept shapes, which `advance` overwrites.
-pub fn Matcher.snapshot(self) -> Snapshot {
-  claim @keeps(result.shapes())
+pub fn Matcher.snapshot(self) -> List<StoredShape> {
+  claim are_copies(result, @shapes())
 
-  Snapshot {
-    movements: copies_of(@shapes(), [], @weights.values.size),
-    squared_lengths: @kept.map(kept => kept.squared_length),
-  }
-}
-
-pub fn Snapshot.shapes(self) -> List<Shape> {
-  List.filled_by(@movements.size, at => {
-    Shape { movements: @movements[at], squared_length: @squared_lengths[at] }
-  })
+  var copies = List<StoredShape>()
+  storage.store(edit copies, @shapes())
+  copies
 }
 
 fn Matcher.advance_in_full(edit self, modes: [Mode], min_score: Score) -> List<Match>
@@ -129,51 +122,38 @@ fn Matcher.advance_in_full(edit self, modes: [Mode], min_score: Score) -> List<M
 
   checked = shapes.check_all(modes, @weights)
   after = shapes.of(modes, checked)
-  found = good_pairs(@kept.map(kept => kept.shape()), after, @weights, min_score)
-  copy_in(edit @kept, after)
+  found = good_pairs(@shapes(), after, @weights, min_score)
+  storage.store(edit @kept, after)
   found
-}
-
-fn copy_in(edit kept: List<Kept>, after: [Shape]) {
-  claim kept.size == after.size and every to, shape in after { identical(kept[to].shape(), shape) }
-
-  kept.truncate(after.size)
-  kept.grow_to(after.size, Kept { movements: [], squared_length: 0.0, sketch: Sketch.empty() })
-  for to, edit each in kept {
-    each.movements.clear()
-    each.movements.extend(after[to].movements)
-    each.squared_length = after[to].squared_length
-  }
 }
 
 // Two sketches can only be compared if they have the same probes, so new ones mean new sketches.
 fn Matcher.respace(edit self, tally: Tally) {
-  claim identical(@weights, old @weights) and @kept.size == old @kept.size
-  claim every at, kept in @kept { identical(kept.shape(), (old @kept)[at].shape()) }
+  claim identical(@weights, old @weights) and identical(@kept, old @kept)
 
   previous = replace(edit @spacing, @spacing.after(tally))
   if @spacing.points == previous.points { return }
 
   probes = sketches.choose_probes(@weights.values, @spacing.points)
-  sketch_again(edit @kept, probes)
+  @kept_sketches = sketch_all(@kept, probes)
   @probes = probes
 }
 
-fn sketch_again(edit kept: [Kept], probes: [Probe]) {
+fn sketch_all(kept: [StoredShape], probes: [Probe]) -> List<Sketch> {
   proved require every each in kept { sketches.are_within(probes, each.movements.size) }
-  claim every at, each in kept {
-    identical(each.shape(), (old kept)[at].shape()) and each.sketch.is_of(each.shape(), probes)
-  }
+  claim are_sketched(kept, result, probes)
 
-  kept.parallel_each((at, edit each) => {
-    invariant every i in 0..at { kept[i].sketch.is_of(kept[i].shape(), probes) }
-
-    each.sketch = Sketch.new(each.shape(), probes)
-  })
+  parallel.filled_by(kept.size, at => Sketch.new(kept[at].shape(), probes))
 }
 
-fn Kept.shape(self) -> Shape {
-  Shape { movements: @movements, squared_length: @squared_length }
+fn sketches_of(take arrivals: List<Arrival>) -> List<Sketch> {
+  claim result.size == arrivals.size
+    and every to, sketch in result { identical(sketch, arrivals[to].sketch) }
+
+  var found = List<Sketch>()
+  found.reserve(arrivals.size)
+  for Arrival { sketch, .. } in take arrivals { found.push(sketch) }
+  found
 }
 
 fn Matcher.examine_all(self, modes: [Mode]) -> List<Arrival> fails Problem {
@@ -199,7 +179,7 @@ simd fn Matcher.examine(self, mode: Mode, take checked: Checked) -> Arrival {
   claim identical(result.checked, checked) and @has_examined(result, mode)
 
   sketch = Sketch.new(checked.shape(mode), @probes)
-  ceilings = @kept.map(other => sketch.ceiling(other.sketch))
+  ceilings = @kept_sketches.map(other => sketch.ceiling(other))
   Arrival { checked, sketch, leader: leader(ceilings), ceilings }
 }
 
@@ -257,10 +237,10 @@ inline fn raise(edit highest: [F32], edit second: [F32], ceilings: [F32]) {
   }
 }
 
-// Returns the clear pairs. Each one's old movements are of no more use, so they're overwritten with
-// its new ones while both are in the cache.
-fn settle(
-  edit kept: [Kept],
+// Sums each favorite in full, and returns those that are clear. A clear pair's old shape is of no
+// more use, so it's overwritten with the new one while both are in the cache.
+fn confirm_favorites(
+  edit kept: [StoredShape],
   favorites: [Favorite?],
   modes: [Mode],
   arrivals: [Arrival],
@@ -275,7 +255,7 @@ fn settle(
   }
 
   claim every pair in result {
-    identical(kept[pair.from].movements, arrivals[pair.to].checked.shape(modes[pair.to]).movements)
+    identical(kept[pair.from].shape(), arrivals[pair.to].checked.shape(modes[pair.to]))
   }
 
   claim every from, each in kept {
@@ -291,7 +271,7 @@ fn settle(
           and pair.from == at
           and is_clear(pair, old kept, favorites, modes, weights)
           and pair.to < modes.size
-          and identical(each.movements, arrivals[pair.to].checked.shape(modes[pair.to]).movements)
+          and identical(each.shape(), arrivals[pair.to].checked.shape(modes[pair.to]))
       } else {
         identical(each, (old kept)[at])
       }
@@ -304,28 +284,23 @@ fn settle(
     similarity = shapes.similarity(kept[from].shape(), next, weights) else return
     if similarity > rival_ceiling {
       clear[from] = Match { from, to, similarity }
-      vectors.overwrite(edit kept[from].movements, next.movements)
+      kept[from].overwrite(next)
     }
   })
 
   clear.filter_map(pair => pair)
 }
 
-// Returns the good enough pairs of shapes that are in no clear one. `tos` lists the new ones.
+// Returns the good enough pairs of shapes that are in no clear one.
 fn compare_rest(
-  kept: [Kept],
+  kept: [StoredShape],
   clear: [Match],
-  tos: [Size],
   modes: [Mode],
   arrivals: [Arrival],
   weights: Weights,
   min_score: Score,
 ) -> List<Match> {
-  proved require are_in_range(clear, kept.size, modes.size), every to in tos { to < modes.size }
-  proved require every to in 0..modes.size {
-    tos.has(to) != any pair in clear { pair.to == to }
-  }
-
+  proved require are_in_range(clear, kept.size, modes.size)
   proved require have_arrived(arrivals, modes, weights)
   proved require every from, each in kept {
     shapes.is_ready(each.shape(), weights) or any pair in clear { pair.from == from }
@@ -333,6 +308,7 @@ fn compare_rest(
 
   claim is_rest(result, kept, clear, modes, weights, min_score)
 
+  tos = all_but(clear.map(pair => pair.to), modes.size)
   if tos.is_empty() { return [] }
 
   froms = all_but(clear.map(pair => pair.from), kept.size)
@@ -389,6 +365,14 @@ fn good_pairs(before: [Shape], after: [Shape], weights: Weights, min_score: Scor
   found
 }
 
+// How many of the new shapes are in any of these pairs.
+fn count_new_shapes(pairs: [Match], count: Size) -> Size {
+  proved require every pair in pairs { pair.to < count }
+
+  if pairs.is_empty() { return 0 }
+  count - all_but(pairs.map(pair => pair.to), count).size
+}
+
 // The numbers below `count` that aren't in `taken`, in order.
 fn all_but(taken: [Size], count: Size) -> List<Size> {
   proved require every number in taken { number < count }
@@ -407,118 +391,9 @@ fn all_but(taken: [Size], count: Size) -> List<Size> {
   left.filter_map(number => number)
 }
 
-// Returns the new shapes, in the memory of the previous ones, since allocating it afresh takes as
-// long as filling it. A clear pair's new movements are there already, and `rest` lists the others.
-fn keep(
-  take previous: List<Kept>,
-  clear: [Match],
-  rest: [Size],
-  modes: [Mode],
-  take arrivals: List<Arrival>,
-  weights: Weights,
-) -> List<Kept> {
-  proved require have_arrived(arrivals, modes, weights),
-    are_in_range(clear, previous.size, modes.size)
-  proved require every each in previous { each.movements.size <= weights.values.size }
-  proved require every i in 0..clear.size {
-    every j in 0..i { clear[j].from < clear[i].from }
-  }
-
-  proved require every pair in clear {
-    identical(
-      previous[pair.from].movements,
-      arrivals[pair.to].checked.shape(modes[pair.to]).movements,
-    )
-  }
-
-  proved require every to in rest { to < modes.size }
-  proved require every to in 0..modes.size {
-    rest.has(to) or any pair in clear { pair.to == to }
-  }
-
-  claim result.size == modes.size and every to, each in result {
-    identical(each.shape(), arrivals[to].checked.shape(modes[to]))
-      and identical(each.sketch, arrivals[to].sketch)
-  }
-
-  spec wanted = range_list(0, modes.size).map(to => arrivals[to].checked.shape(modes[to]))
-  var copies = List.filled(modes.size, List<F64>())
-  for at, pair in clear {
-    invariant every i in 0..at {
-      identical(copies[clear[i].to], wanted[clear[i].to].movements)
-    }
-
-    invariant every i in at..clear.size {
-      identical(previous[clear[i].from].movements, wanted[clear[i].to].movements)
-    }
-
-    copies[pair.to] = previous[pair.from].movements.take()
-  }
-
-  if not rest.is_empty() {
-    rooms = copies_of(
-      rest.map(to => arrivals[to].checked.shape(modes[to])),
-      previous,
-      weights.values.size,
-    )
-    for at, room in take rooms {
-      invariant every pair in clear { identical(copies[pair.to], wanted[pair.to].movements) }
-      invariant every i in 0..at { identical(copies[rest[i]], wanted[rest[i]].movements) }
-
-      copies[rest[at]] = room
-    }
-  }
-
-  var kept = List<Kept>()
-  for to, Arrival { checked, sketch, .. } in take arrivals {
-    invariant kept.size == to and copies.size == modes.size
-
-    kept.push(Kept {
-      movements: copies[to].take(),
-      squared_length: checked.shape(modes[to]).squared_length,
-      sketch,
-    })
-  }
-
-  kept
-}
-
-// Copies each shape's movements, into the memory of `unused` while that lasts.
-fn copies_of(originals: [Shape], take unused: List<Kept>, point_count: Size) -> List<List<F64>> {
-  proved require every shape in originals { shape.movements.size == point_count }
-  proved require every each in unused { each.movements.size <= point_count }
-  claim result.size == originals.size
-  claim every at, shape in originals { identical(result[at], shape.movements) }
-
-  unused.retain(shape => not shape.movements.is_empty())
-  var rooms = List<List<F64>>()
-  for at in 0..originals.size { rooms.push(take_room(edit unused, point_count)) }
-
-  rooms.parallel_each((at, edit room) => {
-    invariant rooms.size == originals.size and every each in rooms { each.size <= point_count }
-
-    room.grow_to(point_count, 0.0)
-    vectors.overwrite(edit room, originals[at].movements)
-  })
-
-  rooms
-}
-
-// New memory is reserved on the caller's thread, so that the caller can use it again afterward.
-fn take_room(edit unused: List<Kept>, point_count: Size) -> List<F64> {
-  if unused.pop() is some(shape) { return shape.movements }
-  var room = List<F64>()
-  room.reserve_exact(point_count)
-  room
-}
-
 pub spec fn Matcher.weight_list(self) -> [F64] { @weights.values }
 
 pub spec fn Matcher.count(self) -> Int { @kept.size }
-
-pub spec fn Matcher.keeps(self, list: [Shape]) -> Bool {
-  list.size == @kept.size and every at, shape in list { identical(shape, @kept[at].shape()) }
-}
 
 // Whether the kept shapes are those of these modes, each under its own mode's number.
 pub spec fn Matcher.holds(self, modes: [Mode]) -> Bool {
@@ -573,13 +448,13 @@ pub spec fn are_in_range(matches: [Match], from_count: Int, to_count: Int) -> Bo
   every pair in matches { pair.from < from_count and pair.to < to_count }
 }
 
-spec fn is_match(pair: Match, kept: [Kept], modes: [Mode], weights: Weights) -> Bool {
+spec fn is_match(pair: Match, kept: [StoredShape], modes: [Mode], weights: Weights) -> Bool {
   pair.from < kept.size
     and pair.to < modes.size
     and identical(pair.similarity, similarity_to(kept[pair.from], modes[pair.to], weights))
 }
 
-spec fn similarity_to(kept: Kept, mode: Mode, weights: Weights) -> F64 {
+spec fn similarity_to(kept: StoredShape, mode: Mode, weights: Weights) -> F64 {
   shapes.formula(kept.movements, shapes.movements_of(mode, weights.values), weights.values)
 }
 
@@ -588,6 +463,10 @@ spec fn Matcher.ceiling(self, from: Int, mode: Mode) -> F32 {
   sketches.ceiling_between(@kept[from].shape(), shapes.shape_of(mode, @weights.values), @probes)
 }
 
-spec fn are_ready(kept: [Kept], weights: Weights) -> Bool {
+spec fn are_ready(kept: [StoredShape], weights: Weights) -> Bool {
   every each in kept { shapes.is_ready(each.shape(), weights) }
+}
+
+spec fn are_sketched(kept: [StoredShape], found: [Sketch], probes: [Probe]) -> Bool {
+  found.size == kept.size and every at, sketch in found { sketch.is_of(kept[at].shape(), probes) }
 }

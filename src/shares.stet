@@ -9,6 +9,7 @@
 
 import parallel
 import ./shapes { Shape, Similarity, Weights, similarities }
+import ./storage { StoredShape }
 import ./vectors
 
 // A shape is left out of a span if its share in the shapes before it is above this.
@@ -23,7 +24,7 @@ pub data Likeness { similarity: Similarity, share: Similarity }
 type Matrix = List<List<F64>>
 
 // A further axis of the group whose first member is at `first`.
-type Axis { first: Size, movements: List<F64>, squared_length: F64 }
+type Axis { first: Size, direction: StoredShape }
 
 // The spans of some groups. firsts[i] is the place of the first member of member i's group.
 type Spans { firsts: List<Size>, axes: List<Axis> }
@@ -103,7 +104,7 @@ fn Spans.shares(self, to_members: Matrix, to_axes: Matrix, width: Size) -> Matri
   @firsts.map(first => sums[first])
 }
 
-fn Spans.shapes(self) -> List<Shape> { @axes.map(axis => axis.shape()) }
+fn Spans.shapes(self) -> List<Shape> { @axes.map(axis => axis.direction.shape()) }
 
 fn first_of(group: Size, members: [Member]) -> Size {
   proved require any member in members { member.group == group }
@@ -120,28 +121,35 @@ simd fn further_axes(members: [Member], first: Size, weights: Weights) -> List<A
   for Member { group, shape } in members[first + 1..] {
     if group != members[first].group { continue }
 
-    var axis = Axis { first, movements: shape.movements, squared_length: shape.squared_length }
-    axis.straighten(members[first].shape, axes, weights)
-    share = 1.0 - axis.squared_length / shape.squared_length
+    var direction = StoredShape.new(shape)
+    straighten(edit direction, members[first].shape, axes, weights)
+    share = 1.0 - direction.squared_length / shape.squared_length
     if share > max_kept_share { continue }
 
     // If most of it was taken away, rounding has left the rest askew. A second pass mends that.
-    if share > 0.5 { axis.straighten(members[first].shape, axes, weights) }
-    axes.push(axis)
+    if share > 0.5 {
+      straighten(edit direction, members[first].shape, axes, weights)
+    }
+
+    axes.push(Axis { first, direction })
   }
 
   axes
 }
 
 // Leaves only what's at right angles to the axes so far.
-inline fn Axis.straighten(edit self, first: Shape, further: [Axis], weights: Weights) {
-  proved require @movements.size == weights.values.size, shapes.is_ready(first, weights)
-  proved require every axis in further { shapes.is_ready(axis.shape(), weights) }
-  claim shapes.is_ready(@shape(), weights)
+inline fn straighten(edit direction: StoredShape, first: Shape, further: [Axis], weights: Weights) {
+  proved require direction.movements.size == weights.values.size, shapes.is_ready(first, weights)
+  proved require every axis in further { shapes.is_ready(axis.direction.shape(), weights) }
+  claim shapes.is_ready(direction.shape(), weights)
 
-  take_away(edit @movements, first, weights.values)
-  for axis in further { take_away(edit @movements, axis.shape(), weights.values) }
-  @squared_length = vectors.dot_product(@movements, @movements, weights.values)
+  take_away(edit direction.movements, first, weights.values)
+  for axis in further {
+    take_away(edit direction.movements, axis.direction.shape(), weights.values)
+  }
+
+  direction.squared_length =
+    vectors.dot_product(direction.movements, direction.movements, weights.values)
 }
 
 // Takes away the part of `movements` that's along an axis. A movement with no weight could
@@ -156,17 +164,13 @@ inline fn take_away(edit movements: [F64], axis: Shape, weights: [F64]) {
   }
 }
 
-fn Axis.shape(self) -> Shape {
-  Shape { movements: @movements, squared_length: @squared_length }
-}
-
 pub spec fn are_ready(members: [Member], weights: Weights) -> Bool {
   every member in members { shapes.is_ready(member.shape, weights) }
 }
 
 spec fn are_axes(axes: [Axis], member_count: Int, weights: Weights) -> Bool {
   every axis in axes {
-    axis.first < member_count and shapes.is_ready(axis.shape(), weights)
+    axis.first < member_count and shapes.is_ready(axis.direction.shape(), weights)
   }
 }
 

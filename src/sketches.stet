@@ -69,9 +69,6 @@ pub simd fn Sketch.new(shape: Shape, probes: [Probe]) -> Sketch {
   Sketch { direction, inside: F32(share.sqrt()), outside: F32((1.0 - share).sqrt()) }
 }
 
-// The sketch of any shape at no points.
-pub fn Sketch.empty() -> Sketch { Sketch { direction: [], inside: 0.0, outside: 1.0 } }
-
 // A number that's above the similarity of the two whole shapes.
 pub inline fn Sketch.ceiling(self, other: Sketch) -> F32 {
   proved require @rows() == other.rows()

@@ -80,7 +80,7 @@ spec fn is_favorite(from: Int, favorite: Favorite, arrivals: [Arrival]) -> Bool 
 
 spec fn is_clear(
   pair: Match,
-  kept: [Kept],
+  kept: [StoredShape],
   favorites: [Favorite?],
   modes: [Mode],
   weights: Weights,
@@ -99,7 +99,7 @@ spec fn is_free(clear: [Match], from: Int, to: Int) -> Bool {
 // Whether these are the good enough pairs of shapes that are in no clear one.
 spec fn is_rest(
   rest: [Match],
-  kept: [Kept],
+  kept: [StoredShape],
   clear: [Match],
   modes: [Mode],
   weights: Weights,
