@@ -8,14 +8,15 @@ must only panic explicitly
 
 import ./src/breaks
 import ./src/crossings
-import ./src/group_links { Side }
+import ./src/group_links
 import ./src/groups { Grouping }
-import ./src/linking { Score, score, score_of }
+import ./src/linking { Criterion, Score, score, score_of }
 import ./src/matching { Match, Matcher }
 import ./src/own_links { are_drawn_from, is_settled }
 import ./src/problem
-import ./src/shapes { Shape, Weights }
-import ./src/storage { StoredShape }
+import ./src/shapes { Weights }
+import ./src/speeds { Speed }
+import ./src/storage { StoredShape, shapes_of }
 import ./src/tracks { Origin, Tracks }
 
 part src/rules
@@ -35,28 +36,28 @@ pub const tolerance = 1e-10
 // Builds tracks from one speed at a time. It keeps only the latest speed's shapes, so a sweep
 // doesn't have to fit in memory.
 pub type Tracker {
-  matcher: Matcher,
   min_score: Score,
   spread: F64?,
-  latest: Step?,
   history: Tracks,
   found_groups: List<Group>,
+
+  // These are the latest speed's, and the Matcher has its shapes. At first there are no modes.
+  rpm: F64?,
+  frequencies: List<F64>,
+  grouping: Grouping,
+  matcher: Matcher,
 }
-  claim @history.last_mode_count() == if @latest is some(step) { step.frequencies.size } else { 0 }
+  claim @frequencies.size == @history.last_mode_count()
+  claim @grouping.numbers.size == @frequencies.size
   claim @matcher.count() == @history.last_mode_count()
-  claim if @latest is some(step) {
-    shapes.is_quantity(step.rpm) and tracks.stop_by(@history.all, step.rpm)
+  claim if @rpm is some(latest) {
+    shapes.is_quantity(latest) and tracks.stop_by(@history.all, latest)
   } else {
-    @history.all.is_empty()
+    @history.all.is_empty() and @frequencies.is_empty()
   }
 
   // Without a spread, nothing is grouped.
-  claim if @spread is none {
-    @found_groups.is_empty() and if @latest is some(step) { not step.grouping.joins_any() }
-  }
-
-type Step { rpm: F64, frequencies: List<F64>, grouping: Grouping }
-  claim @grouping.numbers.size == @frequencies.size
+  claim if @spread is none { @found_groups.is_empty() and not @grouping.joins_any() }
 
 // Takes a weight for each point, as `similarities` does. A track ends where its best free match is
 // less similar than `min_similarity`.
@@ -78,12 +79,14 @@ pub fn Tracker.new(weights: [F64], min_similarity: F64 = 0.8, spread: F64? = non
   if not (0.0 <= min_similarity <= 1.0) { fail :bad_threshold }
   if spread is some(fraction) and not (0.0 <= fraction <= 1.0) { fail :bad_spread }
   Tracker {
-    matcher: Matcher.new(Weights.new(weights)),
     min_score: score(min_similarity),
     spread,
-    latest: none,
     history: Tracks.new(),
     found_groups: [],
+    rpm: none,
+    frequencies: [],
+    grouping: Grouping.apart(0),
+    matcher: Matcher.new(Weights.new(weights)),
   }
 }
 
@@ -115,7 +118,7 @@ pub fn Tracker.add(edit self, rpm: F64, modes: [Mode]) fails Problem {
   }
 
   // The links that have no share don't depend on the spread.
-  claim if succeeds { identical(frequencies_at(@latest), frequencies_of(modes)) }
+  claim if succeeds { identical(@frequencies, frequencies_of(modes)) }
   claim if succeeds and (old self).first_round(modes) returns (matcher, own) {
     identical(@matcher, matcher) and @has_own_links(own)
   }
@@ -125,29 +128,35 @@ pub fn Tracker.add(edit self, rpm: F64, modes: [Mode]) fails Problem {
   claim if succeeds { (old self).can_follow(rpm, modes) }
 
   if not rpm.is_finite() or rpm < 0.0 { fail :bad_speed }
-  if @latest is some(previous) and rpm <= previous.rpm { fail :speed_not_rising(rpm, previous.rpm) }
+  if @rpm is some(previous) and rpm <= previous { fail :speed_not_rising(rpm, previous) }
   if modes.find_where(mode => not mode.hertz.is_finite() or mode.hertz < 0.0) is some(index) {
     fail :bad_frequency(index)
   }
 
+  frequencies = frequencies_of(modes)
+  grouping = grouping_of(frequencies, @spread)
+
   // Where neither speed has a group, every share is just a similarity, and can't add a link.
-  step = Step.new(rpm, modes, @spread)
-  has_groups = step.grouping.joins_any() or (@latest is some(last) and last.grouping.joins_any())
+  has_groups = grouping.joins_any() or @grouping.joins_any()
   snapshot: List<StoredShape>? = if has_groups { @matcher.snapshot() } else { none }
 
   matches = @matcher.advance(modes, @min_score)
-  var origins = own_links.find(frequencies_at(@latest), step.frequencies, matches, @min_score)
+  var origins = own_links.find(@frequencies, frequencies, matches, @min_score)
 
   spec first = origins
-  if @latest is some(previous) and snapshot is some(copied) {
-    (before, after) = (previous.side(storage.shapes_of(copied)), step.side(@matcher.shapes()))
-    group_links.add(edit origins, before, after, @matcher.weights, @min_score)
+  if snapshot is some(copied) {
+    before = Speed { frequencies: @frequencies, grouping: @grouping, shapes: shapes_of(copied) }
+    after = Speed { frequencies, grouping, shapes: @matcher.shapes() }
+    criterion = Criterion { weights: @matcher.weights, min_score: @min_score }
+    group_links.add(edit origins, before, after, criterion)
   }
 
   number = @history.owners.size
-  @history.add_step(rpm, step.frequencies, origins)
-  @found_groups.append(step.grouping.list(number, rpm, @history.owners[number]))
-  @latest = step
+  @history.add_step(rpm, frequencies, origins)
+  @found_groups.append(grouping.list(number, rpm, @history.owners[number]))
+  @rpm = rpm
+  @frequencies = frequencies
+  @grouping = grouping
 
   // The tracks now have the links in `origins`, and no others.
   prove @follows(origins)
@@ -169,12 +178,12 @@ pub fn Tracker.groups(self) -> [Group] { @found_groups }
 pub fn Tracker.crossings(self, excitations: [Excitation]) -> List<Crossing> fails Problem {
   claim never panics
 
-  spec top_rpm = @latest?.rpm else 0.0
+  spec top_rpm = @rpm else 0.0
   claim succeeds == every source in excitations { crossings.is_searchable(source, top_rpm) }
   claim if fails problem { crossings.is_fault_of(problem, excitations, top_rpm) }
   claim if succeeds { crossings.are_the_crossings(result, @tracks(), excitations) }
 
-  crossings.find(@tracks(), excitations, top_rpm: @latest?.rpm else 0.0)
+  crossings.find(@tracks(), excitations, top_rpm: @rpm else 0.0)
 }
 
 // Finds where an excitation passes between the end of one track and the beginning of another at
@@ -184,14 +193,14 @@ pub fn Tracker.possible_crossings(self, excitations: [Excitation]) -> List<Possi
     fails Problem {
   claim never panics
 
-  spec top_rpm = @latest?.rpm else 0.0
+  spec top_rpm = @rpm else 0.0
   claim succeeds == every source in excitations { crossings.is_searchable(source, top_rpm) }
   claim if fails problem { crossings.is_fault_of(problem, excitations, top_rpm) }
   claim if succeeds {
     crossings.are_the_possible_crossings(result, breaks.find(@history), @tracks(), excitations)
   }
 
-  crossings.find_possible(@history, excitations, top_rpm: @latest?.rpm else 0.0)
+  crossings.find_possible(@history, excitations, top_rpm: @rpm else 0.0)
 }
 
 // Compares every shape with every shape. Item [i][j] is the weighted modal assurance criterion of
@@ -216,23 +225,12 @@ pub fn similarities(before: [Mode], after: [Mode], weights: [F64]) -> List<List<
   shapes.similarities(shapes.of(before, left), shapes.of(after, right), checked)
 }
 
-fn frequencies_at(latest: Step?) -> [F64] {
-  if latest is some(step) { step.frequencies } else { [] }
-}
-
 fn frequencies_of(modes: [Mode]) -> List<F64> { modes.map(mode => mode.hertz) }
 
-fn Step.new(rpm: F64, modes: [Mode], spread: F64?) -> Step {
-  frequencies = frequencies_of(modes)
-  grouping = if spread is some(fraction) {
-    Grouping.new(frequencies, fraction)
-  } else {
-    Grouping.apart(modes.size)
-  }
+fn grouping_of(frequencies: [F64], spread: F64?) -> Grouping {
+  claim result.numbers.size == frequencies.size
+  claim if spread is none { not result.joins_any() }
 
-  Step { rpm, frequencies, grouping }
-}
-
-fn Step.side(self, take mode_shapes: List<Shape>) -> Side {
-  Side { frequencies: @frequencies, grouping: @grouping, shapes: mode_shapes }
+  fraction = spread else return Grouping.apart(frequencies.size)
+  Grouping.new(frequencies, fraction)
 }

@@ -1,24 +1,21 @@
 // The second round of links, which only a Tracker with a spread has. Modes that their own shapes
 // left free are linked by their shares in each other's groups.
 
-import ./groups { Grouping }
-import ./linking { Score, score, score_of }
-import ./look_alikes { Bars, Speed, is_barred }
+import ./linking { Criterion, Score, score, score_of }
+import ./look_alikes { Bars, is_barred }
 import ./matching { Match }
 import ./own_links { is_settled }
-import ./shapes { Shape, Weights }
+import ./shapes { Shape }
 import ./shares { Likeness, Member }
+import ./speeds { Speed }
 import ./tracks { Origin }
-
-// The modes at one of two neighboring speeds.
-pub data Side { frequencies: [F64], grouping: read Grouping, shapes: List<Shape> }
 
 // The mode that a row or a column of a table of shares is for.
 data Heading { mode: Size, hertz: F64, is_free: Bool }
 
 // Adds to the links in `origins`.
-pub fn add(edit origins: [Origin?], before: Side, after: Side, weights: Weights, min_score: Score) {
-  proved require before.is_ready(weights), after.is_ready(weights)
+pub fn add(edit origins: [Origin?], before: Speed, after: Speed, criterion: Criterion) {
+  proved require before.is_ready(criterion.weights), after.is_ready(criterion.weights)
   proved require origins.size == after.shapes.size
   proved require tracks.are_distinct_modes(origins, before.shapes.size)
   claim tracks.are_distinct_modes(origins, before.shapes.size)
@@ -28,16 +25,11 @@ pub fn add(edit origins: [Origin?], before: Side, after: Side, weights: Weights,
     identical(found, (old origins)[to])
       or ((old origins)[to] is none
         and found is some(origin)
-        and is_good(origin, before.shapes, after.shapes[to], weights, min_score))
+        and is_good(origin, before.shapes, after.shapes[to], criterion))
   }
 
   // Neither mode of a new link has a look-alike that's linked to the other mode's group.
-  claim adds_no_barred_link(
-    origins,
-    old origins,
-    before.speed(weights, min_score),
-    after.speed(weights, min_score),
-  )
+  claim adds_no_barred_link(origins, old origins, before, after, criterion)
 
   is_free_from = free_modes(origins, before.shapes.size)
   is_free_to = origins.map(found => found is none)
@@ -47,10 +39,9 @@ pub fn add(edit origins: [Origin?], before: Side, after: Side, weights: Weights,
   tos = after.grouping.grouped_with(is_free_to)
   if froms.is_empty() or tos.is_empty() { return }
 
-  table = shares.compare(before.members(froms), after.members(tos), weights)
-  (rows, columns) = (before.headings(froms, is_free_from), after.headings(tos, is_free_to))
-  (earlier, later) = (before.speed(weights, min_score), after.speed(weights, min_score))
-  choose(edit origins, table, rows, columns, earlier, later, min_score)
+  table = shares.compare(members(before, froms), members(after, tos), criterion.weights)
+  (rows, columns) = (headings(before, froms, is_free_from), headings(after, tos, is_free_to))
+  choose(edit origins, table, rows, columns, before, after, criterion)
 }
 
 // Says which of the earlier speed's modes have no link.
@@ -75,10 +66,12 @@ fn choose(
   columns: [Heading],
   before: Speed,
   after: Speed,
-  min_score: Score,
+  criterion: Criterion,
 ) {
   proved require table.size == rows.size, every row in table { row.size == columns.size }
-  proved require before.is_ready(), after.is_ready(), origins.size == after.count()
+  proved require before.is_ready(criterion.weights),
+    after.is_ready(criterion.weights),
+    origins.size == after.count()
   proved require every row in rows {
     row.mode < before.count() and row.is_free == is_unlinked(row.mode, origins)
   }
@@ -89,37 +82,37 @@ fn choose(
 
   proved require tracks.are_distinct_modes(origins, before.count())
   claim tracks.are_distinct_modes(origins, before.count())
-  claim only_adds(origins, old origins, table, rows, columns, min_score)
-  claim adds_no_barred_link(origins, old origins, before, after)
+  claim only_adds(origins, old origins, table, rows, columns, criterion.min_score)
+  claim adds_no_barred_link(origins, old origins, before, after, criterion)
 
   // A pair is only passed over if one of its modes has a link that's at least as similar, or if
   // it's barred.
   claim every from, row in table {
     every to, pair in row {
-      if can_link(rows[from], columns[to], pair, min_score) {
+      if can_link(rows[from], columns[to], pair, criterion.min_score) {
         is_settled(origins, rows[from].mode, columns[to].mode, score(pair.similarity))
-          or is_barred(before, after, rows[from].mode, columns[to].mode, origins)
+          or is_barred(before, after, criterion, rows[from].mode, columns[to].mode, origins)
       }
     }
   }
 
-  matches = candidates(table, rows, columns, min_score)
+  matches = candidates(table, rows, columns, criterion.min_score)
   pairs =
     linking.scored_pairs(matches, rows.map(row => row.hertz), columns.map(column => column.hertz))
 
   // Their shares are good enough, so their similarities only put them in order.
   ranked = linking.rank(pairs, min_score: 0)
-  var is_free = free_modes(origins, before.side.shapes.size)
-  var bars = Bars.new(before, after, origins)
+  var is_free = free_modes(origins, before.count())
+  var bars = Bars.new(before, after, criterion, origins)
   for at, pair in ranked {
-    invariant bars.are_between(before, after) and bars.are_from(origins)
+    invariant bars.are_between(before, after, criterion) and bars.are_from(origins)
     invariant is_free.size == before.count()
       and every mode, each in is_free { each == is_unlinked(mode, origins) }
 
     // The first three claims hold after every turn.
     invariant tracks.are_distinct_modes(origins, before.count())
-    invariant only_adds(origins, old origins, table, rows, columns, min_score)
-    invariant adds_no_barred_link(origins, old origins, before, after)
+    invariant only_adds(origins, old origins, table, rows, columns, criterion.min_score)
+    invariant adds_no_barred_link(origins, old origins, before, after, criterion)
 
     // Each new link is at least as similar as the pairs that are still waiting.
     invariant every to, found in origins {
@@ -130,7 +123,8 @@ fn choose(
 
     invariant every i in 0..at {
       (from, to) = (rows[ranked[i].from].mode, columns[ranked[i].to].mode)
-      is_settled(origins, from, to, ranked[i].score) or is_barred(before, after, from, to, origins)
+      is_settled(origins, from, to, ranked[i].score)
+        or is_barred(before, after, criterion, from, to, origins)
     }
 
     (from, to) = (rows[pair.from].mode, columns[pair.to].mode)
@@ -143,7 +137,7 @@ fn choose(
     bars.add_link(from, to)
 
     // The prover can find this by itself, but only just, and users' releases have to find it too.
-    proof look_alikes.bars_are_mutual(before, after, earlier, origins, from, to)
+    proof look_alikes.bars_are_mutual(before, after, criterion, earlier, origins, from, to)
   }
 }
 
@@ -183,42 +177,28 @@ fn can_link(from: Heading, to: Heading, pair: Likeness, min_score: Score) -> Boo
   from.is_free and to.is_free and score(pair.share) >= min_score
 }
 
-fn Side.speed(self, weights: Weights, min_score: Score) -> Speed {
-  Speed { side: self, weights, min_score }
+fn members(speed: Speed, modes: [Size]) -> List<Member> {
+  proved require every mode in modes {
+    mode < speed.shapes.size and mode < speed.grouping.numbers.size
+  }
+
+  modes.map(mode => Member { group: speed.grouping.numbers[mode], shape: speed.shapes[mode] })
 }
 
-fn Side.members(self, modes: [Size]) -> List<Member> {
-  proved require every mode in modes { mode < @shapes.size and mode < @grouping.numbers.size }
+fn headings(speed: Speed, modes: [Size], is_free: [Bool]) -> List<Heading> {
+  proved require every mode in modes { mode < speed.frequencies.size and mode < is_free.size }
 
-  modes.map(mode => Member { group: @grouping.numbers[mode], shape: @shapes[mode] })
-}
-
-fn Side.headings(self, modes: [Size], is_free: [Bool]) -> List<Heading> {
-  proved require every mode in modes { mode < @frequencies.size and mode < is_free.size }
-
-  modes.map(mode => Heading { mode, hertz: @frequencies[mode], is_free: is_free[mode] })
-}
-
-pub spec fn Side.is_ready(self, weights: Weights) -> Bool {
-  @frequencies.size == @shapes.size
-    and @grouping.numbers.size == @shapes.size
-    and every shape in @shapes { shapes.is_ready(shape, weights) }
+  modes.map(mode => Heading { mode, hertz: speed.frequencies[mode], is_free: is_free[mode] })
 }
 
 // Whether a link has a good enough share, and the similarity of its own two shapes.
-pub spec fn is_good(
-  origin: Origin,
-  before: [Shape],
-  shape: Shape,
-  weights: Weights,
-  min_score: Score,
-) -> Bool {
+pub spec fn is_good(origin: Origin, before: [Shape], shape: Shape, criterion: Criterion) -> Bool {
   origin.mode < before.size
     and origin.share is some(share)
-    and score_of(share) >= min_score
+    and score_of(share) >= criterion.min_score
     and identical(
       origin.similarity,
-      shapes.formula(before[origin.mode].movements, shape.movements, weights.values),
+      shapes.formula(before[origin.mode].movements, shape.movements, criterion.weights.values),
     )
 }
 
@@ -227,10 +207,11 @@ pub spec fn adds_no_barred_link(
   first: [Origin?],
   before: Speed,
   after: Speed,
+  criterion: Criterion,
 ) -> Bool {
   all.size == first.size and every to, found in all {
     if first[to] is none and found is some(origin) {
-      not is_barred(before, after, origin.mode, to, all)
+      not is_barred(before, after, criterion, origin.mode, to, all)
     }
   }
 }

@@ -54,6 +54,7 @@ pub fn Grouping.grouped_with(self, is_chosen: [Bool]) -> List<Size> {
 // Lists the groups of two or more, given each mode's track.
 pub fn Grouping.list(self, step: Size, rpm: F64, owners: [Size]) -> List<Group> {
   proved require owners.size == @numbers.size
+  claim @joins_any() or result.is_empty()
 
   if not @joins_any() { return [] }
 

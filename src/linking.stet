@@ -1,7 +1,7 @@
 // Decides which mode at one speed becomes which mode at the next.
 
 import ./matching { Match }
-import ./shapes { Similarity }
+import ./shapes { Similarity, Weights }
 
 // A similarity in whole millionths. Rescaling a shape moves its similarities by a few roundings,
 // which mustn't break a tie or tip a match under the threshold, so links are decided on scores.
@@ -23,6 +23,9 @@ pub fn score(similarity: Similarity) -> Score {
 pub spec fn score_of(similarity: F64) -> Int {
   if 0.0 <= similarity <= 1.0 { score(similarity) } else { -1 }
 }
+
+// How shapes are compared, and the score that makes two of them alike enough.
+pub data Criterion { weights: read Weights, min_score: Score }
 
 // A mode at one speed, a mode at the next, and how alike they are.
 pub data Pair { from: Size, to: Size, similarity: Similarity, score: Score, hertz_apart: F64 }

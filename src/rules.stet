@@ -15,8 +15,8 @@ pub spec fn is_good_spread(spread: F64?) -> Bool {
 // Whether these are the latest speed and its modes, with each frequency at the end of its track.
 pub spec fn Tracker.ends_with(self, rpm: F64, modes: [Mode]) -> Bool {
   @matcher.holds(modes)
-    and @latest is some(step)
-    and identical(step.rpm, rpm)
+    and @rpm is some(latest)
+    and identical(latest, rpm)
     and every to, mode in modes {
       @latest_point(to) is some(point)
         and identical(point.rpm, rpm)
@@ -28,13 +28,13 @@ pub spec fn Tracker.ends_with(self, rpm: F64, modes: [Mode]) -> Bool {
 internal spec fn Tracker.is_in_step_with(self, other: Tracker) -> Bool {
   identical(@matcher, other.matcher)
     and @min_score == other.min_score
-    and identical(frequencies_at(@latest), frequencies_at(other.latest))
+    and identical(@frequencies, other.frequencies)
 }
 
 // The Matcher and the links that adding these modes would give, before any link by share. It
 // doesn't read the spread. It's only here for claims, which can't make an edit themselves.
 internal fn Tracker.first_round(self, modes: [Mode]) -> (Matcher, List<Origin?>) fails Problem {
-  first_round_of(@matcher, frequencies_at(@latest), modes, @min_score)
+  first_round_of(@matcher, @frequencies, modes, @min_score)
 }
 
 fn first_round_of(
@@ -60,7 +60,7 @@ spec fn Tracker.has_own_links(self, origins: [Origin?]) -> Bool {
 
 internal spec fn Tracker.has_spread(self) -> Bool { @spread is not none }
 
-internal spec fn Tracker.top_rpm(self) -> F64 { @latest?.rpm else 0.0 }
+internal spec fn Tracker.top_rpm(self) -> F64 { @rpm else 0.0 }
 
 internal spec fn Tracker.track_history(self) -> Tracks { @history }
 
@@ -137,18 +137,16 @@ spec fn Tracker.has_link_as_good(
 }
 
 spec fn Tracker.can_follow(self, rpm: F64, modes: [Mode]) -> Bool {
-  shapes.is_quantity(rpm)
-    and (if @latest is some(step) { rpm > step.rpm })
-    and every mode in modes {
-      shapes.is_quantity(mode.hertz) and mode.shape.size == @matcher.weight_list().size
-    }
+  shapes.is_quantity(rpm) and (if @rpm is some(latest) { rpm > latest }) and every mode in modes {
+    shapes.is_quantity(mode.hertz) and mode.shape.size == @matcher.weight_list().size
+  }
 }
 
 spec fn Tracker.is_fault_of(self, problem: Problem, rpm: F64, modes: [Mode]) -> Bool {
   match problem {
     :bad_speed => not shapes.is_quantity(rpm)
     :speed_not_rising(given, previous) =>
-      @latest is some(step) and given == rpm and previous == step.rpm and rpm <= previous
+      @rpm is some(latest) and given == rpm and previous == latest and rpm <= previous
     :bad_frequency(at) => at < modes.size and not shapes.is_quantity(modes[at].hertz)
     else => shapes.is_fault_of(problem, modes, @matcher.weight_list())
   }
