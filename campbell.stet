@@ -148,7 +148,7 @@ pub fn Tracker.add(edit self, rpm: F64, modes: [Mode]) fails Problem {
     before = Speed { frequencies: @frequencies, grouping: @grouping, shapes: shapes_of(copied) }
     after = Speed { frequencies, grouping, shapes: @matcher.shapes() }
     criterion = Criterion { weights: @matcher.weights, min_score: @min_score }
-    group_links.add(edit origins, before, after, criterion)
+    origins = group_links.add(origins, before, after, criterion)
   }
 
   number = @history.owners.size

@@ -10,162 +10,134 @@ import ./shares { Likeness, Member }
 import ./speeds { Speed }
 import ./tracks { Origin }
 
-// The mode that a row or a column of a table of shares is for.
-data Heading { mode: Size, hertz: F64, is_free: Bool }
+// The links so far, which alone say what's free. origins[to] is the link of a mode at the later
+// speed, and is_free_from[from] is whether one at the earlier speed has none.
+type Links { origins: List<Origin?>, is_free_from: List<Bool> }
+  claim tracks.are_distinct_modes(@origins, @is_free_from.size)
+  claim every mode, is_free in @is_free_from { is_free == is_unlinked(mode, @origins) }
 
-// Adds to the links in `origins`.
-pub fn add(edit origins: [Origin?], before: Speed, after: Speed, criterion: Criterion) {
+// rows[i][j] compares mode froms[i] of the earlier speed with mode tos[j] of the later.
+type Table { froms: List<Size>, tos: List<Size>, rows: List<List<Likeness>> }
+  claim @rows.size == @froms.size and every row in @rows { row.size == @tos.size }
+
+// Takes the first round's links, and returns those of both rounds.
+pub fn add(
+  take first: List<Origin?>,
+  before: Speed,
+  after: Speed,
+  criterion: Criterion,
+) -> List<Origin?> {
   proved require before.is_ready(criterion.weights), after.is_ready(criterion.weights)
-  proved require origins.size == after.shapes.size
-  proved require tracks.are_distinct_modes(origins, before.shapes.size)
-  claim tracks.are_distinct_modes(origins, before.shapes.size)
+  proved require first.size == after.count(), tracks.are_distinct_modes(first, before.count())
+  claim result.size == after.count() and tracks.are_distinct_modes(result, before.count())
 
   // No link is lost or changed, and each new one has a good enough share.
-  claim every to, found in origins {
-    identical(found, (old origins)[to])
-      or ((old origins)[to] is none
+  claim every to, found in result {
+    identical(found, (old first)[to])
+      or ((old first)[to] is none
         and found is some(origin)
         and is_good(origin, before.shapes, after.shapes[to], criterion))
   }
 
   // Neither mode of a new link has a look-alike that's linked to the other mode's group.
-  claim adds_no_barred_link(origins, old origins, before, after, criterion)
+  claim adds_no_barred_link(result, old first, before, after, criterion)
 
-  is_free_from = free_modes(origins, before.shapes.size)
-  is_free_to = origins.map(found => found is none)
+  var links = Links.new(first, before.count())
 
   // A mode that's linked already still counts toward its group's span.
-  froms = before.grouping.grouped_with(is_free_from)
-  tos = after.grouping.grouped_with(is_free_to)
-  if froms.is_empty() or tos.is_empty() { return }
+  froms = before.grouping.grouped_with(links.is_free_from)
+  tos = after.grouping.grouped_with(links.origins.map(found => found is none))
+  if froms.is_empty() or tos.is_empty() { return links.origins }
 
-  table = shares.compare(members(before, froms), members(after, tos), criterion.weights)
-  (rows, columns) = (headings(before, froms, is_free_from), headings(after, tos, is_free_to))
-  choose(edit origins, table, rows, columns, before, after, criterion)
-}
-
-// Says which of the earlier speed's modes have no link.
-fn free_modes(origins: [Origin?], mode_count: Size) -> List<Bool> {
-  proved require tracks.are_distinct_modes(origins, mode_count)
-  claim result.size == mode_count
-  claim every mode, is_free in result { is_free == is_unlinked(mode, origins) }
-
-  var is_free = List.filled(mode_count, true)
-  for found in origins {
-    if found is some(origin) { is_free[origin.mode] = false }
-  }
-
-  is_free
+  rows = shares.compare(members(before, froms), members(after, tos), criterion.weights)
+  choose(edit links, Table { froms, tos, rows }, before, after, criterion)
+  links.origins
 }
 
 // Gives each pair with a good enough share its turn, the most similar first.
-fn choose(
-  edit origins: [Origin?],
-  table: [List<Likeness>],
-  rows: [Heading],
-  columns: [Heading],
-  before: Speed,
-  after: Speed,
-  criterion: Criterion,
-) {
-  proved require table.size == rows.size, every row in table { row.size == columns.size }
-  proved require before.is_ready(criterion.weights),
-    after.is_ready(criterion.weights),
-    origins.size == after.count()
-  proved require every row in rows {
-    row.mode < before.count() and row.is_free == is_unlinked(row.mode, origins)
-  }
-
-  proved require every column in columns {
-    column.mode < origins.size and column.is_free == (origins[column.mode] is none)
-  }
-
-  proved require tracks.are_distinct_modes(origins, before.count())
-  claim tracks.are_distinct_modes(origins, before.count())
-  claim only_adds(origins, old origins, table, rows, columns, criterion.min_score)
-  claim adds_no_barred_link(origins, old origins, before, after, criterion)
+fn choose(edit links: Links, table: Table, before: Speed, after: Speed, criterion: Criterion) {
+  proved require before.is_ready(criterion.weights), after.is_ready(criterion.weights)
+  proved require before.has_all(table.froms), after.has_all(table.tos)
+  proved require links.are_between(before, after)
+  claim links.are_between(before, after)
+  claim only_adds(links, old links, table, criterion.min_score)
+  claim adds_no_barred_link(links.origins, (old links).origins, before, after, criterion)
 
   // A pair is only passed over if one of its modes has a link that's at least as similar, or if
   // it's barred.
-  claim every from, row in table {
-    every to, pair in row {
-      if can_link(rows[from], columns[to], pair, criterion.min_score) {
-        is_settled(origins, rows[from].mode, columns[to].mode, score(pair.similarity))
-          or is_barred(before, after, criterion, rows[from].mode, columns[to].mode, origins)
+  claim every i, from in table.froms {
+    every j, to in table.tos {
+      if can_link(old links, table, i, j, criterion.min_score) {
+        is_settled(links.origins, from, to, score(table.rows[i][j].similarity))
+          or is_barred(before, after, criterion, from, to, links.origins)
       }
     }
   }
 
-  matches = candidates(table, rows, columns, criterion.min_score)
-  pairs =
-    linking.scored_pairs(matches, rows.map(row => row.hertz), columns.map(column => column.hertz))
+  pairs = linking.scored_pairs(
+    candidates(links, table, criterion.min_score),
+    table.froms.map(from => before.frequencies[from]),
+    table.tos.map(to => after.frequencies[to]),
+  )
 
   // Their shares are good enough, so their similarities only put them in order.
   ranked = linking.rank(pairs, min_score: 0)
-  var is_free = free_modes(origins, before.count())
-  var bars = Bars.new(before, after, criterion, origins)
+  var bars = Bars.new(before, after, criterion, links.origins)
   for at, pair in ranked {
-    invariant bars.are_between(before, after, criterion) and bars.are_from(origins)
-    invariant is_free.size == before.count()
-      and every mode, each in is_free { each == is_unlinked(mode, origins) }
+    invariant bars.are_between(before, after, criterion) and bars.are_from(links.origins)
 
     // The first three claims hold after every turn.
-    invariant tracks.are_distinct_modes(origins, before.count())
-    invariant only_adds(origins, old origins, table, rows, columns, criterion.min_score)
-    invariant adds_no_barred_link(origins, old origins, before, after, criterion)
+    invariant links.are_between(before, after)
+    invariant only_adds(links, old links, table, criterion.min_score)
+    invariant adds_no_barred_link(links.origins, (old links).origins, before, after, criterion)
 
     // Each new link is at least as similar as the pairs that are still waiting.
-    invariant every to, found in origins {
-      if (old origins)[to] is none and found is some(origin) {
+    invariant every to, found in links.origins {
+      if (old links).origins[to] is none and found is some(origin) {
         every i in at..ranked.size { score_of(origin.similarity) >= ranked[i].score }
       }
     }
 
     invariant every i in 0..at {
-      (from, to) = (rows[ranked[i].from].mode, columns[ranked[i].to].mode)
-      is_settled(origins, from, to, ranked[i].score)
-        or is_barred(before, after, criterion, from, to, origins)
+      (from, to) = (table.froms[ranked[i].from], table.tos[ranked[i].to])
+      is_settled(links.origins, from, to, ranked[i].score)
+        or is_barred(before, after, criterion, from, to, links.origins)
     }
 
-    (from, to) = (rows[pair.from].mode, columns[pair.to].mode)
-    if not is_free[from] or origins[to] is not none or bars.forbid(from, to) { continue }
+    (from, to) = (table.froms[pair.from], table.tos[pair.to])
+    if not links.are_free(from, to) or bars.forbid(from, to) { continue }
 
-    Likeness { similarity, share } = table[pair.from][pair.to]
-    spec earlier = origins
-    origins[to] = Origin { mode: from, similarity, share }
-    is_free[from] = false
+    Likeness { similarity, share } = table.rows[pair.from][pair.to]
+    spec earlier = links.origins
+    links.add(Origin { mode: from, similarity, share }, to)
     bars.add_link(from, to)
 
     // The prover can find this by itself, but only just, and users' releases have to find it too.
-    proof look_alikes.bars_are_mutual(before, after, criterion, earlier, origins, from, to)
+    proof look_alikes.bars_are_mutual(before, after, criterion, earlier, links.origins, from, to)
   }
 }
 
-fn candidates(
-  table: [List<Likeness>],
-  rows: [Heading],
-  columns: [Heading],
-  min_score: Score,
-) -> List<Match> {
-  proved require table.size == rows.size, every row in table { row.size == columns.size }
+// The pairs that can be linked, by their rows and columns in the table.
+fn candidates(links: Links, table: Table, min_score: Score) -> List<Match> {
+  proved require links.cover(table)
   claim every pair in result {
-    pair.from < rows.size
-      and pair.to < columns.size
-      and can_link(rows[pair.from], columns[pair.to], table[pair.from][pair.to], min_score)
-      and identical(pair.similarity, table[pair.from][pair.to].similarity)
+    pair.from < table.froms.size
+      and pair.to < table.tos.size
+      and can_link(links, table, pair.from, pair.to, min_score)
+      and identical(pair.similarity, table.rows[pair.from][pair.to].similarity)
   }
 
-  claim every from, row in table {
-    every to, pair in row {
-      if can_link(rows[from], columns[to], pair, min_score) { matching.has_pair(result, from, to) }
+  claim every i in 0..table.froms.size {
+    every j in 0..table.tos.size {
+      if can_link(links, table, i, j, min_score) { matching.has_pair(result, i, j) }
     }
   }
 
   var found = List<Match>()
-  for from, row in table {
-    for to, pair in row {
-      if can_link(rows[from], columns[to], pair, min_score) {
-        found.push(Match { from, to, similarity: pair.similarity })
+  for i, row in table.rows {
+    for j, pair in row {
+      if can_link(links, table, i, j, min_score) {
+        found.push(Match { from: i, to: j, similarity: pair.similarity })
       }
     }
   }
@@ -173,8 +145,36 @@ fn candidates(
   found
 }
 
-fn can_link(from: Heading, to: Heading, pair: Likeness, min_score: Score) -> Bool {
-  from.is_free and to.is_free and score(pair.share) >= min_score
+inline fn can_link(links: Links, table: Table, i: Size, j: Size, min_score: Score) -> Bool {
+  proved require links.cover(table), i < table.froms.size, j < table.tos.size
+
+  links.are_free(table.froms[i], table.tos[j]) and score(table.rows[i][j].share) >= min_score
+}
+
+fn Links.new(take origins: List<Origin?>, from_count: Size) -> Links {
+  proved require tracks.are_distinct_modes(origins, from_count)
+  claim identical(result.origins, old origins) and result.is_free_from.size == from_count
+
+  var is_free_from = List.filled(from_count, true)
+  for found in origins {
+    if found is some(origin) { is_free_from[origin.mode] = false }
+  }
+
+  Links { origins, is_free_from }
+}
+
+inline fn Links.are_free(self, from: Size, to: Size) -> Bool {
+  proved require from < @is_free_from.size, to < @origins.size
+  claim result == (is_unlinked(from, @origins) and @origins[to] is none)
+
+  @is_free_from[from] and @origins[to] is none
+}
+
+fn Links.add(edit self, origin: Origin, to: Size) {
+  proved require origin.mode < @is_free_from.size, to < @origins.size, @are_free(origin.mode, to)
+
+  @origins[to] = origin
+  @is_free_from[origin.mode] = false
 }
 
 fn members(speed: Speed, modes: [Size]) -> List<Member> {
@@ -183,12 +183,6 @@ fn members(speed: Speed, modes: [Size]) -> List<Member> {
   }
 
   modes.map(mode => Member { group: speed.grouping.numbers[mode], shape: speed.shapes[mode] })
-}
-
-fn headings(speed: Speed, modes: [Size], is_free: [Bool]) -> List<Heading> {
-  proved require every mode in modes { mode < speed.frequencies.size and mode < is_free.size }
-
-  modes.map(mode => Heading { mode, hertz: speed.frequencies[mode], is_free: is_free[mode] })
 }
 
 // Whether a link has a good enough share, and the similarity of its own two shapes.
@@ -217,28 +211,31 @@ pub spec fn adds_no_barred_link(
 }
 
 // Whether `all` has the links in `first`, and no others but pairs of the table that can be linked.
-spec fn only_adds(
-  all: [Origin?],
-  first: [Origin?],
-  table: [List<Likeness>],
-  rows: [Heading],
-  columns: [Heading],
-  min_score: Score,
-) -> Bool {
-  require table.size == rows.size, every row in table { row.size == columns.size }
+spec fn only_adds(all: Links, first: Links, table: Table, min_score: Score) -> Bool {
+  require first.cover(table)
 
-  all.size == first.size and every to, found in all {
-    identical(found, first[to])
-      or (first[to] is none and found is some(origin) and any i, row in table {
+  all.origins.size == first.origins.size and every to, found in all.origins {
+    identical(found, first.origins[to])
+      or (first.origins[to] is none and found is some(origin) and any i, row in table.rows {
         any j, pair in row {
-          rows[i].mode == origin.mode
-            and columns[j].mode == to
-            and can_link(rows[i], columns[j], pair, min_score)
+          table.froms[i] == origin.mode
+            and table.tos[j] == to
+            and can_link(first, table, i, j, min_score)
             and identical(origin.similarity, pair.similarity)
             and identical(origin.share, some(F64(pair.share)))
         }
       })
   }
+}
+
+spec fn Links.are_between(self, before: Speed, after: Speed) -> Bool {
+  @is_free_from.size == before.count() and @origins.size == after.count()
+}
+
+// Whether there's a place for the link of each of the table's modes.
+spec fn Links.cover(self, table: Table) -> Bool {
+  (every from in table.froms { from < @is_free_from.size })
+    and every to in table.tos { to < @origins.size }
 }
 
 spec fn is_unlinked(mode: Int, origins: [Origin?]) -> Bool {
