@@ -61,6 +61,8 @@ pub proof fn a_side_only_loses_what_is_reported(
     } else {
       pair = Break { ended: track, began: breaks.successor(track, after, pairs) }
       a_crossed_break_is_reported(possible, pair, history.all, excitation, source, rpms)
+
+      // A break is counted under the track that begins there.
       prove reported.has(pair.began)
     }
   }
