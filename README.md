@@ -6,7 +6,7 @@ A drivetrain has many natural ways of vibrating, called *modes*. Each has a freq
 You supply the modes that your solver found at a series of rising speeds, called a *sweep*. Their frequencies can trade places as the speed rises, so the package recognizes each mode by its shape, and follows it from speed to speed as a *track*. It then finds where the tracks meet the excitations. That's the data of a Campbell diagram.
 
 ## A first program
-Add the package with `stet add PATH_TO_THIS_FOLDER wind/campbell`. That can take a few minutes, and so can your program's first `stet release`, which proves the parts of the package that it uses.
+Add the package with `stet add PATH_TO_THIS_FOLDER wind/campbell`. Your program's first `stet release` proves the parts of the package that it uses, which takes about two minutes on four cores.
 
 ```stet
 import wind/campbell { Excitation, Mode, Tracker }
